@@ -1,0 +1,23 @@
+# Notes
+
+## Open questions about the spec
+- **Is dismissing a worker an override?** We say no. They may still be at a door, so their blocks
+  stay held until they release them or a supervisor overrides. A worker who resigns releases theirs.
+- **How do addresses and travel add up?** The spec gives no units. A travel cost is counted in
+  visits, and a block with no addresses left costs nothing, since nobody has to go there.
+- **Whose workload is a block that is being handed over?** The new territory's, although the old
+  worker is still the one who may visit it.
+- **Does "visible to all" include workers?** We say yes. They see every territory's totals, but only
+  their own blocks.
+- **Who draws the map, and who are the supervisors?** Supervisors add the blocks. They are named in
+  a setting, and any of them may change any territory.
+
+## Rules that must always hold
+1. Every block is in exactly one territory, or in the unassigned pool.
+2. No accepted move leaves a territory in pieces, even when supervisors move blocks at once.
+3. A block becomes active for its new worker only after the old one releases it or a supervisor
+   overrides, so two workers never knock on the same doors.
+4. A workload is exactly the work that is left. No visit is counted twice, and no move loses one.
+5. A mirror that has caught up shows what the server has, and a worker sees only their own blocks.
+6. Only a supervisor redraws the map, and a worker acts only on the blocks that they hold.
+7. What the server has confirmed survives a crash, and a command happens whole or not at all.
