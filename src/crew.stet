@@ -1,0 +1,42 @@
+// The workers, and the tokens that they sign in with.
+import server/store
+import ./names { WorkerName }
+import ./rejection { Rejection }
+
+const max_workers = 5_000
+
+// A token's SHA-256 hash. The token itself is never saved.
+pub type TokenHash = [u8; 32]
+
+data Worker { token_hash: TokenHash }
+data WorkerIndexes { token_hash: store.Index<TokenHash> }
+
+WorkerIndexes is store.Indexes<WorkerName, Worker> {
+  fn add_keys(edit self, _name: WorkerName, worker: Worker) {
+    @token_hash.add_unique(worker.token_hash)
+  }
+}
+
+pub type Crew {
+  workers: store.Table<WorkerName, Worker, store.InMemory, WorkerIndexes> = store.Table(),
+}
+
+pub Crew is store.Tables
+
+pub fn Crew.new() -> Crew { Crew {} }
+
+pub fn Crew.hire(edit self, name: WorkerName, token_hash: TokenHash) {
+  if @workers.has(name) { fail Rejection(:exists, name) }
+  if @workers.size() >= max_workers { fail Rejection(:full, "workers") }
+  @workers.insert(name, Worker { token_hash })
+}
+
+pub fn Crew.replace_token(edit self, name: WorkerName, token_hash: TokenHash) {
+  was_found = @workers.update(name, worker => { worker.token_hash = token_hash })
+  if not was_found { fail Rejection(:no_worker, name) }
+}
+
+pub fn Crew.owner_of_token(self, token_hash: TokenHash) -> WorkerName? {
+  (name, _) = try @workers.find(it => it.token_hash, token_hash)
+  name
+}

@@ -1,0 +1,113 @@
+// These tests run the real main on a simulated network, disk and clock.
+import server/scenarios { checkpoint, power_loss, send_sigterm, set_disk_fault, start, write_bytes }
+
+with scenarios
+
+// Starts the server, and signs in two supervisors on the connections "sue" and "sam".
+fn with_server(scenario: fn()) {
+  scenarios.run(
+    main,
+    settings: [
+      "--listen",
+      "127.0.0.1:8090",
+      "SUPERVISORS=sue:token-of-supervisor-sue,sam:token-of-supervisor-sam",
+    ],
+    () => {
+      for name in ["sue", "sam"] { sign_in_supervisor(name, name) }
+      scenario()
+    },
+  )
+}
+
+fn sign_in_supervisor(connection: Str, name: Str = "sue") {
+  expect send(connection, "AUTH token-of-supervisor-{name}") == "OK supervisor {name}"
+}
+
+// Sends a request on the named connection, which stays open, and returns all that arrives.
+fn send(connection: Str, request: Str) -> Text {
+  write_bytes(connection, "{request}\n", 10s).bytes().utf8_lossy().trim_end()
+}
+
+fn expect_last_reply(connection: Str, request: Str, expected: Str) {
+  reply = write_bytes(connection, "{request}\n", 10s)
+  expect reply.bytes().utf8_lossy() == "{expected}\n"
+  expect reply.is_closed()
+}
+
+fn token_in(reply: Str) -> Text { reply.strip_prefix("OK ") else panic("no token in {reply}") }
+
+// Hires a worker, signs them in on a connection with their name, and returns their token.
+fn hire(name: Str) -> Text {
+  token = token_in(send("sue", "HIRE {name}"))
+  expect send(name, "AUTH {token}") == "OK worker {name}"
+  token
+}
+
+// ## Signing in
+
+test "nothing runs without a valid token" {
+  with_server(() => {
+    expect_last_reply("stranger", "HIRE eve\nHIRE mal", "ERR token")
+    expect_last_reply("guesser", "AUTH wrong\nHIRE eve", "ERR token")
+    _ = hire("eve")
+  })
+}
+
+test "a name is hired once, and only by a supervisor" {
+  with_server(() => {
+    _ = hire("ann")
+    expect send("sam", "HIRE ann") == "ERR exists ann"
+    expect send("sam", "HIRE pool") == "ERR usage worker"
+    expect send("ann", "HIRE bo") == "ERR forbidden"
+    expect send("ann", "TOKEN ann") == "ERR forbidden"
+  })
+}
+
+test "a new token shuts out the old one, even on an open connection" {
+  with_server(() => {
+    old_token = hire("ann")
+    new_token = token_in(send("sue", "TOKEN ann"))
+    expect_last_reply("ann", "HIRE bo", "ERR token")
+    expect_last_reply("lost phone", "AUTH {old_token}", "ERR token")
+    expect send("new phone", "AUTH {new_token}") == "OK worker ann"
+    expect send("sue", "TOKEN bo") == "ERR no_worker bo"
+  })
+}
+
+// ## Connections and failures
+
+test "a line that isn't a command closes the connection, and the lines after it aren't run" {
+  with_server(() => {
+    expect send("sue", "HIRE") == "ERR usage"
+    expect_last_reply("sam", "HELLO\nHIRE ann", "ERR unknown")
+    _ = hire("ann")
+    expect_last_reply("ann", "HIRE {"a".repeat(64 << 10)}", "BYE too_long")
+  })
+}
+
+test "a worker's token survives a power failure" {
+  with_server(() => {
+    token = hire("ann")
+    power_loss()
+    start([])
+    expect send("after", "AUTH {token}") == "OK worker ann"
+  })
+}
+
+test "a command that can't be saved has no effect" {
+  with_server(() => {
+    set_disk_fault(:full)
+    expect send("sue", "HIRE ann") == "ERR unavailable"
+    set_disk_fault(:ok)
+    _ = hire("ann")
+  })
+}
+
+test "a shutdown doesn't wait for an idle client" {
+  with_server(() => {
+    since = checkpoint()
+    send_sigterm()
+    expect since.exit_codes() == [0]
+    expect checkpoint().at - since.at < 1000
+  })
+}

@@ -1,0 +1,21 @@
+// Why a request was refused. The client gets "ERR", the reason's name and the subject, if any.
+
+pub type Reason =
+  | unknown    // There's no such command.
+  | usage      // The arguments are malformed or out of range.
+  | token      // The client hasn't signed in, or its token isn't valid.
+  | forbidden  // The command isn't for this kind of caller.
+  | exists     // The name is taken.
+  | full       // One of the server's limits has been reached.
+  | no_worker  // There's no such worker.
+
+// `subject` is the block, the worker or the limit that's in the way.
+pub data Rejection { reason: Reason, subject: Text }
+
+pub fn Rejection.new(reason: Reason, subject: Str = "") -> Rejection {
+  Rejection { reason, subject }
+}
+
+pub fn Rejection.reply(self) -> Text {
+  if @subject.is_empty() { "ERR {@reason.name}" } else { "ERR {@reason.name} {@subject}" }
+}
