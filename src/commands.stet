@@ -1,12 +1,18 @@
 // The commands that write. Each one edits a draft of the State, which is discarded if the command
 // is refused, so a command doesn't have to undo its earlier edits.
 import ./access { Caller }
+import ./addresses { Addresses }
+import ./block { TravelCost }
 import ./crew { TokenHash }
-import ./names { WorkerName }
+import ./names { BlockName, WorkerName }
 import ./rejection { Rejection }
 import ./state { State }
 
-pub type Command = hire(WorkerName, TokenHash) | replace_token(WorkerName, TokenHash)
+pub type Command =
+  | hire(WorkerName, TokenHash)
+  | replace_token(WorkerName, TokenHash)
+  | add_block(name: BlockName, travel: TravelCost, unvisited: Addresses, neighbors: List<BlockName>)
+  | remove_block(BlockName)
 
 pub fn run(edit state: State, caller: Caller, command: Command) {
   caller.check_token(state.crew)
@@ -15,5 +21,10 @@ pub fn run(edit state: State, caller: Caller, command: Command) {
   match command {
     :hire(worker, token_hash) => state.crew.hire(worker, token_hash)
     :replace_token(worker, token_hash) => state.crew.replace_token(worker, token_hash)
+    :add_block(name, travel, unvisited, neighbors) =>
+      state.district.add_block(name, travel, unvisited, neighbors)
+    :remove_block(name) => state.district.remove_block(name)
   }
+
+  state.revision += 1
 }

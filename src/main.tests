@@ -74,6 +74,21 @@ test "a new token shuts out the old one, even on an open connection" {
   })
 }
 
+// ## Mirrors
+
+test "a supervisor sees the blocks that another has added" {
+  with_server(() => {
+    for line in ["BLOCK a1 5 1-9 -", "BLOCK a2 0 - a1"] { expect send("sue", line) == "OK" }
+    expect send("sam", "SHOW") == """
+      reset
+      block a1 pool 5 1-9 a2
+      block a2 pool 0 - a1
+      sync 2
+      OK
+      """
+  })
+}
+
 // ## Connections and failures
 
 test "a line that isn't a command closes the connection, and the lines after it aren't run" {

@@ -5,6 +5,7 @@ pub const max_name_size = 32
 // What the protocol writes in place of a worker's name for the unassigned pool.
 pub const pool_label = "pool"
 
+pub type BlockName = Text where is_name(it)
 pub type WorkerName = Text where is_name(it) and it != pool_label
 
 // A name can't begin with a dash, because the protocol writes "-" for nobody and for an empty list.

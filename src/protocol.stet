@@ -1,8 +1,12 @@
 // Parses a line into a request. README.md lists the commands.
-import ./names { WorkerName }
+import ./addresses
+import ./block { TravelCost }
+import ./commands { Command }
+import ./names { BlockName, WorkerName }
 import ./rejection { Rejection }
 
-pub type Request = hire(WorkerName) | replace_token(WorkerName)
+// `hire` and `replace_token` become commands once the server has made a token for them.
+pub type Request = show | hire(WorkerName) | replace_token(WorkerName) | command(Command)
 
 // Returns the token in a connection's first line.
 pub fn parse_sign_in(line: [u8]) -> Text? {
@@ -13,15 +17,34 @@ pub fn parse_sign_in(line: [u8]) -> Text? {
 pub fn parse(line: [u8]) -> Request {
   text = line.utf8() else fail Rejection(:unknown)
   match text.words().list()[..] {
+    ["SHOW"] => :show
     ["HIRE", worker] => :hire(parse_worker(worker))
     ["TOKEN", worker] => :replace_token(parse_worker(worker))
+    ["BLOCK", block, travel, unvisited, neighbors] => :command(
+      :add_block(
+        parse_block(block),
+        parse_travel(travel),
+        addresses.parse(unvisited) else fail Rejection(:usage, "addresses"),
+        if neighbors == "-" { [] } else { parse_blocks(neighbors) },
+      )
+    )
+    ["REMOVE", block] => :command(:remove_block(parse_block(block)))
     [word, ..] if is_command(word) => fail Rejection(:usage)
     else => fail Rejection(:unknown)
   }
 }
 
-fn is_command(word: Str) -> Bool { word is "HIRE" | "TOKEN" }
+fn is_command(word: Str) -> Bool { word is "SHOW" | "HIRE" | "TOKEN" | "BLOCK" | "REMOVE" }
 
 fn parse_worker(word: Str) -> WorkerName {
   WorkerName.of(word) else fail Rejection(:usage, "worker")
+}
+
+fn parse_block(word: Str) -> BlockName { BlockName.of(word) else fail Rejection(:usage, "block") }
+
+fn parse_blocks(word: Str) -> List<BlockName> { word.split(',').list().map(parse_block) }
+
+fn parse_travel(word: Str) -> TravelCost {
+  number = word.parse_digits(10) else fail Rejection(:usage, "travel")
+  TravelCost.of(number) else fail Rejection(:usage, "travel")
 }

@@ -8,6 +8,10 @@ pub type Reason =
   | exists     // The name is taken.
   | full       // One of the server's limits has been reached.
   | no_worker  // There's no such worker.
+  | no_block   // There's no such block.
+  | twice      // The command names the block twice.
+  | crowded    // The block would have too many neighbors.
+  | in_use     // The block can't be removed, because it's someone's.
 
 // `subject` is the block, the worker or the limit that's in the way.
 pub data Rejection { reason: Reason, subject: Text }

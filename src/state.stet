@@ -2,12 +2,19 @@
 import server/saved_state
 import server/store
 import ./crew { Crew }
+import ./district { District }
 
-pub type State { pub crew: Crew = Crew() }
+pub type State {
+  pub crew: Crew = Crew(),
+  pub district: District = District(),
+  pub revision: Int = 0,  // How many commands have been accepted.
+}
 
 pub State is store.Tables
 
 pub const database = saved_state.Database<State>.new()
+
+pub fn State.new() -> State { State {} }
 
 pub State is saved_state.Stored {
   fn rules(_before: State, _after: State, edit _tx: saved_state.Tx) {}

@@ -7,12 +7,14 @@ import server/listener
 import server/rules
 import ./access { Caller }
 import ./commands { Command }
+import ./mirror
 import ./protocol
 import ./rejection { Rejection }
 import ./state { database }
 
 const max_sign_in_size = 512
 const max_line_size = 64 << 10
+const output_chunk_size = 32 << 10
 const signed_in_idle_timeout = 10m
 
 pub const options: listener.Options = listener.Options {
@@ -29,7 +31,7 @@ pub fn handle_connection(edit connection: listener.Connection, supervisors: conf
   loop {
     connection.mark_idle()  // A shutdown doesn't wait for a connection that is between requests.
     line = connection.read_line(max_line_size)
-    reply = respond(caller, line) catch e {
+    reply = respond(edit connection, caller, line) catch e {
       match e {
         Rejection(rejection) => {
           // After a line that isn't a command, the client may be speaking some other protocol.
@@ -43,6 +45,7 @@ pub fn handle_connection(edit connection: listener.Connection, supervisors: conf
           Log.line("can't save a change: {failure}")
           if failure.had_no_effect() { "ERR unavailable" } else { "ERR unsure" }
         }
+        listener.EndReason(reason) => fail reason
       }
     }
 
@@ -69,8 +72,20 @@ fn sign_in(edit connection: listener.Connection, supervisors: config.Tokens) -> 
   caller
 }
 
-fn respond(caller: Caller, line: [u8]) -> Text {
+fn respond(edit connection: listener.Connection, caller: Caller, line: [u8]) -> Text {
   match protocol.parse(line) {
+    :show => {
+      state = database.state()
+      caller.check_token(state.crew)
+      var output = ""
+      mirror.snapshot(state, caller, each => send_line(edit connection, edit output, each))
+      connection.send(output)
+      "OK"
+    }
+    :command(command) => {
+      save(caller, command)
+      "OK"
+    }
     :hire(worker) => {
       token = access.new_token()
       save(caller, :hire(worker, access.hash_token(token)))
@@ -81,6 +96,15 @@ fn respond(caller: Caller, line: [u8]) -> Text {
       save(caller, :replace_token(worker, access.hash_token(token)))
       "OK {token}"
     }
+  }
+}
+
+// Adds a line to `output`, and sends that once it's large, so a snapshot is never all in memory.
+fn send_line(edit connection: listener.Connection, edit output: Text, line: Str) {
+  output.add("{line}\n")
+  if output.size >= output_chunk_size {
+    connection.send(output)
+    output.clear()
   }
 }
 

@@ -1,0 +1,65 @@
+// The map: its blocks, and the borders between them. Only this module can edit those tables.
+import server/store
+import ./addresses { Addresses }
+import ./block { Block, TravelCost }
+import ./names { BlockName }
+import ./rejection { Rejection }
+
+const max_blocks = 50_000
+const max_neighbors = 256
+
+pub type District {
+  pub readonly blocks: store.Table<BlockName, Block> = store.Table(),
+  // Each block's neighbors, in order. A border is listed on both of its sides.
+  pub readonly borders: store.Table<BlockName, List<BlockName>> = store.Table(),
+}
+
+pub District is store.Tables
+
+pub fn District.new() -> District { District {} }
+
+pub fn District.block(self, name: BlockName) -> Block {
+  @blocks.get(name) else fail Rejection(:no_block, name)
+}
+
+pub fn District.neighbors(self, name: BlockName) -> List<BlockName> {
+  @borders.get(name) else panic("every block has a list of neighbors")
+}
+
+// ## Drawing the map
+
+// The neighbors have to be on the map already, and each gets the new block as a neighbor too.
+pub fn District.add_block(
+  edit self,
+  name: BlockName,
+  travel: TravelCost,
+  unvisited: Addresses,
+  neighbors: [BlockName],
+) {
+  if @blocks.has(name) { fail Rejection(:exists, name) }
+  if @blocks.size() >= max_blocks { fail Rejection(:full, "blocks") }
+  if neighbors.size > max_neighbors { fail Rejection(:crowded, name) }
+
+  for neighbor in neighbors {
+    var theirs = @borders.get(neighbor) else fail Rejection(:no_block, neighbor)
+    if theirs.has(name) { fail Rejection(:twice, neighbor) }
+    if theirs.size >= max_neighbors { fail Rejection(:crowded, neighbor) }
+    theirs.insert(theirs.partition_point(other => other < name), name)
+    @borders.put(neighbor, theirs)
+  }
+
+  @borders.insert(name, neighbors.sorted())
+  @blocks.insert(name, Block(travel, unvisited))
+}
+
+// Only a block in the pool can be removed, so this never splits a territory.
+pub fn District.remove_block(edit self, name: BlockName) {
+  if @block(name).owner is not none { fail Rejection(:in_use, name) }
+
+  for neighbor in @neighbors(name) {
+    @borders.put(neighbor, @neighbors(neighbor).filter(other => other != name))
+  }
+
+  @borders.remove(name)
+  @blocks.remove(name)
+}

@@ -1,0 +1,73 @@
+// Lets a test run protocol lines on a plain State, with no server.
+import ./access { Caller, hash_token }
+import ./commands
+import ./mirror
+import ./names { WorkerName }
+import ./protocol
+import ./state { State }
+
+// Sue is a supervisor. Anyone else is a worker, whose token is their name.
+pub fn caller_named(name: Str) -> Caller {
+  if name == "sue" { return :supervisor(name) }
+  :worker(WorkerName.of(name) else panic("{name} isn't a name"), hash_token(name))
+}
+
+// Returns the reply. As in the server, a command that's refused leaves the state as it was.
+pub fn send_as(edit state: State, sender: Str, line: Str) -> Text {
+  var draft = copy state
+  {
+    command: commands.Command = match protocol.parse(line) {
+      :command(parsed) => parsed
+      :hire(worker) => :hire(worker, hash_token(worker))
+      else => panic("{line} needs a server")
+    }
+
+    commands.run(edit draft, caller_named(sender), command)
+  } catch rejection {
+    return rejection.reply()
+  }
+
+  state = draft
+  "OK"
+}
+
+pub fn supervise(edit state: State, line: Str) -> Text { send_as(edit state, "sue", line) }
+
+pub fn view(state: State, viewer: Str) -> List<Text> {
+  var lines = List<Text>()
+  mirror.snapshot(state, caller_named(viewer), line => lines.push(line))
+  lines
+}
+
+// Returns the rest of the supervisors' line that begins with these words.
+pub fn line_about(state: State, subject: Str) -> Text? {
+  view(state, "sue")
+    .filter_map(line => line.strip_prefix("{subject} ").map(rest => copy rest))
+    .first()
+}
+
+// Three workers, and this map, where each block has three addresses and a travel cost of 2:
+//
+//     a1 a2 a3
+//     b1 b2 b3
+//     c1 c2 c3
+pub const sample_lines: List<Text> = [
+  "BLOCK a1 2 1-3 -",
+  "BLOCK a2 2 1-3 a1",
+  "BLOCK a3 2 1-3 a2",
+  "BLOCK b1 2 1-3 a1",
+  "BLOCK b2 2 1-3 a2,b1",
+  "BLOCK b3 2 1-3 a3,b2",
+  "BLOCK c1 2 1-3 b1",
+  "BLOCK c2 2 1-3 b2,c1",
+  "BLOCK c3 2 1-3 b3,c2",
+]
+
+// The sample map and the workers Ann, Bo and Cy, after a supervisor has sent these lines.
+pub fn sample(lines: [Str] = []) -> State {
+  var state = State.new()
+  for line in sample_lines { expect supervise(edit state, line) == "OK" }
+  for name in ["ann", "bo", "cy"] { expect supervise(edit state, "HIRE {name}") == "OK" }
+  for line in lines { expect supervise(edit state, line) == "OK" }
+  state
+}
