@@ -19,3 +19,5 @@ pub Block is store.Row
 pub fn Block.new(travel: TravelCost, take unvisited: Addresses) -> Block {
   Block { travel, unvisited }
 }
+
+pub fn Block.assign(edit self, owner: WorkerName?) { @owner = owner }

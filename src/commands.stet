@@ -4,6 +4,7 @@ import ./access { Caller }
 import ./addresses { Addresses }
 import ./block { TravelCost }
 import ./crew { TokenHash }
+import ./district { Transfer }
 import ./names { BlockName, WorkerName }
 import ./rejection { Rejection }
 import ./state { State }
@@ -13,6 +14,7 @@ pub type Command =
   | replace_token(WorkerName, TokenHash)
   | add_block(name: BlockName, travel: TravelCost, unvisited: Addresses, neighbors: List<BlockName>)
   | remove_block(BlockName)
+  | move(List<Transfer>)
 
 pub fn run(edit state: State, caller: Caller, command: Command) {
   caller.check_token(state.crew)
@@ -24,7 +26,16 @@ pub fn run(edit state: State, caller: Caller, command: Command) {
     :add_block(name, travel, unvisited, neighbors) =>
       state.district.add_block(name, travel, unvisited, neighbors)
     :remove_block(name) => state.district.remove_block(name)
+    :move(transfers) => move(edit state, transfers)
   }
 
   state.revision += 1
+}
+
+fn move(edit state: State, transfers: [Transfer]) {
+  for transfer in transfers {
+    if transfer.to is some(worker) { state.crew.check_can_take_blocks(worker) }
+  }
+
+  state.district.move(transfers)
 }

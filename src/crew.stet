@@ -40,3 +40,7 @@ pub fn Crew.owner_of_token(self, token_hash: TokenHash) -> WorkerName? {
   (name, _) = try @workers.find(it => it.token_hash, token_hash)
   name
 }
+
+pub fn Crew.check_can_take_blocks(self, name: WorkerName) {
+  if not @workers.has(name) { fail Rejection(:no_worker, name) }
+}

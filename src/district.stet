@@ -2,14 +2,26 @@
 import server/store
 import ./addresses { Addresses }
 import ./block { Block, TravelCost }
-import ./names { BlockName }
+import ./connectivity { Shape }
+import ./names { BlockName, WorkerName }
 import ./rejection { Rejection }
 
 const max_blocks = 50_000
 const max_neighbors = 256
 
+// Blocks that go from one territory to another. None stands for the pool.
+pub data Transfer { from: WorkerName?, to: WorkerName?, blocks: List<BlockName> }
+
+pub data BlockIndexes { owner: store.Index<WorkerName> }
+
+pub BlockIndexes is store.Indexes<BlockName, Block> {
+  fn add_keys(edit self, _name: BlockName, block: Block) {
+    if block.owner is some(owner) { @owner.add(owner) }
+  }
+}
+
 pub type District {
-  pub readonly blocks: store.Table<BlockName, Block> = store.Table(),
+  pub readonly blocks: store.Table<BlockName, Block, store.InMemory, BlockIndexes> = store.Table(),
   // Each block's neighbors, in order. A border is listed on both of its sides.
   pub readonly borders: store.Table<BlockName, List<BlockName>> = store.Table(),
 }
@@ -24,6 +36,16 @@ pub fn District.block(self, name: BlockName) -> Block {
 
 pub fn District.neighbors(self, name: BlockName) -> List<BlockName> {
   @borders.get(name) else panic("every block has a list of neighbors")
+}
+
+pub fn District.territory(self, worker: WorkerName) -> List<BlockName> {
+  @blocks.all_with_key(it => it.owner, worker).keys()
+}
+
+fn District.shape(self, worker: WorkerName) -> Shape {
+  var shape = Shape()
+  for name in @territory(worker) { shape[name] = @neighbors(name) }
+  shape
 }
 
 // ## Drawing the map
@@ -62,4 +84,28 @@ pub fn District.remove_block(edit self, name: BlockName) {
 
   @borders.remove(name)
   @blocks.remove(name)
+}
+
+// ## Moving blocks
+
+// Territories are checked only after the last transfer, so two workers can swap blocks that neither
+// could give up first. If this fails, discard the district, since some blocks may have moved.
+pub fn District.move(edit self, transfers: [Transfer]) {
+  var moved = Set<BlockName>(), affected = Set<WorkerName>()
+  for transfer in transfers {
+    for name in transfer.blocks {
+      if not moved.add(name) { fail Rejection(:twice, name) }
+      var block = @block(name)
+      if block.owner != transfer.from { fail Rejection(:stale, name) }
+      block.assign(transfer.to)
+      @blocks.put(name, block)
+    }
+
+    if transfer.from is some(worker) { affected.add(worker) }
+    if transfer.to is some(worker) { affected.add(worker) }
+  }
+
+  for worker in affected {
+    if not connectivity.is_connected(@shape(worker)) { fail Rejection(:split, worker) }
+  }
 }

@@ -1,4 +1,4 @@
-import ./helpers { line_about, sample, send_as, supervise, view }
+import ./helpers { blocks_of, line_about, sample, send_as, supervise, view }
 
 // ## Drawing the map
 
@@ -42,4 +42,48 @@ test "a worker can't draw the map, or see the pool's blocks" {
   var state = sample()
   expect send_as(edit state, "ann", each("BLOCK d1 0 - -", "REMOVE a1")) == "ERR forbidden"
   expect not view(state, "ann").any(line => line.starts_with("block"))
+}
+
+test "a block in a territory can't be removed" {
+  var state = sample(["MOVE pool ann a1"])
+  expect supervise(edit state, "REMOVE a1") == "ERR in_use a1"
+}
+
+// ## Moving blocks
+
+test "a move can't split the territory that gives, or the one that takes" {
+  var state = sample(["MOVE pool ann a1,a2,a3 pool bo b1,b2"])
+  expect supervise(edit state, "MOVE ann bo a2") == "ERR split ann"
+  expect supervise(edit state, "MOVE ann pool a2") == "ERR split ann"
+  expect supervise(edit state, "MOVE ann bo a3") == "ERR split bo"
+  expect supervise(edit state, "MOVE pool cy c1,c3") == "ERR split cy"
+  expect supervise(edit state, "MOVE ann bo a2,a3") == "OK"
+  expect blocks_of(state, "ann") == "a1" and blocks_of(state, "bo") == "a2,a3,b1,b2"
+}
+
+test "a territory may be emptied, and the pool may be in pieces" {
+  state = sample(["MOVE pool ann b1,b2,b3", "MOVE ann bo b1,b2,b3"])
+  expect blocks_of(state, "ann") == "" and blocks_of(state, "pool") == "a1,a2,a3,c1,c2,c3"
+}
+
+test "a trade is checked as a whole" {
+  var state = sample(["MOVE pool ann a1 pool bo c3"])
+  expect supervise(edit state, "MOVE ann bo a1") == "ERR split bo"
+  expect supervise(edit state, "MOVE ann bo a1 bo ann c3") == "OK"
+  expect blocks_of(state, "ann") == "c3" and blocks_of(state, "bo") == "a1"
+}
+
+test "a move has to say where each block is now" {
+  var state = sample(["MOVE pool ann a1"])
+  expect supervise(edit state, each("MOVE pool bo a1", "MOVE cy bo a1")) == "ERR stale a1"
+}
+
+test "a move that makes no sense is refused" {
+  var state = sample()
+  expect supervise(edit state, "MOVE pool ann a1 ann bo a1") == "ERR twice a1"
+  expect supervise(edit state, "MOVE pool ann z9") == "ERR no_block z9"
+  expect supervise(edit state, "MOVE pool zed a1") == "ERR no_worker zed"
+  expect supervise(edit state, "MOVE pool pool a1") == "ERR usage territory"
+  expect supervise(edit state, each("MOVE", "MOVE pool ann", "MOVE pool ann a1 bo")) == "ERR usage"
+  expect send_as(edit state, "ann", "MOVE pool ann a1") == "ERR forbidden"
 }

@@ -71,3 +71,14 @@ pub fn sample(lines: [Str] = []) -> State {
   for line in lines { expect supervise(edit state, line) == "OK" }
   state
 }
+
+// The names of the blocks in a worker's territory, or in the pool.
+pub fn blocks_of(state: State, owner: Str) -> Text {
+  var names = List<Text>()
+  for line in view(state, "sue") {
+    words = line.words().list()
+    if words[0] == "block" and words[2] == owner { names.push(words[1]) }
+  }
+
+  names.join(",")
+}

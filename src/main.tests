@@ -1,5 +1,8 @@
 // These tests run the real main on a simulated network, disk and clock.
+import tasks
 import server/scenarios { checkpoint, power_loss, send_sigterm, set_disk_fault, start, write_bytes }
+
+import ./helpers { sample_lines }
 
 with scenarios
 
@@ -43,6 +46,21 @@ fn hire(name: Str) -> Text {
   token
 }
 
+// Sets up the sample map and its three workers, and makes a first move.
+fn set_up(move: Str) {
+  expect send("sue", sample_lines.join("\n")).lines() == sample_lines.map(_ => "OK")
+  for name in ["ann", "bo", "cy"] { _ = hire(name) }
+  expect send("sue", move) == "OK"
+}
+
+// Sends each request on its connection at the same time, and returns the replies in that order.
+fn send_at_once(requests: [(Str, Str)]) -> List<Text> {
+  simulate(
+    only: [],
+    () => tasks.map(requests, ((connection, request)) => send(connection, request)),
+  )
+}
+
 // ## Signing in
 
 test "nothing runs without a valid token" {
@@ -71,6 +89,24 @@ test "a new token shuts out the old one, even on an open connection" {
     expect_last_reply("lost phone", "AUTH {old_token}", "ERR token")
     expect send("new phone", "AUTH {new_token}") == "OK worker ann"
     expect send("sue", "TOKEN bo") == "ERR no_worker bo"
+  })
+}
+
+// ## Acting at the same time
+
+test "when two supervisors give away the same block, only one succeeds" {
+  with_server(() => {
+    set_up("MOVE pool ann a1 pool bo a3")
+    replies = send_at_once([("sue", "MOVE pool ann a2"), ("sam", "MOVE pool bo a2")])
+    expect replies.sorted() == ["ERR stale a2", "OK"]
+  })
+}
+
+test "two moves that are each safe can't split a territory between them" {
+  with_server(() => {
+    set_up("MOVE pool ann a1,a2,b1,b2")
+    replies = send_at_once([("sue", "MOVE ann bo a2"), ("sam", "MOVE ann cy b1")])
+    expect replies.sorted() == ["ERR split ann", "OK"]
   })
 }
 
@@ -115,6 +151,15 @@ test "a command that can't be saved has no effect" {
     expect send("sue", "HIRE ann") == "ERR unavailable"
     set_disk_fault(:ok)
     _ = hire("ann")
+  })
+}
+
+test "a move that's refused partway changes nothing" {
+  with_server(() => {
+    set_up("MOVE pool ann a1,a2,a3")
+    before = send("sue", "SHOW")
+    expect send("sue", "MOVE pool bo b2 ann bo a2") == "ERR split ann"
+    expect send("sue", "SHOW") == before
   })
 }
 

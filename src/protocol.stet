@@ -2,7 +2,8 @@
 import ./addresses
 import ./block { TravelCost }
 import ./commands { Command }
-import ./names { BlockName, WorkerName }
+import ./district { Transfer }
+import ./names { BlockName, pool_label, WorkerName }
 import ./rejection { Rejection }
 
 // `hire` and `replace_token` become commands once the server has made a token for them.
@@ -16,7 +17,8 @@ pub fn parse_sign_in(line: [u8]) -> Text? {
 
 pub fn parse(line: [u8]) -> Request {
   text = line.utf8() else fail Rejection(:unknown)
-  match text.words().list()[..] {
+  words = text.words().list()
+  match words[..] {
     ["SHOW"] => :show
     ["HIRE", worker] => :hire(parse_worker(worker))
     ["TOKEN", worker] => :replace_token(parse_worker(worker))
@@ -29,12 +31,25 @@ pub fn parse(line: [u8]) -> Request {
       )
     )
     ["REMOVE", block] => :command(:remove_block(parse_block(block)))
+    ["MOVE", _, ..] => :command(:move(words[1..].chunks(3).map(parse_transfer)))
     [word, ..] if is_command(word) => fail Rejection(:usage)
     else => fail Rejection(:unknown)
   }
 }
 
-fn is_command(word: Str) -> Bool { word is "SHOW" | "HIRE" | "TOKEN" | "BLOCK" | "REMOVE" }
+fn is_command(word: Str) -> Bool {
+  word is "SHOW" | "HIRE" | "TOKEN" | "BLOCK" | "REMOVE" | "MOVE"
+}
+
+fn parse_transfer(words: [Str]) -> Transfer {
+  [from, to, blocks] = words else fail Rejection(:usage)
+  if from == to { fail Rejection(:usage, "territory") }
+  Transfer { from: parse_owner(from), to: parse_owner(to), blocks: parse_blocks(blocks) }
+}
+
+fn parse_owner(word: Str) -> WorkerName? {
+  if word == pool_label { none } else { parse_worker(word) }
+}
 
 fn parse_worker(word: Str) -> WorkerName {
   WorkerName.of(word) else fail Rejection(:usage, "worker")

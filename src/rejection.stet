@@ -12,6 +12,8 @@ pub type Reason =
   | twice      // The command names the block twice.
   | crowded    // The block would have too many neighbors.
   | in_use     // The block can't be removed, because it's someone's.
+  | stale      // The command was based on something that has since changed.
+  | split      // The move would leave the worker's territory in pieces.
 
 // `subject` is the block, the worker or the limit that's in the way.
 pub data Rejection { reason: Reason, subject: Text }
