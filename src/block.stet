@@ -8,11 +8,15 @@ pub type TravelCost = Int where 0 <= it <= 1_000_000
 
 // `owner` is the worker whose territory the block is in, or none for the pool. Nothing else records
 // that, so a block can't be in two places, or in none.
+//
+// `holder` is the worker that the block is active for, who alone may visit it. After a move that's
+// still the old worker, until they hand it over.
 pub type Block {
   pub readonly travel: TravelCost,
   pub readonly unvisited: Addresses,
   pub readonly owner: WorkerName? = none,
-}
+  pub readonly holder: WorkerName? = none,
+} where holder is not none or owner is none
 
 pub Block is store.Row
 
@@ -20,4 +24,13 @@ pub fn Block.new(travel: TravelCost, take unvisited: Addresses) -> Block {
   Block { travel, unvisited }
 }
 
-pub fn Block.assign(edit self, owner: WorkerName?) { @owner = owner }
+// Whether the block has been moved, and its old worker has yet to let go of it.
+pub fn Block.awaits_release(self) -> Bool { @holder != @owner }
+
+// A block that nobody holds is active for its new owner at once.
+pub fn Block.assign(edit self, owner: WorkerName?) {
+  if @holder is none { @holder = owner }
+  @owner = owner
+}
+
+pub fn Block.hand_over(edit self) { @holder = @owner }

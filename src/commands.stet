@@ -9,17 +9,31 @@ import ./names { BlockName, WorkerName }
 import ./rejection { Rejection }
 import ./state { State }
 
-pub type Command =
+pub type Command = by_supervisor(SupervisorCommand) | by_worker(WorkerCommand)
+
+pub type SupervisorCommand =
   | hire(WorkerName, TokenHash)
   | replace_token(WorkerName, TokenHash)
   | add_block(name: BlockName, travel: TravelCost, unvisited: Addresses, neighbors: List<BlockName>)
   | remove_block(BlockName)
   | move(List<Transfer>)
+  | override(old_worker: WorkerName, blocks: List<BlockName>)
+  | override_all(old_worker: WorkerName)
+
+pub type WorkerCommand = release(List<BlockName>)
 
 pub fn run(edit state: State, caller: Caller, command: Command) {
   caller.check_token(state.crew)
-  if caller is not :supervisor(_) { fail Rejection(:forbidden) }
+  match (caller, command) {
+    (:supervisor(_), :by_supervisor(action)) => run_for_supervisor(edit state, action)
+    (:worker(worker, _), :by_worker(action)) => run_for_worker(edit state, worker, action)
+    else => fail Rejection(:forbidden)
+  }
 
+  state.revision += 1
+}
+
+fn run_for_supervisor(edit state: State, command: SupervisorCommand) {
   match command {
     :hire(worker, token_hash) => state.crew.hire(worker, token_hash)
     :replace_token(worker, token_hash) => state.crew.replace_token(worker, token_hash)
@@ -27,15 +41,26 @@ pub fn run(edit state: State, caller: Caller, command: Command) {
       state.district.add_block(name, travel, unvisited, neighbors)
     :remove_block(name) => state.district.remove_block(name)
     :move(transfers) => move(edit state, transfers)
+    :override(worker, blocks) => hand_over(edit state, worker, blocks)
+    :override_all(worker) => hand_over(edit state, worker, state.district.awaiting_release(worker))
   }
+}
 
-  state.revision += 1
+fn run_for_worker(edit state: State, worker: WorkerName, command: WorkerCommand) {
+  match command {
+    :release(blocks) => hand_over(edit state, worker, blocks)
+  }
 }
 
 fn move(edit state: State, transfers: [Transfer]) {
   for transfer in transfers {
-    if transfer.to is some(worker) { state.crew.check_can_take_blocks(worker) }
+    if transfer.to is some(worker) { state.crew.check_exists(worker) }
   }
 
   state.district.move(transfers)
+}
+
+fn hand_over(edit state: State, worker: WorkerName, blocks: [BlockName]) {
+  state.crew.check_exists(worker)
+  for name in blocks { state.district.hand_over(worker, name) }
 }

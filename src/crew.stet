@@ -41,6 +41,6 @@ pub fn Crew.owner_of_token(self, token_hash: TokenHash) -> WorkerName? {
   name
 }
 
-pub fn Crew.check_can_take_blocks(self, name: WorkerName) {
+pub fn Crew.check_exists(self, name: WorkerName) {
   if not @workers.has(name) { fail Rejection(:no_worker, name) }
 }

@@ -12,11 +12,12 @@ const max_neighbors = 256
 // Blocks that go from one territory to another. None stands for the pool.
 pub data Transfer { from: WorkerName?, to: WorkerName?, blocks: List<BlockName> }
 
-pub data BlockIndexes { owner: store.Index<WorkerName> }
+pub data BlockIndexes { owner: store.Index<WorkerName>, holder: store.Index<WorkerName> }
 
 pub BlockIndexes is store.Indexes<BlockName, Block> {
   fn add_keys(edit self, _name: BlockName, block: Block) {
     if block.owner is some(owner) { @owner.add(owner) }
+    if block.holder is some(holder) { @holder.add(holder) }
   }
 }
 
@@ -74,9 +75,9 @@ pub fn District.add_block(
   @blocks.insert(name, Block(travel, unvisited))
 }
 
-// Only a block in the pool can be removed, so this never splits a territory.
+// A block that nobody holds is in the pool, so removing it never splits a territory.
 pub fn District.remove_block(edit self, name: BlockName) {
-  if @block(name).owner is not none { fail Rejection(:in_use, name) }
+  if @block(name).holder is not none { fail Rejection(:in_use, name) }
 
   for neighbor in @neighbors(name) {
     @borders.put(neighbor, @neighbors(neighbor).filter(other => other != name))
@@ -108,4 +109,25 @@ pub fn District.move(edit self, transfers: [Transfer]) {
   for worker in affected {
     if not connectivity.is_connected(@shape(worker)) { fail Rejection(:split, worker) }
   }
+}
+
+// ## Handing blocks over
+
+// Ends a worker's hold on a block that was moved away from them.
+pub fn District.hand_over(edit self, worker: WorkerName, name: BlockName) {
+  var block = @block(name)
+  if block.holder != worker { fail Rejection(:not_held, name) }
+  if not block.awaits_release() { fail Rejection(:not_moved, name) }
+  block.hand_over()
+  @blocks.put(name, block)
+}
+
+// The blocks that a worker holds outside their own territory.
+pub fn District.awaiting_release(self, worker: WorkerName) -> List<BlockName> {
+  var names = List<BlockName>()
+  for row in @blocks.all_with_key(it => it.holder, worker) {
+    if row.value().awaits_release() { names.push(row.key()) }
+  }
+
+  names
 }

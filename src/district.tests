@@ -1,11 +1,12 @@
 import ./helpers { blocks_of, line_about, sample, send_as, supervise, view }
+import ./state { State }
 
 // ## Drawing the map
 
 test "a new block is in the pool, and its borders run both ways" {
   state = sample(["BLOCK a0 7 1-4,9 b1,a1"])
-  expect line_about(state, "block a0") == "pool 7 1-4,9 a1,b1"
-  expect line_about(state, "block a1") == "pool 2 1-3 a0,a2,b1"
+  expect line_about(state, "block a0") == "pool - 7 1-4,9 a1,b1"
+  expect line_about(state, "block a1") == "pool - 2 1-3 a0,a2,b1"
 }
 
 test "a block needs a new name, and neighbors that are on the map" {
@@ -34,7 +35,7 @@ test "a block can't have more than 256 neighbors" {
 test "removing a block removes its borders" {
   var state = sample(["REMOVE a2"])
   expect line_about(state, "block a2") is none
-  expect line_about(state, "block a1") == "pool 2 1-3 b1"
+  expect line_about(state, "block a1") == "pool - 2 1-3 b1"
   expect supervise(edit state, "REMOVE a2") == "ERR no_block a2"
 }
 
@@ -44,9 +45,10 @@ test "a worker can't draw the map, or see the pool's blocks" {
   expect not view(state, "ann").any(line => line.starts_with("block"))
 }
 
-test "a block in a territory can't be removed" {
-  var state = sample(["MOVE pool ann a1"])
+test "a block that a worker owns or still holds can't be removed" {
+  var state = sample(["MOVE pool ann a1,a2", "MOVE ann pool a2"])
   expect supervise(edit state, "REMOVE a1") == "ERR in_use a1"
+  expect supervise(edit state, "REMOVE a2") == "ERR in_use a2"
 }
 
 // ## Moving blocks
@@ -86,4 +88,51 @@ test "a move that makes no sense is refused" {
   expect supervise(edit state, "MOVE pool pool a1") == "ERR usage territory"
   expect supervise(edit state, each("MOVE", "MOVE pool ann", "MOVE pool ann a1 bo")) == "ERR usage"
   expect send_as(edit state, "ann", "MOVE pool ann a1") == "ERR forbidden"
+}
+
+// ## Handing blocks over
+
+fn owner_and_holder(state: State, name: Str) -> Text {
+  line = line_about(state, "block {name}") else panic("there's no {name}")
+  line.words().list()[..2].join(" ")
+}
+
+test "a block from the pool is active at once" {
+  expect owner_and_holder(sample(["MOVE pool ann a1"]), "a1") == "ann ann"
+}
+
+test "a moved block stays with its old worker until they release it or a supervisor overrides" {
+  var state = sample(["MOVE pool ann a1,a2", "MOVE ann bo a2"])
+  expect owner_and_holder(state, "a2") == "bo ann"
+  (sender, line) =
+    each(("ann", "RELEASE a2"), ("sue", "OVERRIDE ann a2"), ("sue", "OVERRIDE ann *"))
+  expect send_as(edit state, sender, line) == "OK"
+  expect owner_and_holder(state, "a2") == "bo bo" and owner_and_holder(state, "a1") == "ann ann"
+}
+
+test "passing a block through the pool or another territory doesn't skip the release" {
+  stop = each("pool", "cy")
+  var state = sample(["MOVE pool ann a1", "MOVE ann {stop} a1", "MOVE {stop} bo a1"])
+  expect owner_and_holder(state, "a1") == "bo ann"
+  expect send_as(edit state, "ann", "RELEASE a1") == "OK"
+  expect owner_and_holder(state, "a1") == "bo bo"
+}
+
+test "moving a block back cancels its handover" {
+  var state = sample(["MOVE pool ann a1", "MOVE ann bo a1", "MOVE bo ann a1"])
+  expect send_as(edit state, "ann", "RELEASE a1") == "ERR not_moved a1"
+  expect owner_and_holder(state, "a1") == "ann ann"
+}
+
+test "nobody else can release a block" {
+  var state = sample(["MOVE pool ann a1", "MOVE ann bo a1"])
+  expect send_as(edit state, each("bo", "cy"), "RELEASE a1") == "ERR not_held a1"
+  expect send_as(edit state, "bo", "OVERRIDE ann a1") == "ERR forbidden"
+  expect supervise(edit state, "RELEASE a1") == "ERR forbidden"
+  expect supervise(edit state, "OVERRIDE zed *") == "ERR no_worker zed"
+}
+
+test "a late override doesn't take a block from its next worker" {
+  var state = sample(["MOVE pool ann a1", "MOVE ann bo a1", "OVERRIDE ann a1", "MOVE bo cy a1"])
+  expect supervise(edit state, "OVERRIDE ann a1") == "ERR not_held a1"
 }

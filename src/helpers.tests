@@ -18,7 +18,7 @@ pub fn send_as(edit state: State, sender: Str, line: Str) -> Text {
   {
     command: commands.Command = match protocol.parse(line) {
       :command(parsed) => parsed
-      :hire(worker) => :hire(worker, hash_token(worker))
+      :hire(worker) => :by_supervisor(:hire(worker, hash_token(worker)))
       else => panic("{line} needs a server")
     }
 

@@ -110,6 +110,16 @@ test "two moves that are each safe can't split a territory between them" {
   })
 }
 
+test "when a release and an override cross, the block is handed over once" {
+  with_server(() => {
+    set_up("MOVE pool ann a1")
+    expect send("sue", "MOVE ann bo a1") == "OK"
+    replies = send_at_once([("ann", "RELEASE a1"), ("sam", "OVERRIDE ann a1")])
+    expect replies.sorted() == ["ERR not_held a1", "OK"]
+    expect send("bo", "SHOW").contains("block a1 bo bo ")
+  })
+}
+
 // ## Mirrors
 
 test "a supervisor sees the blocks that another has added" {
@@ -117,8 +127,8 @@ test "a supervisor sees the blocks that another has added" {
     for line in ["BLOCK a1 5 1-9 -", "BLOCK a2 0 - a1"] { expect send("sue", line) == "OK" }
     expect send("sam", "SHOW") == """
       reset
-      block a1 pool 5 1-9 a2
-      block a2 pool 0 - a1
+      block a1 pool - 5 1-9 a2
+      block a2 pool - 0 - a1
       sync 2
       OK
       """

@@ -18,14 +18,15 @@ pub fn snapshot<E>(state: State, viewer: Caller, emit: fn(Str) fails E) {
 fn may_see(viewer: Caller, block: Block) -> Bool {
   match viewer {
     :supervisor(_) => true
-    :worker(name, _) => block.owner == name
+    :worker(name, _) => block.owner == name or block.holder == name
   }
 }
 
 fn block_line(state: State, name: BlockName, block: Block) -> Text {
   neighbors = list_text(state.district.neighbors(name))
   owner: Text = block.owner else pool_label
-  "block {name} {owner} {block.travel} {block.unvisited.text()} {neighbors}"
+  holder: Text = block.holder else "-"
+  "block {name} {owner} {holder} {block.travel} {block.unvisited.text()} {neighbors}"
 }
 
 fn list_text(blocks: [BlockName]) -> Text {

@@ -1,7 +1,7 @@
 // Parses a line into a request. README.md lists the commands.
 import ./addresses
 import ./block { TravelCost }
-import ./commands { Command }
+import ./commands { Command, SupervisorCommand, WorkerCommand }
 import ./district { Transfer }
 import ./names { BlockName, pool_label, WorkerName }
 import ./rejection { Rejection }
@@ -22,7 +22,7 @@ pub fn parse(line: [u8]) -> Request {
     ["SHOW"] => :show
     ["HIRE", worker] => :hire(parse_worker(worker))
     ["TOKEN", worker] => :replace_token(parse_worker(worker))
-    ["BLOCK", block, travel, unvisited, neighbors] => :command(
+    ["BLOCK", block, travel, unvisited, neighbors] => for_supervisor(
       :add_block(
         parse_block(block),
         parse_travel(travel),
@@ -30,15 +30,23 @@ pub fn parse(line: [u8]) -> Request {
         if neighbors == "-" { [] } else { parse_blocks(neighbors) },
       )
     )
-    ["REMOVE", block] => :command(:remove_block(parse_block(block)))
-    ["MOVE", _, ..] => :command(:move(words[1..].chunks(3).map(parse_transfer)))
+    ["REMOVE", block] => for_supervisor(:remove_block(parse_block(block)))
+    ["MOVE", _, ..] => for_supervisor(:move(words[1..].chunks(3).map(parse_transfer)))
+    ["OVERRIDE", worker, "*"] => for_supervisor(:override_all(parse_worker(worker)))
+    ["OVERRIDE", worker, blocks] =>
+      for_supervisor(:override(parse_worker(worker), parse_blocks(blocks)))
+    ["RELEASE", blocks] => for_worker(:release(parse_blocks(blocks)))
     [word, ..] if is_command(word) => fail Rejection(:usage)
     else => fail Rejection(:unknown)
   }
 }
 
+fn for_supervisor(take command: SupervisorCommand) -> Request { :command(:by_supervisor(command)) }
+
+fn for_worker(take command: WorkerCommand) -> Request { :command(:by_worker(command)) }
+
 fn is_command(word: Str) -> Bool {
-  word is "SHOW" | "HIRE" | "TOKEN" | "BLOCK" | "REMOVE" | "MOVE"
+  word is "SHOW" | "HIRE" | "TOKEN" | "BLOCK" | "REMOVE" | "MOVE" | "OVERRIDE" | "RELEASE"
 }
 
 fn parse_transfer(words: [Str]) -> Transfer {

@@ -14,6 +14,8 @@ pub type Reason =
   | in_use     // The block can't be removed, because it's someone's.
   | stale      // The command was based on something that has since changed.
   | split      // The move would leave the worker's territory in pieces.
+  | not_held   // The worker isn't the one that the block is active for.
+  | not_moved  // The block is still in the worker's territory, so there's nothing to hand over.
 
 // `subject` is the block, the worker or the limit that's in the way.
 pub data Rejection { reason: Reason, subject: Text }

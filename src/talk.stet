@@ -88,12 +88,12 @@ fn respond(edit connection: listener.Connection, caller: Caller, line: [u8]) -> 
     }
     :hire(worker) => {
       token = access.new_token()
-      save(caller, :hire(worker, access.hash_token(token)))
+      save(caller, :by_supervisor(:hire(worker, access.hash_token(token))))
       "OK {token}"
     }
     :replace_token(worker) => {
       token = access.new_token()
-      save(caller, :replace_token(worker, access.hash_token(token)))
+      save(caller, :by_supervisor(:replace_token(worker, access.hash_token(token))))
       "OK {token}"
     }
   }
