@@ -1,7 +1,8 @@
 // One block of the map: the work that's left there, and whose it is.
 import server/store
-import ./addresses { Addresses }
+import ./addresses { Address, Addresses }
 import ./names { WorkerName }
+import ./workload { Workload }
 
 // The effort of getting to a block and around it, counted in visits.
 pub type TravelCost = Int where 0 <= it <= 1_000_000
@@ -23,6 +24,15 @@ pub Block is store.Row
 pub fn Block.new(travel: TravelCost, take unvisited: Addresses) -> Block {
   Block { travel, unvisited }
 }
+
+// Nobody has to travel to a block that's finished.
+pub fn Block.workload(self) -> Workload {
+  addresses = @unvisited.count()
+  Workload { blocks: 1, addresses, travel: if addresses > 0 { @travel } else { 0 } }
+}
+
+// Returns false, and changes nothing, unless the address was unvisited.
+pub fn Block.visit(edit self, address: Address) -> Bool { @unvisited.remove(address) }
 
 // Whether the block has been moved, and its old worker has yet to let go of it.
 pub fn Block.awaits_release(self) -> Bool { @holder != @owner }

@@ -1,7 +1,7 @@
 // The commands that write. Each one edits a draft of the State, which is discarded if the command
 // is refused, so a command doesn't have to undo its earlier edits.
 import ./access { Caller }
-import ./addresses { Addresses }
+import ./addresses { Address, Addresses }
 import ./block { TravelCost }
 import ./crew { TokenHash }
 import ./district { Transfer }
@@ -20,7 +20,7 @@ pub type SupervisorCommand =
   | override(old_worker: WorkerName, blocks: List<BlockName>)
   | override_all(old_worker: WorkerName)
 
-pub type WorkerCommand = release(List<BlockName>)
+pub type WorkerCommand = release(List<BlockName>) | visit(BlockName, Address)
 
 pub fn run(edit state: State, caller: Caller, command: Command) {
   caller.check_token(state.crew)
@@ -49,6 +49,7 @@ fn run_for_supervisor(edit state: State, command: SupervisorCommand) {
 fn run_for_worker(edit state: State, worker: WorkerName, command: WorkerCommand) {
   match command {
     :release(blocks) => hand_over(edit state, worker, blocks)
+    :visit(name, address) => state.district.visit(worker, name, address)
   }
 }
 

@@ -8,17 +8,18 @@ const max_workers = 5_000
 // A token's SHA-256 hash. The token itself is never saved.
 pub type TokenHash = [u8; 32]
 
-data Worker { token_hash: TokenHash }
-data WorkerIndexes { token_hash: store.Index<TokenHash> }
+pub data Worker { token_hash: TokenHash }
+pub data WorkerIndexes { token_hash: store.Index<TokenHash> }
 
-WorkerIndexes is store.Indexes<WorkerName, Worker> {
+pub WorkerIndexes is store.Indexes<WorkerName, Worker> {
   fn add_keys(edit self, _name: WorkerName, worker: Worker) {
     @token_hash.add_unique(worker.token_hash)
   }
 }
 
 pub type Crew {
-  workers: store.Table<WorkerName, Worker, store.InMemory, WorkerIndexes> = store.Table(),
+  pub readonly workers: store.Table<WorkerName, Worker, store.InMemory, WorkerIndexes> =
+    store.Table(),
 }
 
 pub Crew is store.Tables

@@ -1,10 +1,11 @@
-// The map: its blocks, and the borders between them. Only this module can edit those tables.
+// The map: its blocks, their borders and the workloads. Only this module can edit those tables.
 import server/store
-import ./addresses { Addresses }
+import ./addresses { Address, Addresses }
 import ./block { Block, TravelCost }
 import ./connectivity { Shape }
-import ./names { BlockName, WorkerName }
+import ./names { BlockName, territory_label, WorkerName }
 import ./rejection { Rejection }
+import ./workload { Workload }
 
 const max_blocks = 50_000
 const max_neighbors = 256
@@ -25,6 +26,8 @@ pub type District {
   pub readonly blocks: store.Table<BlockName, Block, store.InMemory, BlockIndexes> = store.Table(),
   // Each block's neighbors, in order. A border is listed on both of its sides.
   pub readonly borders: store.Table<BlockName, List<BlockName>> = store.Table(),
+  // A running total for the pool and for each territory that has blocks, by its label.
+  pub readonly workloads: store.Table<Text, Workload> = store.Table(),
 }
 
 pub District is store.Tables
@@ -47,6 +50,26 @@ fn District.shape(self, worker: WorkerName) -> Shape {
   var shape = Shape()
   for name in @territory(worker) { shape[name] = @neighbors(name) }
   shape
+}
+
+pub fn District.workload(self, owner: WorkerName?) -> Workload {
+  @workloads.get(territory_label(owner)) else Workload {}
+}
+
+// Adds, replaces or removes a block. Every edit of one goes through here, to keep the totals right.
+fn District.set_block(edit self, name: BlockName, take new_block: Block?) {
+  if @blocks.get(name) is some(block) {
+    @set_workload(block.owner, @workload(block.owner).minus(block.workload()))
+  }
+
+  block = new_block else return @blocks.remove(name)
+  @set_workload(block.owner, @workload(block.owner).plus(block.workload()))
+  @blocks.put(name, block)
+}
+
+fn District.set_workload(edit self, owner: WorkerName?, workload: Workload) {
+  label = territory_label(owner)
+  if workload == Workload {} { @workloads.remove(label) } else { @workloads.put(label, workload) }
 }
 
 // ## Drawing the map
@@ -72,7 +95,7 @@ pub fn District.add_block(
   }
 
   @borders.insert(name, neighbors.sorted())
-  @blocks.insert(name, Block(travel, unvisited))
+  @set_block(name, Block(travel, unvisited))
 }
 
 // A block that nobody holds is in the pool, so removing it never splits a territory.
@@ -84,7 +107,7 @@ pub fn District.remove_block(edit self, name: BlockName) {
   }
 
   @borders.remove(name)
-  @blocks.remove(name)
+  @set_block(name, none)
 }
 
 // ## Moving blocks
@@ -99,7 +122,7 @@ pub fn District.move(edit self, transfers: [Transfer]) {
       var block = @block(name)
       if block.owner != transfer.from { fail Rejection(:stale, name) }
       block.assign(transfer.to)
-      @blocks.put(name, block)
+      @set_block(name, block)
     }
 
     if transfer.from is some(worker) { affected.add(worker) }
@@ -119,7 +142,7 @@ pub fn District.hand_over(edit self, worker: WorkerName, name: BlockName) {
   if block.holder != worker { fail Rejection(:not_held, name) }
   if not block.awaits_release() { fail Rejection(:not_moved, name) }
   block.hand_over()
-  @blocks.put(name, block)
+  @set_block(name, block)
 }
 
 // The blocks that a worker holds outside their own territory.
@@ -130,4 +153,13 @@ pub fn District.awaiting_release(self, worker: WorkerName) -> List<BlockName> {
   }
 
   names
+}
+
+// ## Visits
+
+pub fn District.visit(edit self, worker: WorkerName, name: BlockName, address: Address) {
+  var block = @block(name)
+  if block.holder != worker { fail Rejection(:not_held, name) }
+  if not block.visit(address) { fail Rejection(:not_due, name) }
+  @set_block(name, block)
 }

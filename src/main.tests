@@ -120,6 +120,14 @@ test "when a release and an override cross, the block is handed over once" {
   })
 }
 
+test "a visit that crosses a move is counted once, in the territory that gets the block" {
+  with_server(() => {
+    set_up("MOVE pool ann a1")
+    expect send_at_once([("ann", "VISIT a1 2"), ("sam", "MOVE ann bo a1")]) == ["OK", "OK"]
+    expect send("cy", "SHOW").contains("territory ann 0 0 0 0\nterritory bo 1 2 2 4\n")
+  })
+}
+
 // ## Mirrors
 
 test "a supervisor sees the blocks that another has added" {
@@ -127,6 +135,7 @@ test "a supervisor sees the blocks that another has added" {
     for line in ["BLOCK a1 5 1-9 -", "BLOCK a2 0 - a1"] { expect send("sue", line) == "OK" }
     expect send("sam", "SHOW") == """
       reset
+      territory pool 2 9 5 14
       block a1 pool - 5 1-9 a2
       block a2 pool - 0 - a1
       sync 2

@@ -8,6 +8,9 @@ pub const pool_label = "pool"
 pub type BlockName = Text where is_name(it)
 pub type WorkerName = Text where is_name(it) and it != pool_label
 
+// The name of a worker's territory, or of the pool.
+pub fn territory_label(owner: WorkerName?) -> Text { owner else pool_label }
+
 // A name can't begin with a dash, because the protocol writes "-" for nobody and for an empty list.
 fn is_name(text: Str) -> Bool {
   1 <= text.size <= max_name_size

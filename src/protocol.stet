@@ -36,6 +36,12 @@ pub fn parse(line: [u8]) -> Request {
     ["OVERRIDE", worker, blocks] =>
       for_supervisor(:override(parse_worker(worker), parse_blocks(blocks)))
     ["RELEASE", blocks] => for_worker(:release(parse_blocks(blocks)))
+    ["VISIT", block, address] => for_worker(
+      :visit(
+        parse_block(block),
+        addresses.parse_address(address) else fail Rejection(:usage, "address"),
+      )
+    )
     [word, ..] if is_command(word) => fail Rejection(:usage)
     else => fail Rejection(:unknown)
   }
@@ -46,7 +52,7 @@ fn for_supervisor(take command: SupervisorCommand) -> Request { :command(:by_sup
 fn for_worker(take command: WorkerCommand) -> Request { :command(:by_worker(command)) }
 
 fn is_command(word: Str) -> Bool {
-  word is "SHOW" | "HIRE" | "TOKEN" | "BLOCK" | "REMOVE" | "MOVE" | "OVERRIDE" | "RELEASE"
+  word is "SHOW" | "HIRE" | "TOKEN" | "BLOCK" | "REMOVE" | "MOVE" | "OVERRIDE" | "RELEASE" | "VISIT"
 }
 
 fn parse_transfer(words: [Str]) -> Transfer {

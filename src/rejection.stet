@@ -16,6 +16,7 @@ pub type Reason =
   | split      // The move would leave the worker's territory in pieces.
   | not_held   // The worker isn't the one that the block is active for.
   | not_moved  // The block is still in the worker's territory, so there's nothing to hand over.
+  | not_due    // The address isn't among the block's unvisited ones.
 
 // `subject` is the block, the worker or the limit that's in the way.
 pub data Rejection { reason: Reason, subject: Text }
