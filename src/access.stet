@@ -32,8 +32,13 @@ pub fn identify(
   }
 }
 
-pub fn Caller.check_token(self, crew: Crew) {
-  if self is :worker(name, token_hash) and crew.owner_of_token(token_hash) != name {
-    fail Rejection(:token)
+pub fn Caller.has_valid_token(self, crew: Crew) -> Bool {
+  match self {
+    :supervisor(_) => true
+    :worker(name, token_hash) => crew.owner_of_token(token_hash) == name
   }
+}
+
+pub fn Caller.check_token(self, crew: Crew) {
+  if not @has_valid_token(crew) { fail Rejection(:token) }
 }

@@ -1,9 +1,8 @@
 // The workers, and the tokens that they sign in with.
 import server/store
+import ./limits { max_key_size, mirror_history, max_workers }
 import ./names { WorkerName }
 import ./rejection { Rejection }
-
-const max_workers = 5_000
 
 // A token's SHA-256 hash. The token itself is never saved.
 pub type TokenHash = [u8; 32]
@@ -19,7 +18,7 @@ pub WorkerIndexes is store.Indexes<WorkerName, Worker> {
 
 pub type Crew {
   pub readonly workers: store.Table<WorkerName, Worker, store.InMemory, WorkerIndexes> =
-    store.Table(),
+    store.Table(max_key_bytes: max_key_size, max_history: mirror_history),
 }
 
 pub Crew is store.Tables

@@ -3,12 +3,10 @@ import server/store
 import ./addresses { Address, Addresses }
 import ./block { Block, TravelCost }
 import ./connectivity { Shape }
+import ./limits { max_key_size, mirror_history, max_blocks, max_neighbors }
 import ./names { BlockName, territory_label, WorkerName }
 import ./rejection { Rejection }
 import ./workload { Workload }
-
-const max_blocks = 50_000
-const max_neighbors = 256
 
 // Blocks that go from one territory to another. None stands for the pool.
 pub data Transfer { from: WorkerName?, to: WorkerName?, blocks: List<BlockName> }
@@ -23,11 +21,14 @@ pub BlockIndexes is store.Indexes<BlockName, Block> {
 }
 
 pub type District {
-  pub readonly blocks: store.Table<BlockName, Block, store.InMemory, BlockIndexes> = store.Table(),
+  pub readonly blocks: store.Table<BlockName, Block, store.InMemory, BlockIndexes> =
+    store.Table(max_key_bytes: max_key_size, max_history: mirror_history),
   // Each block's neighbors, in order. A border is listed on both of its sides.
-  pub readonly borders: store.Table<BlockName, List<BlockName>> = store.Table(),
+  pub readonly borders: store.Table<BlockName, List<BlockName>> =
+    store.Table(max_key_bytes: max_key_size, max_history: mirror_history),
   // A running total for the pool and for each territory that has blocks, by its label.
-  pub readonly workloads: store.Table<Text, Workload> = store.Table(),
+  pub readonly workloads: store.Table<Text, Workload> =
+    store.Table(max_key_bytes: max_key_size, max_history: mirror_history),
 }
 
 pub District is store.Tables

@@ -1,6 +1,8 @@
 // These tests run the real main on a simulated network, disk and clock.
 import tasks
-import server/scenarios { checkpoint, power_loss, send_sigterm, set_disk_fault, start, write_bytes }
+import server/scenarios {
+  checkpoint, power_loss, send_sigterm, set_disk_fault, start, wait, write_bytes,
+}
 
 import ./helpers { sample_lines }
 
@@ -30,6 +32,12 @@ fn sign_in_supervisor(connection: Str, name: Str = "sue") {
 fn send(connection: Str, request: Str) -> Text {
   write_bytes(connection, "{request}\n", 10s).bytes().utf8_lossy().trim_end()
 }
+
+fn receive(connection: Str) -> Text {
+  write_bytes(connection, "", 1s).bytes().utf8_lossy().trim_end()
+}
+
+fn watch(connection: Str) { expect send(connection, "WATCH").ends_with("\nOK") }
 
 fn expect_last_reply(connection: Str, request: Str, expected: Str) {
   reply = write_bytes(connection, "{request}\n", 10s)
@@ -141,6 +149,47 @@ test "a supervisor sees the blocks that another has added" {
       sync 2
       OK
       """
+  })
+}
+
+test "a supervisor's mirror is sent what changes" {
+  with_server(() => {
+    expect send("sam", "WATCH") == "reset\nterritory pool 0 0 0 0\nsync 0\nOK"
+    expect send("sue", "BLOCK a1 5 1-9 -") == "OK"
+    expect receive("sam") == "territory pool 1 9 5 14\nblock a1 pool - 5 1-9 -\nsync 1"
+    expect send("sam", "REMOVE a1") == "territory pool 0 0 0 0\ndrop block a1\nsync 2\nOK"
+    _ = hire("ann")
+    expect receive("sam") == "territory ann 0 0 0 0\nsync 3"
+    expect send("sam", "SHOW") == send("sue", "SHOW")
+  })
+}
+
+test "workers see their own blocks through a handover, and only the workloads of the others" {
+  with_server(() => {
+    set_up("MOVE pool ann a1,a2")
+    for name in ["ann", "bo", "cy"] { watch(name) }
+
+    expect send("sue", "MOVE ann bo a2") == "OK"
+    workloads = "territory ann 1 3 2 5\nterritory bo 1 3 2 5"
+    expect receive("ann") == "{workloads}\nblock a2 bo ann 2 1-3 a1,a3,b2\nsync 14"
+    expect receive("bo") == "{workloads}\nblock a2 bo ann 2 1-3 a1,a3,b2\nsync 14"
+    expect receive("cy") == "{workloads}\nsync 14"
+
+    expect send("ann", "RELEASE a2").ends_with("drop block a2\nsync 15\nOK")
+    expect receive("bo").ends_with("block a2 bo bo 2 1-3 a1,a3,b2\nsync 15")
+    expect not receive("cy").contains("block")
+  })
+}
+
+test "a mirror may stay silent, but it ends as soon as its token is replaced" {
+  with_server(() => {
+    _ = hire("ann")
+    watch("ann")
+    wait(11m)
+    expect receive("sue") == "BYE idle"
+    sign_in_supervisor("sue again")
+    _ = token_in(send("sue again", "TOKEN ann"))
+    expect receive("ann") == "BYE token"
   })
 }
 

@@ -1,18 +1,93 @@
-// The lines that tell a client what the district looks like. README.md describes them.
+// The lines that keep a client's copy of the district up to date. README.md describes them.
+//
+// A mirror has no queue of its own. It remembers how far it has got, and is sent the current state
+// of whatever has changed since, so a slow client skips ahead and holds nobody else up.
 import ./access { Caller }
 import ./block { Block }
 import ./names { BlockName, territory_label, WorkerName }
 import ./state { State }
+
+// How far a mirror has got in each table's history of edits.
+data Position { revision: Int, blocks: Int, borders: Int, workloads: Int, workers: Int }
+
+// None in `territories` stands for the pool.
+data Changes { blocks: Set<BlockName> = Set(), territories: Set<WorkerName?> = Set() }
+
+pub type Mirror {
+  viewer: Caller,
+  position: Position? = none,  // none until the first snapshot
+
+  // The blocks in a worker's mirror, so that they aren't told when anyone else's are dropped.
+  own_blocks: Set<BlockName> = Set(),
+}
+
+pub fn Mirror.new(viewer: Caller) -> Mirror { Mirror { viewer } }
+
+pub fn Mirror.revision(self) -> Int? { @position?.revision }
+
+// Passes `emit` the lines that bring the client up to `state`, which has to come from the store.
+pub fn Mirror.catch_up<E>(edit self, state: State, emit: fn(Str) fails E) {
+  if @revision() == state.revision { return }
+
+  if @position is some(position) and changes_since(state, position) is some(changes) {
+    for owner in changes.territories { emit(territory_line(state, owner)) }
+    for name in changes.blocks {
+      if @update_block(state, name) is some(line) { emit(line) }
+    }
+
+    emit("sync {state.revision}")
+  } else {
+    snapshot(state, @viewer, emit)
+    if @viewer is :worker(_, _) { @own_blocks = Set.of(visible_blocks(state, @viewer)) }
+  }
+
+  @position = position_of(state)
+}
+
+// Returns the line about a block that has changed, or none if it's nothing to do with the viewer.
+fn Mirror.update_block(edit self, state: State, name: BlockName) -> Text? {
+  is_worker = @viewer is :worker(_, _)
+  if state.district.blocks.get(name) is some(block) and may_see(@viewer, block) {
+    if is_worker { @own_blocks.add(name) }
+    return block_line(state, name, block)
+  }
+
+  if not is_worker or @own_blocks.swap_remove(name) { "drop block {name}" } else { none }
+}
+
+fn position_of(state: State) -> Position {
+  Position {
+    revision: state.revision,
+    blocks: state.district.blocks.watch_position(),
+    borders: state.district.borders.watch_position(),
+    workloads: state.district.workloads.watch_position(),
+    workers: state.crew.workers.watch_position(),
+  }
+}
+
+// Returns none if the store no longer remembers that far back.
+fn changes_since(state: State, since: Position) -> Changes? {
+  district = state.district
+  var changes = Changes {}
+  is_complete = district.blocks.edits_since(since.blocks, (name, _) => changes.blocks.add(name))
+    and district.borders.edits_since(since.borders, (name, _) => changes.blocks.add(name))
+    and district.workloads.edits_since(
+      since.workloads,
+      (label, _) => changes.territories.add(WorkerName.of(label)),
+    )
+    and state.crew.workers.edits_since(since.workers, (name, _) => changes.territories.add(name))
+
+  if is_complete { changes } else { none }
+}
 
 // Passes each line of all that the viewer may see to `emit`.
 pub fn snapshot<E>(state: State, viewer: Caller, emit: fn(Str) fails E) {
   emit("reset")
   emit(territory_line(state, none))
   for row in state.crew.workers.all() { emit(territory_line(state, row.key())) }
-
-  for row in state.district.blocks.all() {
-    block = row.value()
-    if may_see(viewer, block) { emit(block_line(state, row.key(), block)) }
+  for name in visible_blocks(state, viewer) {
+    block = state.district.blocks.get(name) else panic("the block was just listed")
+    emit(block_line(state, name, block))
   }
 
   emit("sync {state.revision}")
@@ -22,6 +97,14 @@ fn may_see(viewer: Caller, block: Block) -> Bool {
   match viewer {
     :supervisor(_) => true
     :worker(name, _) => block.owner == name or block.holder == name
+  }
+}
+
+// The blocks that pass `may_see`, found without reading the others.
+fn visible_blocks(state: State, viewer: Caller) -> List<BlockName> {
+  match viewer {
+    :supervisor(_) => state.district.blocks.all().keys()
+    :worker(name, _) => state.district.territory(name) + state.district.awaiting_release(name)
   }
 }
 

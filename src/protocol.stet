@@ -7,7 +7,7 @@ import ./names { BlockName, pool_label, WorkerName }
 import ./rejection { Rejection }
 
 // `hire` and `replace_token` become commands once the server has made a token for them.
-pub type Request = show | hire(WorkerName) | replace_token(WorkerName) | command(Command)
+pub type Request = show | watch | hire(WorkerName) | replace_token(WorkerName) | command(Command)
 
 // Returns the token in a connection's first line.
 pub fn parse_sign_in(line: [u8]) -> Text? {
@@ -20,6 +20,7 @@ pub fn parse(line: [u8]) -> Request {
   words = text.words().list()
   match words[..] {
     ["SHOW"] => :show
+    ["WATCH"] => :watch
     ["HIRE", worker] => :hire(parse_worker(worker))
     ["TOKEN", worker] => :replace_token(parse_worker(worker))
     ["BLOCK", block, travel, unvisited, neighbors] => for_supervisor(
@@ -52,7 +53,8 @@ fn for_supervisor(take command: SupervisorCommand) -> Request { :command(:by_sup
 fn for_worker(take command: WorkerCommand) -> Request { :command(:by_worker(command)) }
 
 fn is_command(word: Str) -> Bool {
-  word is "SHOW" | "HIRE" | "TOKEN" | "BLOCK" | "REMOVE" | "MOVE" | "OVERRIDE" | "RELEASE" | "VISIT"
+  word is "SHOW" | "WATCH" | "HIRE" | "TOKEN" | "BLOCK" | "REMOVE" | "MOVE" | "OVERRIDE" | "RELEASE"
+    | "VISIT"
 }
 
 fn parse_transfer(words: [Str]) -> Transfer {

@@ -7,7 +7,7 @@ import server/listener
 import server/rules
 import ./access { Caller }
 import ./commands { Command }
-import ./mirror
+import ./mirror { Mirror }
 import ./protocol
 import ./rejection { Rejection }
 import ./state { database }
@@ -19,19 +19,26 @@ const signed_in_idle_timeout = 10m
 
 pub const options: listener.Options = listener.Options {
   idle_timeout: 30s,  // until the client has signed in
+  read_timeout: 30s,
   request_read_timeout: 30s,
   shutdown_timeout: 4s,
   files_per_connection: 0,
   memory_per_connection: 2 * max_line_size,
 }
 
+// `mirror` is none until the client sends WATCH.
+type Session { caller: Caller, mirror: Mirror? = none }
+
 pub fn handle_connection(edit connection: listener.Connection, supervisors: config.Tokens) {
-  caller = sign_in(edit connection, supervisors) else return
+  var session = Session { caller: sign_in(edit connection, supervisors) else return }
   connection.idle_timeout = signed_in_idle_timeout
-  loop {
-    connection.mark_idle()  // A shutdown doesn't wait for a connection that is between requests.
-    line = connection.read_line(max_line_size)
-    reply = respond(edit connection, caller, line) catch e {
+  while session.caller.has_valid_token(database.state().crew) {
+    line = session.read_request(edit connection) else {
+      session.update_mirror(edit connection)
+      continue
+    }
+
+    reply = session.respond(edit connection, line) catch e {
       match e {
         Rejection(rejection) => {
           // After a line that isn't a command, the client may be speaking some other protocol.
@@ -49,8 +56,12 @@ pub fn handle_connection(edit connection: listener.Connection, supervisors: conf
       }
     }
 
+    // The mirror goes first, so that it shows the command's effect by the time the reply arrives.
+    session.update_mirror(edit connection)
     connection.send("{reply}\n")
   }
+
+  connection.send("BYE token\n")
 }
 
 // Answers the first line, and returns none if the connection should be closed.
@@ -72,14 +83,45 @@ fn sign_in(edit connection: listener.Connection, supervisors: config.Tokens) -> 
   caller
 }
 
-fn respond(edit connection: listener.Connection, caller: Caller, line: [u8]) -> Text {
+// Returns none if the mirror has fallen behind before a whole line has arrived.
+fn Session.read_request(self, edit connection: listener.Connection) -> List<u8>? {
+  connection.mark_idle()  // A shutdown doesn't wait for a connection that is between requests.
+  watched = @mirror else return connection.read_line(max_line_size)
+
+  revision = watched.revision()
+  news = database.watch(state => state.revision != revision) catch _ {
+    fail listener.EndReason.aborted
+  }
+
+  connection.read_line_or(max_line_size, news.key, () => news.is_due())
+}
+
+fn Session.update_mirror(edit self, edit connection: listener.Connection) {
+  edit watched = @mirror else return
+  state = database.state()
+  if not @caller.has_valid_token(state.crew) { return }
+
+  var output = ""
+  watched.catch_up(state, line => send_line(edit connection, edit output, line))
+  connection.send(output)
+}
+
+fn Session.respond(edit self, edit connection: listener.Connection, line: [u8]) -> Text {
+  caller = @caller
   match protocol.parse(line) {
-    :show => {
+    :show if @mirror is none => {
       state = database.state()
       caller.check_token(state.crew)
       var output = ""
       mirror.snapshot(state, caller, each => send_line(edit connection, edit output, each))
       connection.send(output)
+      "OK"
+    }
+    // A client that's watching replaces its copy with any snapshot, so the mirror has to send it.
+    :show | :watch => {
+      caller.check_token(database.state().crew)
+      @mirror = Mirror(caller)
+      connection.idle_timeout = forever  // It may only listen. TCP keepalive drops a dead client.
       "OK"
     }
     :command(command) => {
