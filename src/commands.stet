@@ -14,13 +14,14 @@ pub type Command = by_supervisor(SupervisorCommand) | by_worker(WorkerCommand)
 pub type SupervisorCommand =
   | hire(WorkerName, TokenHash)
   | replace_token(WorkerName, TokenHash)
+  | dismiss(WorkerName)
   | add_block(name: BlockName, travel: TravelCost, unvisited: Addresses, neighbors: List<BlockName>)
   | remove_block(BlockName)
   | move(List<Transfer>)
   | override(old_worker: WorkerName, blocks: List<BlockName>)
   | override_all(old_worker: WorkerName)
 
-pub type WorkerCommand = release(List<BlockName>) | visit(BlockName, Address)
+pub type WorkerCommand = release(List<BlockName>) | visit(BlockName, Address) | resign
 
 pub fn run(edit state: State, caller: Caller, command: Command) {
   caller.check_token(state.crew)
@@ -42,7 +43,11 @@ fn run_for_supervisor(edit state: State, command: SupervisorCommand) {
     :remove_block(name) => state.district.remove_block(name)
     :move(transfers) => move(edit state, transfers)
     :override(worker, blocks) => hand_over(edit state, worker, blocks)
-    :override_all(worker) => hand_over(edit state, worker, state.district.awaiting_release(worker))
+    :override_all(worker) => hand_over_all(edit state, worker)
+    :dismiss(worker) => {
+      leave(edit state, worker)
+      remove_if_gone(edit state, worker)
+    }
   }
 }
 
@@ -50,18 +55,41 @@ fn run_for_worker(edit state: State, worker: WorkerName, command: WorkerCommand)
   match command {
     :release(blocks) => hand_over(edit state, worker, blocks)
     :visit(name, address) => state.district.visit(worker, name, address)
+    :resign => {
+      leave(edit state, worker)
+      hand_over_all(edit state, worker)
+    }
   }
 }
 
 fn move(edit state: State, transfers: [Transfer]) {
   for transfer in transfers {
-    if transfer.to is some(worker) { state.crew.check_exists(worker) }
+    if transfer.to is some(worker) { state.crew.check_is_working(worker) }
   }
 
   state.district.move(transfers)
 }
 
 fn hand_over(edit state: State, worker: WorkerName, blocks: [BlockName]) {
-  state.crew.check_exists(worker)
   for name in blocks { state.district.hand_over(worker, name) }
+
+  remove_if_gone(edit state, worker)
+}
+
+fn hand_over_all(edit state: State, worker: WorkerName) {
+  hand_over(edit state, worker, state.district.awaiting_release(worker))
+}
+
+// Moves a worker's territory to the pool. That doesn't end their hold on its blocks.
+fn leave(edit state: State, worker: WorkerName) {
+  state.crew.begin_leaving(worker)
+  blocks = state.district.territory(worker)
+  state.district.move([Transfer { from: worker, to: none, blocks }])
+}
+
+// A worker who is leaving stays on the crew until they hold no blocks.
+fn remove_if_gone(edit state: State, worker: WorkerName) {
+  if state.crew.status(worker) is :leaving and not state.district.holds_any(worker) {
+    state.crew.remove(worker)
+  }
 }

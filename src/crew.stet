@@ -7,7 +7,10 @@ import ./rejection { Rejection }
 // A token's SHA-256 hash. The token itself is never saved.
 pub type TokenHash = [u8; 32]
 
-pub data Worker { token_hash: TokenHash }
+// A worker who is leaving has no territory, but can sign in to hand over the blocks that they hold.
+pub type Status = working | leaving
+
+pub data Worker { token_hash: TokenHash, status: Status = :working }
 pub data WorkerIndexes { token_hash: store.Index<TokenHash> }
 
 pub WorkerIndexes is store.Indexes<WorkerName, Worker> {
@@ -41,6 +44,17 @@ pub fn Crew.owner_of_token(self, token_hash: TokenHash) -> WorkerName? {
   name
 }
 
-pub fn Crew.check_exists(self, name: WorkerName) {
-  if not @workers.has(name) { fail Rejection(:no_worker, name) }
+pub fn Crew.status(self, name: WorkerName) -> Status {
+  @workers.get(name)?.status else fail Rejection(:no_worker, name)
 }
+
+pub fn Crew.check_is_working(self, name: WorkerName) {
+  if @status(name) is :leaving { fail Rejection(:leaving, name) }
+}
+
+pub fn Crew.begin_leaving(edit self, name: WorkerName) {
+  was_found = @workers.update(name, worker => { worker.status = :leaving })
+  if not was_found { fail Rejection(:no_worker, name) }
+}
+
+pub fn Crew.remove(edit self, name: WorkerName) { @workers.remove(name) }

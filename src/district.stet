@@ -146,6 +146,10 @@ pub fn District.hand_over(edit self, worker: WorkerName, name: BlockName) {
   @set_block(name, block)
 }
 
+pub fn District.holds_any(self, worker: WorkerName) -> Bool {
+  @blocks.count_by(it => it.holder, worker) > 0
+}
+
 // The blocks that a worker holds outside their own territory.
 pub fn District.awaiting_release(self, worker: WorkerName) -> List<BlockName> {
   var names = List<BlockName>()

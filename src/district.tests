@@ -141,16 +141,16 @@ test "a late override doesn't take a block from its next worker" {
 
 test "a visit lowers the workload, and the last one takes the travel off too" {
   var state = sample(["MOVE pool ann a1,a2"])
-  expect line_about(state, "territory ann") == "2 6 4 10"
-  expect line_about(state, "territory pool") == "7 21 14 35"
+  expect line_about(state, "territory ann") == "working 2 6 4 10"
+  expect line_about(state, "territory pool") == "unassigned 7 21 14 35"
   expect send_as(edit state, "ann", "VISIT a1 2") == "OK"
   expect line_about(state, "block a1") == "ann ann 2 1,3 a2,b1"
-  expect line_about(state, "territory ann") == "2 5 4 9"
+  expect line_about(state, "territory ann") == "working 2 5 4 9"
   for address in [1, 3] {
     expect send_as(edit state, "ann", "VISIT a1 {address}") == "OK"
   }
 
-  expect line_about(state, "territory ann") == "2 3 2 5"
+  expect line_about(state, "territory ann") == "working 2 3 2 5"
 }
 
 test "a visit isn't counted twice" {
@@ -167,9 +167,9 @@ test "only the old worker can visit before the release, and only the new one aft
   expect send_as(edit state, "ann", "RELEASE a1") == "OK"
   expect send_as(edit state, "ann", "VISIT a1 2") == "ERR not_held a1"
   expect send_as(edit state, "bo", "VISIT a1 2") == "OK"
-  expect line_about(state, "territory bo") == "1 1 2 3"
+  expect line_about(state, "territory bo") == "working 1 1 2 3"
 }
 
 test "removing a block takes its work out of the pool" {
-  expect line_about(sample(["REMOVE a1"]), "territory pool") == "8 24 16 40"
+  expect line_about(sample(["REMOVE a1"]), "territory pool") == "unassigned 8 24 16 40"
 }

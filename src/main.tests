@@ -100,6 +100,15 @@ test "a new token shuts out the old one, even on an open connection" {
   })
 }
 
+test "a worker who has left can't act for a new one with the same name" {
+  with_server(() => {
+    _ = hire("ann")
+    expect send("sue", "DISMISS ann") == "OK"
+    _ = token_in(send("sue", "HIRE ann"))
+    expect_last_reply("ann", each("SHOW", "WATCH", "RESIGN"), "ERR token")
+  })
+}
+
 // ## Acting at the same time
 
 test "when two supervisors give away the same block, only one succeeds" {
@@ -132,7 +141,17 @@ test "a visit that crosses a move is counted once, in the territory that gets th
   with_server(() => {
     set_up("MOVE pool ann a1")
     expect send_at_once([("ann", "VISIT a1 2"), ("sam", "MOVE ann bo a1")]) == ["OK", "OK"]
-    expect send("cy", "SHOW").contains("territory ann 0 0 0 0\nterritory bo 1 2 2 4\n")
+    expect send("cy", "SHOW")
+      .contains("territory ann working 0 0 0 0\nterritory bo working 1 2 2 4\n")
+  })
+}
+
+test "a block that's moved to a worker as they resign ends up in the pool" {
+  with_server(() => {
+    set_up("MOVE pool ann a1")
+    replies = send_at_once([("ann", "RESIGN"), ("sam", "MOVE pool ann a2")])
+    expect replies[0] == "OK\nBYE token" and replies[1] is "OK" | "ERR no_worker ann"
+    expect send("sue", "SHOW").contains("block a1 pool - 2 1-3 a2,b1\nblock a2 pool - ")
   })
 }
 
@@ -143,7 +162,7 @@ test "a supervisor sees the blocks that another has added" {
     for line in ["BLOCK a1 5 1-9 -", "BLOCK a2 0 - a1"] { expect send("sue", line) == "OK" }
     expect send("sam", "SHOW") == """
       reset
-      territory pool 2 9 5 14
+      territory pool unassigned 2 9 5 14
       block a1 pool - 5 1-9 a2
       block a2 pool - 0 - a1
       sync 2
@@ -154,12 +173,13 @@ test "a supervisor sees the blocks that another has added" {
 
 test "a supervisor's mirror is sent what changes" {
   with_server(() => {
-    expect send("sam", "WATCH") == "reset\nterritory pool 0 0 0 0\nsync 0\nOK"
+    expect send("sam", "WATCH") == "reset\nterritory pool unassigned 0 0 0 0\nsync 0\nOK"
     expect send("sue", "BLOCK a1 5 1-9 -") == "OK"
-    expect receive("sam") == "territory pool 1 9 5 14\nblock a1 pool - 5 1-9 -\nsync 1"
-    expect send("sam", "REMOVE a1") == "territory pool 0 0 0 0\ndrop block a1\nsync 2\nOK"
+    expect receive("sam") == "territory pool unassigned 1 9 5 14\nblock a1 pool - 5 1-9 -\nsync 1"
+    expect send("sam", "REMOVE a1")
+      == "territory pool unassigned 0 0 0 0\ndrop block a1\nsync 2\nOK"
     _ = hire("ann")
-    expect receive("sam") == "territory ann 0 0 0 0\nsync 3"
+    expect receive("sam") == "territory ann working 0 0 0 0\nsync 3"
     expect send("sam", "SHOW") == send("sue", "SHOW")
   })
 }
@@ -170,7 +190,7 @@ test "workers see their own blocks through a handover, and only the workloads of
     for name in ["ann", "bo", "cy"] { watch(name) }
 
     expect send("sue", "MOVE ann bo a2") == "OK"
-    workloads = "territory ann 1 3 2 5\nterritory bo 1 3 2 5"
+    workloads = "territory ann working 1 3 2 5\nterritory bo working 1 3 2 5"
     expect receive("ann") == "{workloads}\nblock a2 bo ann 2 1-3 a1,a3,b2\nsync 14"
     expect receive("bo") == "{workloads}\nblock a2 bo ann 2 1-3 a1,a3,b2\nsync 14"
     expect receive("cy") == "{workloads}\nsync 14"

@@ -109,8 +109,14 @@ fn visible_blocks(state: State, viewer: Caller) -> List<BlockName> {
 }
 
 fn territory_line(state: State, owner: WorkerName?) -> Text {
+  label = territory_label(owner)
+  status: Text = match owner {
+    some(name) => state.crew.workers.get(name)?.status.name else return "drop territory {label}"
+    none => "unassigned"
+  }
+
   load = state.district.workload(owner)
-  "territory {territory_label(owner)} {load.blocks} {load.addresses} {load.travel} {load.total()}"
+  "territory {label} {status} {load.blocks} {load.addresses} {load.travel} {load.total()}"
 }
 
 fn block_line(state: State, name: BlockName, block: Block) -> Text {

@@ -23,6 +23,7 @@ pub fn parse(line: [u8]) -> Request {
     ["WATCH"] => :watch
     ["HIRE", worker] => :hire(parse_worker(worker))
     ["TOKEN", worker] => :replace_token(parse_worker(worker))
+    ["DISMISS", worker] => for_supervisor(:dismiss(parse_worker(worker)))
     ["BLOCK", block, travel, unvisited, neighbors] => for_supervisor(
       :add_block(
         parse_block(block),
@@ -43,6 +44,7 @@ pub fn parse(line: [u8]) -> Request {
         addresses.parse_address(address) else fail Rejection(:usage, "address"),
       )
     )
+    ["RESIGN"] => for_worker(:resign)
     [word, ..] if is_command(word) => fail Rejection(:usage)
     else => fail Rejection(:unknown)
   }
@@ -54,7 +56,7 @@ fn for_worker(take command: WorkerCommand) -> Request { :command(:by_worker(comm
 
 fn is_command(word: Str) -> Bool {
   word is "SHOW" | "WATCH" | "HIRE" | "TOKEN" | "BLOCK" | "REMOVE" | "MOVE" | "OVERRIDE" | "RELEASE"
-    | "VISIT"
+    | "VISIT" | "DISMISS" | "RESIGN"
 }
 
 fn parse_transfer(words: [Str]) -> Transfer {

@@ -8,6 +8,7 @@ pub type Reason =
   | exists     // The name is taken.
   | full       // One of the server's limits has been reached.
   | no_worker  // There's no such worker.
+  | leaving    // The worker has been dismissed.
   | no_block   // There's no such block.
   | twice      // The command names the block twice.
   | crowded    // The block would have too many neighbors.
