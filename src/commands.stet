@@ -18,6 +18,8 @@ pub type SupervisorCommand =
   | add_block(name: BlockName, travel: TravelCost, unvisited: Addresses, neighbors: List<BlockName>)
   | remove_block(BlockName)
   | move(List<Transfer>)
+  | accept(proposal: Int)
+  | decline(proposal: Int)
   | override(old_worker: WorkerName, blocks: List<BlockName>)
   | override_all(old_worker: WorkerName)
 
@@ -40,8 +42,16 @@ fn run_for_supervisor(edit state: State, command: SupervisorCommand) {
     :replace_token(worker, token_hash) => state.crew.replace_token(worker, token_hash)
     :add_block(name, travel, unvisited, neighbors) =>
       state.district.add_block(name, travel, unvisited, neighbors)
-    :remove_block(name) => state.district.remove_block(name)
+    :remove_block(name) => {
+      state.district.remove_block(name)
+      state.proposals.refresh(state.district)
+    }
     :move(transfers) => move(edit state, transfers)
+    :accept(number) => move(edit state, state.proposals.transfers(number))
+    :decline(number) => {
+      state.proposals.decline(number)
+      state.proposals.refresh(state.district)
+    }
     :override(worker, blocks) => hand_over(edit state, worker, blocks)
     :override_all(worker) => hand_over_all(edit state, worker)
     :dismiss(worker) => {
@@ -68,6 +78,7 @@ fn move(edit state: State, transfers: [Transfer]) {
   }
 
   state.district.move(transfers)
+  state.proposals.refresh(state.district)
 }
 
 fn hand_over(edit state: State, worker: WorkerName, blocks: [BlockName]) {
@@ -84,7 +95,8 @@ fn hand_over_all(edit state: State, worker: WorkerName) {
 fn leave(edit state: State, worker: WorkerName) {
   state.crew.begin_leaving(worker)
   blocks = state.district.territory(worker)
-  state.district.move([Transfer { from: worker, to: none, blocks }])
+  state.proposals.add_vacated(blocks)
+  move(edit state, [Transfer { from: worker, to: none, blocks }])
 }
 
 // A worker who is leaving stays on the crew until they hold no blocks.

@@ -39,6 +39,11 @@ pub fn District.block(self, name: BlockName) -> Block {
   @blocks.get(name) else fail Rejection(:no_block, name)
 }
 
+// For a name that came from the district itself, and not from a client.
+pub fn District.known_block(self, name: BlockName) -> Block {
+  @blocks.get(name) else panic("the district only names blocks that it has")
+}
+
 pub fn District.neighbors(self, name: BlockName) -> List<BlockName> {
   @borders.get(name) else panic("every block has a list of neighbors")
 }

@@ -155,6 +155,15 @@ test "a block that's moved to a worker as they resign ends up in the pool" {
   })
 }
 
+test "when one supervisor accepts a proposal as another overtakes it, only one succeeds" {
+  with_server(() => {
+    set_up("MOVE pool ann a1 pool bo a2")
+    expect send("sue", "DISMISS bo") == "OK"
+    replies = send_at_once([("sue", "ACCEPT 1"), ("sam", "MOVE pool cy a2")])
+    expect replies == ["OK", "ERR stale a2"] or replies == ["ERR stale proposal", "OK"]
+  })
+}
+
 // ## Mirrors
 
 test "a supervisor sees the blocks that another has added" {
@@ -198,6 +207,19 @@ test "workers see their own blocks through a handover, and only the workloads of
     expect send("ann", "RELEASE a2").ends_with("drop block a2\nsync 15\nOK")
     expect receive("bo").ends_with("block a2 bo bo 2 1-3 a1,a3,b2\nsync 15")
     expect not receive("cy").contains("block")
+  })
+}
+
+test "supervisors are sent a proposal when someone leaves, and told when it's gone" {
+  with_server(() => {
+    set_up("MOVE pool ann a1 pool bo a2")
+    watch("sam")
+    expect send("bo", "RESIGN") == "OK\nBYE token"
+    news = receive("sam")
+    expect news.contains("drop territory bo\n")
+      and news.ends_with("proposal 1 pool ann a2\nsync 14")
+    expect send("sue", "ACCEPT 1") == "OK"
+    expect receive("sam").ends_with("drop proposal 1\nsync 15")
   })
 }
 

@@ -16,6 +16,7 @@ data Changes { blocks: Set<BlockName> = Set(), territories: Set<WorkerName?> = S
 pub type Mirror {
   viewer: Caller,
   position: Position? = none,  // none until the first snapshot
+  proposal: Int? = none,       // the number of the one that the client has
 
   // The blocks in a worker's mirror, so that they aren't told when anyone else's are dropped.
   own_blocks: Set<BlockName> = Set(),
@@ -29,10 +30,16 @@ pub fn Mirror.revision(self) -> Int? { @position?.revision }
 pub fn Mirror.catch_up<E>(edit self, state: State, emit: fn(Str) fails E) {
   if @revision() == state.revision { return }
 
+  proposal = visible_proposal(state, @viewer)
   if @position is some(position) and changes_since(state, position) is some(changes) {
     for owner in changes.territories { emit(territory_line(state, owner)) }
     for name in changes.blocks {
       if @update_block(state, name) is some(line) { emit(line) }
+    }
+
+    if proposal != @proposal {
+      if @proposal is some(number) { emit("drop proposal {number}") }
+      if proposal is some(number) { emit(proposal_line(state, number)) }
     }
 
     emit("sync {state.revision}")
@@ -42,6 +49,7 @@ pub fn Mirror.catch_up<E>(edit self, state: State, emit: fn(Str) fails E) {
   }
 
   @position = position_of(state)
+  @proposal = proposal
 }
 
 // Returns the line about a block that has changed, or none if it's nothing to do with the viewer.
@@ -86,9 +94,10 @@ pub fn snapshot<E>(state: State, viewer: Caller, emit: fn(Str) fails E) {
   emit(territory_line(state, none))
   for row in state.crew.workers.all() { emit(territory_line(state, row.key())) }
   for name in visible_blocks(state, viewer) {
-    block = state.district.blocks.get(name) else panic("the block was just listed")
-    emit(block_line(state, name, block))
+    emit(block_line(state, name, state.district.known_block(name)))
   }
+
+  if visible_proposal(state, viewer) is some(number) { emit(proposal_line(state, number)) }
 
   emit("sync {state.revision}")
 }
@@ -106,6 +115,20 @@ fn visible_blocks(state: State, viewer: Caller) -> List<BlockName> {
     :supervisor(_) => state.district.blocks.all().keys()
     :worker(name, _) => state.district.territory(name) + state.district.awaiting_release(name)
   }
+}
+
+fn visible_proposal(state: State, viewer: Caller) -> Int? {
+  if viewer is :supervisor(_) { state.proposals.open_number() } else { none }
+}
+
+// The transfers are written as MOVE takes them, so a supervisor can send back just some of them.
+fn proposal_line(state: State, number: Int) -> Text {
+  transfers = state.proposals.transfers(number) catch _ { panic("the proposal is open") }
+  parts = transfers.map(transfer => {
+    "{territory_label(transfer.from)} {territory_label(transfer.to)} {list_text(transfer.blocks)}"
+  })
+
+  "proposal {number} {parts.join(" ")}"
 }
 
 fn territory_line(state: State, owner: WorkerName?) -> Text {

@@ -34,6 +34,8 @@ pub fn parse(line: [u8]) -> Request {
     )
     ["REMOVE", block] => for_supervisor(:remove_block(parse_block(block)))
     ["MOVE", _, ..] => for_supervisor(:move(words[1..].chunks(3).map(parse_transfer)))
+    ["ACCEPT", number] => for_supervisor(:accept(parse_proposal(number)))
+    ["DECLINE", number] => for_supervisor(:decline(parse_proposal(number)))
     ["OVERRIDE", worker, "*"] => for_supervisor(:override_all(parse_worker(worker)))
     ["OVERRIDE", worker, blocks] =>
       for_supervisor(:override(parse_worker(worker), parse_blocks(blocks)))
@@ -56,7 +58,7 @@ fn for_worker(take command: WorkerCommand) -> Request { :command(:by_worker(comm
 
 fn is_command(word: Str) -> Bool {
   word is "SHOW" | "WATCH" | "HIRE" | "TOKEN" | "BLOCK" | "REMOVE" | "MOVE" | "OVERRIDE" | "RELEASE"
-    | "VISIT" | "DISMISS" | "RESIGN"
+    | "VISIT" | "DISMISS" | "RESIGN" | "ACCEPT" | "DECLINE"
 }
 
 fn parse_transfer(words: [Str]) -> Transfer {
@@ -80,4 +82,8 @@ fn parse_blocks(word: Str) -> List<BlockName> { word.split(',').list().map(parse
 fn parse_travel(word: Str) -> TravelCost {
   number = word.parse_digits(10) else fail Rejection(:usage, "travel")
   TravelCost.of(number) else fail Rejection(:usage, "travel")
+}
+
+fn parse_proposal(word: Str) -> Int {
+  word.parse_digits(10) else fail Rejection(:usage, "proposal")
 }

@@ -3,10 +3,12 @@ import server/saved_state
 import server/store
 import ./crew { Crew }
 import ./district { District }
+import ./proposals { Proposals }
 
 pub type State {
   pub crew: Crew = Crew(),
   pub district: District = District(),
+  pub proposals: Proposals = Proposals(),
   pub revision: Int = 0,  // How many commands have been accepted.
 }
 

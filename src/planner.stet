@@ -1,0 +1,66 @@
+// Shares out vacated blocks among the territories that border them.
+import ./district { District, Transfer }
+import ./names { BlockName, WorkerName }
+
+// A territory as it grows. `frontier` has the vacated blocks that it touches, nearest first, though
+// another territory may since have taken some of them.
+data Growth {
+  worker: WorkerName,
+  workload: Int,
+  frontier: Deque<BlockName> = Deque(),
+  taken: List<BlockName> = [],
+}
+
+// The territory with the least work takes the next block on its border, until none can take more.
+// So each stays connected, and only a block that no territory can reach is left out.
+pub fn plan(district: District, vacated: [BlockName]) -> List<Transfer> {
+  var unclaimed = Set.of(vacated), transfers = List<Transfer>()
+  var growing = Heap.of(bordering_territories(district, vacated), is_lighter)
+  while growing.pop(is_lighter) is some(lightest) {
+    var growth = lightest
+    if growth.take_next(district, edit unclaimed) {
+      growing.push(growth, is_lighter)
+    } else if not growth.taken.is_empty() {
+      transfers.push(Transfer { from: none, to: growth.worker, blocks: growth.taken.sorted() })
+    }
+  }
+
+  transfers.sorted_by(transfer => names.territory_label(transfer.to))
+}
+
+fn is_lighter(a: Growth, b: Growth) -> Bool {
+  a.workload < b.workload or (a.workload == b.workload and a.worker < b.worker)
+}
+
+fn bordering_territories(district: District, vacated: [BlockName]) -> List<Growth> {
+  var found = Map<WorkerName, Growth>()
+  for name in vacated {
+    for neighbor in district.neighbors(name) {
+      worker = district.known_block(neighbor).owner else continue
+      edit growth = found.get_or_insert_by(worker, () => {
+        Growth { worker, workload: district.workload(worker).total() }
+      })
+
+      growth.frontier.push_back(name)
+    }
+  }
+
+  found.values()
+}
+
+// Returns false if the territory touches no unclaimed block.
+fn Growth.take_next(edit self, district: District, edit unclaimed: Set<BlockName>) -> Bool {
+  while @frontier.pop_front() is some(name) {
+    if not unclaimed.swap_remove(name) { continue }
+
+    @workload += district.known_block(name).workload().total()
+    for neighbor in district.neighbors(name) {
+      if unclaimed.has(neighbor) { @frontier.push_back(neighbor) }
+    }
+
+    @taken.push(name)
+    return true
+  }
+
+  false
+}
