@@ -1,10 +1,11 @@
 // These tests run the real main on a simulated network, disk and clock.
 import tasks
 import server/scenarios {
-  checkpoint, power_loss, send_sigterm, set_disk_fault, start, wait, write_bytes,
+  checkpoint, close, power_loss, send_sigterm, set_disk_fault, start, wait, write_bytes,
 }
 
-import ./helpers { sample_lines }
+import ./helpers { line_about, sample, sample_lines, send_as, view }
+import ./model { first_move, Model, Step }
 
 with scenarios
 
@@ -54,11 +55,13 @@ fn hire(name: Str) -> Text {
   token
 }
 
-// Sets up the sample map and its three workers, and makes a first move.
-fn set_up(move: Str) {
+// Sets up the sample map and its three workers, makes a first move, and returns their tokens.
+fn set_up(move: Str) -> ignorable Map<Text, Text> {
   expect send("sue", sample_lines.join("\n")).lines() == sample_lines.map(_ => "OK")
-  for name in ["ann", "bo", "cy"] { _ = hire(name) }
+  var tokens = Map<Text, Text>()
+  for name in ["ann", "bo", "cy"] { tokens[name] = hire(name) }
   expect send("sue", move) == "OK"
+  tokens
 }
 
 // Sends each request on its connection at the same time, and returns the replies in that order.
@@ -235,6 +238,85 @@ test "a mirror may stay silent, but it ends as soon as its token is replaced" {
   })
 }
 
+// A client that watches, and keeps its copy as README.md says to. `lines` is by kind and name.
+data Client { name: Text, lines: Map<Text, Text> = Map(), is_open: Bool = true }
+
+fn open_client(name: Str, token: Str) -> Client {
+  close(name)
+  var client = Client { name }
+  _ = client.apply(send(name, "AUTH {token}\nWATCH"))
+  client
+}
+
+// Returns the last reply among the lines.
+fn Client.apply(edit self, received: Str) -> Text {
+  var reply = ""
+  for line in received.lines() {
+    match line.words().list()[..] {
+      ["OK" | "ERR", ..] => reply = line
+      ["BYE", _] => @is_open = false
+      ["reset"] => @lines.clear()
+      ["sync", _] => @lines["sync"] = line
+      ["drop", kind, name] => expect @lines.swap_remove("{kind} {name}") is not none
+      [kind, name, ..] => @lines["{kind} {name}"] = line
+      else => panic("{line} isn't in the protocol")
+    }
+  }
+
+  reply
+}
+
+type Event = step(Step) | steps(Step, Step) | power_failure
+type Events = List<Event> where it.size <= 10
+
+test "every mirror keeps up with the district, through power failures" (events: Events) {
+  set_time_limit(120s)
+  with_server(() => {
+    var tokens = set_up(first_move), state = sample([first_move]), plain = Model()
+    tokens["sue"] = "token-of-supervisor-sue"
+    var clients = Map<Text, Client>()
+    for name, token in tokens { clients[name] = open_client(name, token) }
+
+    for event in events {
+      steps: List<Step> = match event {
+        :step(step) => [step]
+        :steps(first, second) => [first, second]
+        :power_failure => {
+          power_loss()
+          start([])
+          for name in clients.keys() { clients[name] = open_client(name, tokens[name]) }
+          []
+        }
+      }
+
+      for step in steps {
+        turn = plain.step(step, line_about(state, "proposal"))
+        expected = send_as(edit state, turn.sender, turn.line)
+        if expected == "ERR token" { continue }  // The sender has left, and has no connection.
+
+        reply = clients[turn.sender].apply(send(turn.sender, turn.line))
+        if step is :hire(member) and expected == "OK" {
+          tokens[member.name] = token_in(reply)
+          clients[member.name] = open_client(member.name, token_in(reply))
+        } else {
+          expect reply == expected
+        }
+      }
+
+      for name in clients.keys() {
+        if clients[name].is_open { _ = clients[name].apply(receive(name)) }
+        expect clients[name].is_open
+          == (name == "sue" or line_about(state, "territory {name}") is not none)
+        if clients[name].is_open {
+          expect clients[name].lines.values().sorted() == view(state, name)[1..].sorted()
+        } else {
+          clients.swap_remove(name)
+        }
+      }
+    }
+  })
+}
+
 // ## Connections and failures
 
 test "a line that isn't a command closes the connection, and the lines after it aren't run" {
@@ -270,6 +352,32 @@ test "a move that's refused partway changes nothing" {
     before = send("sue", "SHOW")
     expect send("sue", "MOVE pool bo b2 ann bo a2") == "ERR split ann"
     expect send("sue", "SHOW") == before
+  })
+}
+
+// This runs many times, with a crash, a power failure or a bad disk at each write and sync in turn.
+test "whatever fails, a command happens whole or not at all, and a confirmed one is kept" {
+  with_server(() => {
+    set_up(first_move)
+    (sender, line) =
+      each(("sue", "MOVE ann bo a3 bo cy b1"), ("bo", "RESIGN"), ("cy", "VISIT c1 2"))
+    reply = simulate(() => send(sender, line))
+
+    var state = sample([first_move])
+    without = view(state, "sue")
+    expect send_as(edit state, sender, line) == "OK"
+
+    sign_in_supervisor("after")
+    shown = send("after", "SHOW").trim_suffix("\nOK")
+    was_saved = shown == view(state, "sue").join("\n")
+    was_dropped = shown == without.join("\n")
+    if reply.starts_with("OK") {
+      expect was_saved
+    } else if reply.starts_with("ERR unavailable") {
+      expect was_dropped
+    } else {
+      expect was_saved or was_dropped
+    }
   })
 }
 
