@@ -1,0 +1,181 @@
+#!/usr/bin/env python3
+"""Runs the built server at its limits: 50,000 blocks, 5,000 workers and the longest lines.
+
+The test runner sets PROGRAM and PORT, and starts this in an empty folder.
+"""
+import os
+import socket
+import subprocess
+import time
+from concurrent.futures import ThreadPoolExecutor
+from contextlib import contextmanager
+
+ROWS, COLUMNS, WORKERS = 200, 250, 5_000
+PORT = int(os.environ["PORT"])
+TOKEN = "token-of-supervisor-sue"
+
+
+class Client:
+    """A connection, and the copy of the district that it has been sent."""
+
+    def __init__(self, token=TOKEN):
+        self.socket = socket.create_connection(("127.0.0.1", PORT), timeout=120)
+        self.input = self.socket.makefile("r")
+        self.lines, self.revision, self.resets = {}, None, 0
+        self.run(f"AUTH {token}")
+
+    def ask(self, request):
+        self.socket.sendall(f"{request}\n".encode())
+        while (reply := self.read_line()) is None:
+            pass
+        return reply
+
+    def run(self, request):
+        reply = self.ask(request)
+        assert reply.startswith("OK"), (request[:80], reply)
+        return reply[3:]
+
+    def read_line(self):
+        """Returns a reply, or applies a line to the copy and returns None."""
+        line = self.input.readline().rstrip("\n")
+        assert line, "the server closed the connection"
+        match line.split(" ", 2):
+            case ["OK" | "ERR" | "BYE", *_]:
+                return line
+            case ["reset"]:
+                self.lines, self.resets = {}, self.resets + 1
+            case ["sync", revision]:
+                self.revision = int(revision)
+            case ["drop", kind, name]:
+                self.lines.pop((kind, name), None)
+            case [kind, name, rest]:
+                self.lines[kind, name] = rest
+
+    def catch_up(self, revision):
+        while self.revision < revision:
+            assert self.read_line() is None
+
+
+@contextmanager
+def running_server():
+    server = subprocess.Popen(
+        [os.environ["PROGRAM"], "--listen", f"127.0.0.1:{PORT}"],
+        env={**os.environ, "SUPERVISORS": f"sue:{TOKEN}"},
+        stdout=subprocess.PIPE,
+    )
+    try:
+        assert server.stdout.readline().startswith(b"listening")
+        yield server
+    finally:
+        server.kill()
+        server.wait()
+
+
+@contextmanager
+def timed(what):
+    start = time.monotonic()
+    yield
+    print(f"{what}: {time.monotonic() - start:.2f} s", flush=True)
+
+
+def run_together(requests, connections=50):
+    """Shares the requests among many supervisors, and returns the replies in no particular order."""
+
+    def run_share(index):
+        client = Client()
+        return [client.run(request) for request in requests[index::connections]]
+
+    with ThreadPoolExecutor(connections) as pool:
+        return [reply for share in pool.map(run_share, range(connections)) for reply in share]
+
+
+def snapshot(token=TOKEN):
+    client = Client(token)
+    client.run("SHOW")
+    return client
+
+
+def block(row, column):
+    return f"{row:03}-{column:03}".ljust(32, "x")
+
+
+def row_of(row):
+    return ",".join(block(row, column) for column in range(COLUMNS))
+
+
+def draw_map():
+    """Adds a chessboard's white squares and then its black ones, so that order doesn't matter."""
+    cells = [(row, column) for row in range(ROWS) for column in range(COLUMNS)]
+    run_together([f"BLOCK {block(r, c)} 1000000 1-10000 -" for r, c in cells if (r + c) % 2 == 0])
+
+    def neighbors(row, column):
+        around = [(row - 1, column), (row + 1, column), (row, column - 1), (row, column + 1)]
+        return ",".join(block(r, c) for r, c in around if 0 <= r < ROWS and 0 <= c < COLUMNS)
+
+    run_together([f"BLOCK {block(r, c)} 5 1-40 {neighbors(r, c)}" for r, c in cells if (r + c) % 2])
+
+
+def largest_district():
+    sue, stalled = Client(), Client()
+    stalled.run("WATCH")  # This client reads nothing more until the end.
+    with timed("add 50,000 blocks"):
+        draw_map()
+    assert sue.ask("BLOCK extra 0 - -") == "ERR full blocks"
+
+    ann_token, bo_token = sue.run("HIRE ann"), sue.run("HIRE bo")
+    with timed("hire 5,000 workers"):
+        tokens = run_together([f"HIRE worker-{n}" for n in range(WORKERS - 2)])
+    assert sue.ask("HIRE extra") == "ERR full workers"
+
+    with timed("give one worker the whole map, in lines of almost 64 KB"):
+        for first in range(0, ROWS, 7):
+            rows = range(first, min(first + 7, ROWS))
+            sue.run("MOVE pool ann " + ",".join(row_of(row) for row in rows))
+    with timed("refuse to cut it in two"):
+        assert sue.ask(f"MOVE ann bo {row_of(100)}") == "ERR split ann"
+    sue.run(f"MOVE ann bo {row_of(0)}")
+
+    ann, bo = Client(ann_token), Client(bo_token)
+    ann.run(f"RELEASE {row_of(0)}")
+    with timed("take three snapshots"):
+        for client in [sue, ann, bo]:
+            client.run("WATCH")
+    with timed("dismiss that worker"):
+        sue.run("DISMISS ann")
+    with timed("accept the proposal"):
+        sue.run("ACCEPT 1")
+    with timed("override the handover"):
+        sue.run("OVERRIDE ann *")
+    work = 25_000 * (10_000 + 1_000_000) + 25_000 * (40 + 5)
+    assert sue.lines["territory", "bo"] == f"working 50000 251000000 25000125000 {work}"
+
+    # The most runs that one block can have.
+    sue.run(f"MOVE bo pool {block(0, 0)}")
+    bo.run(f"RELEASE {block(0, 0)}")
+    sue.run(f"REMOVE {block(0, 0)}")
+    odd = ",".join(str(address) for address in range(1, 10_000, 2))
+    sue.run(f"BLOCK {block(0, 0)} 0 {odd} {block(0, 1)}")
+    sue.run(f"MOVE pool bo {block(0, 0)}")
+
+    watchers = [Client(token) for token in tokens[:300]]
+    for watcher in watchers:
+        watcher.run("WATCH")
+    with timed("record 200 visits, one at a time, while 300 workers watch"):
+        for address in range(1, 400, 2):
+            bo.run(f"VISIT {block(0, 0)} {address}")
+
+    final = snapshot()
+    for client, token in [(sue, TOKEN), (stalled, TOKEN), (bo, bo_token), (watchers[0], tokens[0])]:
+        client.catch_up(final.revision)
+        assert client.lines == snapshot(token).lines
+    assert stalled.resets > 1, "the stalled client never fell out of the store's history"
+    return final
+
+
+with running_server():
+    before_kill = largest_district()
+
+with timed("restart after a kill, and shut down"), running_server() as restarted:
+    assert snapshot().lines == before_kill.lines
+    restarted.terminate()
+    assert restarted.wait(20) == 0
