@@ -25,6 +25,10 @@ pub fn Addresses.count(self) -> Int { @runs.sum(run => run.last - run.first + 1)
 
 // Returns false, and changes nothing, if the address isn't there.
 pub fn Addresses.remove(edit self, address: Address) -> Bool {
+  claim result == old @has(address)
+  claim every other: Int { @has(other) == (old @has(other) and other != address) }
+  claim @count() == old @count() - Int(result)
+
   at = @runs.find_where(run => run.has(address)) else return false
   Run { first, last } = @runs[at]
   var runs = copy @runs[..at]
