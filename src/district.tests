@@ -1,4 +1,4 @@
-import ./helpers { blocks_of, line_about, sample, send_as, supervise, view }
+import ./helpers { blocks_of, keeps_rules, line_about, sample, send_as, supervise, view }
 import ./state { State }
 
 // ## Drawing the map
@@ -172,4 +172,12 @@ test "only the old worker can visit before the release, and only the new one aft
 
 test "removing a block takes its work out of the pool" {
   expect line_about(sample(["REMOVE a1"]), "territory pool") == "unassigned 8 24 16 40"
+}
+
+test "a workload can't be saved unless it's the sum of its blocks" {
+  before = sample()
+  error = each(Workload { blocks: 1 }, Workload { addresses: 1 }, Workload { travel: 1 })
+  var after = copy before
+  after.district.set_workload(none, before.district.workload(none).plus(error))
+  expect not keeps_rules(before, after)
 }

@@ -1,4 +1,5 @@
 // Lets a test run protocol lines on a plain State, with no server.
+import server/saved_state
 import ./access { Caller, hash_token }
 import ./commands
 import ./mirror
@@ -10,6 +11,12 @@ import ./state { State }
 pub fn caller_named(name: Str) -> Caller {
   if name == "sue" { return :supervisor(name) }
   :worker(WorkerName.of(name) else panic("{name} isn't a name"), hash_token(name))
+}
+
+pub fn keeps_rules(before: State, after: State) -> Bool {
+  var tx = saved_state.fake_tx("", Moment.epoch())
+  saved_state.run_rules(before, after, edit tx)
+  tx.broken_rule is none
 }
 
 // Returns the reply. As in the server, a command that's refused leaves the state as it was.
@@ -27,6 +34,7 @@ pub fn send_as(edit state: State, sender: Str, line: Str) -> Text {
     return rejection.reply()
   }
 
+  expect keeps_rules(state, draft)
   state = draft
   "OK"
 }

@@ -3,7 +3,9 @@ import server/saved_state
 import server/store
 import ./crew { Crew }
 import ./district { District }
+import ./names { territory_label }
 import ./proposals { Proposals }
+import ./workload { Workload }
 
 pub type State {
   pub crew: Crew = Crew(),
@@ -19,5 +21,51 @@ pub const database = saved_state.Database<State>.new()
 pub fn State.new() -> State { State {} }
 
 pub State is saved_state.Stored {
-  fn rules(_before: State, _after: State, edit _tx: saved_state.Tx) {}
+  // This runs after every change, and nothing is saved if a rule is broken.
+  fn rules(before: State, after: State, edit tx: saved_state.Tx) {
+    was = before.district
+    now = after.district
+
+    add_up = totals_match(was, now, load => load.blocks)
+      and totals_match(was, now, load => load.addresses)
+      and totals_match(was, now, load => load.travel)
+    tx.guard_rule("each workload is the sum of its blocks' work", add_up)
+
+    stay_done = now.blocks.all_changes(was.blocks, (_, old_block, new_block) => {
+      earlier = old_block else return true
+      later = new_block else return true
+      later.unvisited.count() <= earlier.unvisited.count()
+    })
+
+    tx.guard_rule("a block's unvisited addresses never grow", stay_done)
+
+    have_workers = now.blocks.all_new_values(
+      was.blocks,
+      block => block.owner,
+      owner => {
+        name = owner else return true
+        after.crew.workers.get(name)?.status == :working
+      },
+    )
+      and after.crew.workers.all_changes(before.crew.workers, (name, _, worker) => {
+        match worker?.status {
+          some(:working) => true
+          some(:leaving) => now.territory(name).is_empty()
+          none => now.territory(name).is_empty() and not now.holds_any(name)
+        }
+      })
+
+    tx.guard_rule("no block is left with a worker who has gone", have_workers)
+  }
+}
+
+fn totals_match(was: District, now: District, part: readonly fn(Workload) -> Int) -> Bool {
+  now.blocks.totals_match(
+    was.blocks,
+    key: block => territory_label(block.owner),
+    amount: block => part(block.workload()),
+    totals: now.workloads,
+    totals_before: was.workloads,
+    total: part,
+  )
 }
