@@ -26,6 +26,11 @@ pub type SupervisorCommand =
 pub type WorkerCommand = release(List<BlockName>) | visit(BlockName, Address) | resign
 
 pub fn run(edit state: State, caller: Caller, command: Command) {
+  // No accepted command splits a territory.
+  claim if succeeds and (old state).district.has_no_split_territory() {
+    state.district.has_no_split_territory()
+  }
+
   caller.check_token(state.crew)
   match (caller, command) {
     (:supervisor(_), :by_supervisor(action)) => run_for_supervisor(edit state, action)
@@ -37,6 +42,10 @@ pub fn run(edit state: State, caller: Caller, command: Command) {
 }
 
 fn run_for_supervisor(edit state: State, command: SupervisorCommand) {
+  claim if succeeds and (old state).district.has_no_split_territory() {
+    state.district.has_no_split_territory()
+  }
+
   match command {
     :hire(worker, token_hash) => state.crew.hire(worker, token_hash)
     :replace_token(worker, token_hash) => state.crew.replace_token(worker, token_hash)
@@ -62,6 +71,10 @@ fn run_for_supervisor(edit state: State, command: SupervisorCommand) {
 }
 
 fn run_for_worker(edit state: State, worker: WorkerName, command: WorkerCommand) {
+  claim if succeeds and (old state).district.has_no_split_territory() {
+    state.district.has_no_split_territory()
+  }
+
   match command {
     :release(blocks) => hand_over(edit state, worker, blocks)
     :visit(name, address) => state.district.visit(worker, name, address)
@@ -82,6 +95,8 @@ fn move(edit state: State, transfers: [Transfer]) {
 }
 
 fn hand_over(edit state: State, worker: WorkerName, blocks: [BlockName]) {
+  claim district.has_same_territories((old state).district, state.district)
+
   for name in blocks { state.district.hand_over(worker, name) }
 
   remove_if_gone(edit state, worker)

@@ -1,4 +1,6 @@
 // The map: its blocks, their borders and the workloads. Only this module can edit those tables.
+part district_terms
+
 import server/store
 import ./addresses { Address, Addresses }
 import ./block { Block, TravelCost }
@@ -49,13 +51,25 @@ pub fn District.neighbors(self, name: BlockName) -> List<BlockName> {
 }
 
 pub fn District.territory(self, worker: WorkerName) -> List<BlockName> {
+  claim every name: BlockName { result.has(name) == (@owner(name) == worker) }
+
   @blocks.all_with_key(it => it.owner, worker).keys()
 }
 
 fn District.shape(self, worker: WorkerName) -> Shape {
+  claim @is_shape_of(worker, result)
+
   var shape = Shape()
   for name in @territory(worker) { shape[name] = @neighbors(name) }
   shape
+}
+
+fn District.check_connected(self, worker: WorkerName) {
+  claim if succeeds { @is_in_one_piece(worker) }
+
+  shape = @shape(worker)
+  if not connectivity.is_connected(shape) { fail Rejection(:split, worker) }
+  proof shape_shows_pieces(self, worker, shape)
 }
 
 pub fn District.workload(self, owner: WorkerName?) -> Workload {
@@ -64,6 +78,9 @@ pub fn District.workload(self, owner: WorkerName?) -> Workload {
 
 // Adds, replaces or removes a block. Every edit of one goes through here, to keep the totals right.
 fn District.set_block(edit self, name: BlockName, take new_block: Block?) {
+  claim @blocks.differs_only_at(old @blocks, name) and @blocks.row(name) == old new_block
+  claim identical(@borders, old @borders)
+
   if @blocks.get(name) is some(block) {
     @set_workload(block.owner, @workload(block.owner).minus(block.workload()))
   }
@@ -88,11 +105,20 @@ pub fn District.add_block(
   unvisited: Addresses,
   neighbors: [BlockName],
 ) {
+  claim if succeeds { (old @blocks).row(name) is none and @holder(name) is none }
+  claim every other: BlockName {
+    other == name or @blocks.row(other) == (old @blocks).row(other)
+  }
+
+  claim if succeeds and (old self).has_no_split_territory() { @has_no_split_territory() }
+
   if @blocks.has(name) { fail Rejection(:exists, name) }
   if @blocks.size() >= max_blocks { fail Rejection(:full, "blocks") }
   if neighbors.size > max_neighbors { fail Rejection(:crowded, name) }
 
   for neighbor in neighbors {
+    invariant has_same_borders_apart_from(old self, self, name)
+
     var theirs = @borders.get(neighbor) else fail Rejection(:no_block, neighbor)
     if theirs.has(name) { fail Rejection(:twice, neighbor) }
     if theirs.size >= max_neighbors { fail Rejection(:crowded, neighbor) }
@@ -102,18 +128,32 @@ pub fn District.add_block(
 
   @borders.insert(name, neighbors.sorted())
   @set_block(name, Block(travel, unvisited))
+  proof pool_block_splits_nothing(old self, self, name)
 }
 
 // A block that nobody holds is in the pool, so removing it never splits a territory.
 pub fn District.remove_block(edit self, name: BlockName) {
+  claim if succeeds {
+    (old self).holder(name) is none and @blocks.row(name) is none
+  }
+
+  claim every other: BlockName {
+    other == name or @blocks.row(other) == (old @blocks).row(other)
+  }
+
+  claim if succeeds and (old self).has_no_split_territory() { @has_no_split_territory() }
+
   if @block(name).holder is not none { fail Rejection(:in_use, name) }
 
   for neighbor in @neighbors(name) {
+    invariant has_same_borders_apart_from(old self, self, name)
+
     @borders.put(neighbor, @neighbors(neighbor).filter(other => other != name))
   }
 
   @borders.remove(name)
   @set_block(name, none)
+  proof pool_block_splits_nothing(old self, self, name)
 }
 
 // ## Moving blocks
@@ -121,29 +161,61 @@ pub fn District.remove_block(edit self, name: BlockName) {
 // Territories are checked only after the last transfer, so two workers can swap blocks that neither
 // could give up first. If this fails, discard the district, since some blocks may have moved.
 pub fn District.move(edit self, transfers: [Transfer]) {
+  claim if succeeds and (old self).has_no_split_territory() { @has_no_split_territory() }
+  claim every name: BlockName {
+    if (old self).holder(name) is not none { @holder(name) == (old self).holder(name) }
+  }
+
+  affected = @reassign(transfers)
+  for worker in affected { @check_connected(worker) }
+
+  proof same_shape_stays_whole(old self, self)
+  prove every worker: WorkerName {
+    affected.has(worker) or has_same_shape(old self, self, worker)
+  }
+}
+
+// Returns the workers whose territories have changed.
+fn District.reassign(edit self, transfers: [Transfer]) -> Set<WorkerName> {
+  claim identical(@borders, old @borders)
+  claim if succeeds {
+    every name: BlockName { is_accounted_for(old self, self, name, result) }
+  }
+
+  claim every name: BlockName {
+    if (old self).holder(name) is not none { @holder(name) == (old self).holder(name) }
+  }
+
   var moved = Set<BlockName>(), affected = Set<WorkerName>()
   for transfer in transfers {
+    invariant every name: BlockName { is_accounted_for(old self, self, name, affected) }
+
+    if transfer.from is some(worker) { affected.add(worker) }
+    if transfer.to is some(worker) { affected.add(worker) }
+
     for name in transfer.blocks {
+      invariant every each: BlockName { is_accounted_for(old self, self, each, affected) }
+
       if not moved.add(name) { fail Rejection(:twice, name) }
       var block = @block(name)
       if block.owner != transfer.from { fail Rejection(:stale, name) }
       block.assign(transfer.to)
       @set_block(name, block)
     }
-
-    if transfer.from is some(worker) { affected.add(worker) }
-    if transfer.to is some(worker) { affected.add(worker) }
   }
 
-  for worker in affected {
-    if not connectivity.is_connected(@shape(worker)) { fail Rejection(:split, worker) }
-  }
+  affected
 }
 
 // ## Handing blocks over
 
 // Ends a worker's hold on a block that was moved away from them.
 pub fn District.hand_over(edit self, worker: WorkerName, name: BlockName) {
+  claim succeeds == ((old self).holder(name) == worker and (old self).owner(name) != worker)
+  claim if succeeds { @holder(name) == @owner(name) }
+  claim every other: BlockName { other == name or @holder(other) == (old self).holder(other) }
+  claim has_same_territories(old self, self)
+
   var block = @block(name)
   if block.holder != worker { fail Rejection(:not_held, name) }
   if not block.awaits_release() { fail Rejection(:not_moved, name) }
@@ -168,6 +240,10 @@ pub fn District.awaiting_release(self, worker: WorkerName) -> List<BlockName> {
 // ## Visits
 
 pub fn District.visit(edit self, worker: WorkerName, name: BlockName, address: Address) {
+  claim if succeeds { (old self).holder(name) == worker }
+  claim every other: BlockName { @holder(other) == (old self).holder(other) }
+  claim has_same_territories(old self, self)
+
   var block = @block(name)
   if block.holder != worker { fail Rejection(:not_held, name) }
   if not block.visit(address) { fail Rejection(:not_due, name) }

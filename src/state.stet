@@ -56,7 +56,16 @@ pub State is saved_state.Stored {
       })
 
     tx.guard_rule("no block is left with a worker who has gone", have_workers)
+
+    // No change splits a territory, including any change that's added later.
+    if not tx.skips_proof {
+      proved require if was.has_no_split_territory() { now.has_no_split_territory() }
+    }
   }
+}
+
+pub proof fn new_state_has_no_split_territory() {
+  claim State.new().district.has_no_split_territory()
 }
 
 fn totals_match(was: District, now: District, part: readonly fn(Workload) -> Int) -> Bool {

@@ -1,0 +1,130 @@
+// The terms that the claims about a district are written in. None of this runs.
+part of district
+
+// None if the block is in the pool, or isn't on the map.
+pub spec fn District.owner(self, name: BlockName) -> WorkerName? { @blocks.row(name)?.owner }
+
+pub spec fn District.holder(self, name: BlockName) -> WorkerName? { @blocks.row(name)?.holder }
+
+spec fn District.has_border(self, name: BlockName, other: BlockName) -> Bool {
+  @borders.row(name) is some(neighbors) and neighbors.has(other)
+}
+
+spec fn District.is_inner_border(
+  self,
+  worker: WorkerName,
+  name: BlockName,
+  other: BlockName,
+) -> Bool {
+  @owner(name) == worker and @owner(other) == worker and @has_border(name, other)
+}
+
+// Whether a line around `side` divides a worker's territory without crossing a border inside it.
+spec fn District.is_clean_cut(self, worker: WorkerName, side: Set<BlockName>) -> Bool {
+  (any name: BlockName { @owner(name) == worker and side.has(name) })
+    and (any name: BlockName { @owner(name) == worker and not side.has(name) })
+    and (every name: BlockName {
+      every other: BlockName {
+        if @is_inner_border(worker, name, other) { side.has(name) == side.has(other) }
+      }
+    })
+}
+
+pub spec fn District.is_in_one_piece(self, worker: WorkerName) -> Bool {
+  every side: Set<BlockName> { not @is_clean_cut(worker, side) }
+}
+
+pub spec fn District.has_no_split_territory(self) -> Bool {
+  every worker: WorkerName { @is_in_one_piece(worker) }
+}
+
+spec fn District.is_shape_of(self, worker: WorkerName, shape: Shape) -> Bool {
+  every name: BlockName {
+    shape.has(name) == (@owner(name) == worker)
+      and (if shape.has(name) { shape.get(name) == @borders.row(name) })
+  }
+}
+
+proof fn shape_shows_pieces(district: District, worker: WorkerName, shape: Shape) {
+  require district.is_shape_of(worker, shape)
+  require every side: Set<BlockName> { not connectivity.is_clean_cut(shape, side) }
+  claim district.is_in_one_piece(worker)
+
+  prove every side: Set<BlockName> {
+    if district.is_clean_cut(worker, side) { connectivity.is_clean_cut(shape, side) }
+  }
+}
+
+// Whether a territory has the same blocks in both districts, with the same borders between them.
+spec fn has_same_shape(was: District, now: District, worker: WorkerName) -> Bool {
+  (every name: BlockName { (was.owner(name) == worker) == (now.owner(name) == worker) })
+    and (every name: BlockName {
+      every other: BlockName {
+        was.is_inner_border(worker, name, other) == now.is_inner_border(worker, name, other)
+      }
+    })
+}
+
+proof fn same_shape_stays_whole(was: District, now: District) {
+  claim every worker: WorkerName {
+    if has_same_shape(was, now, worker) and was.is_in_one_piece(worker) {
+      now.is_in_one_piece(worker)
+    }
+  }
+
+  prove every worker: WorkerName {
+    every side: Set<BlockName> {
+      if has_same_shape(was, now, worker) and now.is_clean_cut(worker, side) {
+        was.is_clean_cut(worker, side)
+      }
+    }
+  }
+}
+
+// Whether the block has kept its owner, or else both its old and its new one are in `affected`.
+spec fn is_accounted_for(
+  was: District,
+  now: District,
+  name: BlockName,
+  affected: Set<WorkerName>,
+) -> Bool {
+  was.owner(name) == now.owner(name)
+    or ((if was.owner(name) is some(worker) { affected.has(worker) })
+      and (if now.owner(name) is some(worker) { affected.has(worker) }))
+}
+
+pub spec fn has_same_territories(was: District, now: District) -> Bool {
+  identical(was.borders, now.borders)
+    and every name: BlockName { was.owner(name) == now.owner(name) }
+}
+
+pub proof fn same_territories_stay_whole(was: District, now: District) {
+  about has_same_territories(was, now)
+  claim if has_same_territories(was, now) and was.has_no_split_territory() {
+    now.has_no_split_territory()
+  }
+
+  same_shape_stays_whole(was, now)
+  prove every worker: WorkerName {
+    if has_same_territories(was, now) { has_same_shape(was, now, worker) }
+  }
+}
+
+spec fn has_same_borders_apart_from(was: District, now: District, changed: BlockName) -> Bool {
+  every name: BlockName {
+    every other: BlockName {
+      name == changed
+        or other == changed
+        or was.has_border(name, other) == now.has_border(name, other)
+    }
+  }
+}
+
+proof fn pool_block_splits_nothing(was: District, now: District, changed: BlockName) {
+  require has_same_borders_apart_from(was, now, changed) and was.owner(changed) is none
+  require every name: BlockName { was.owner(name) == now.owner(name) }
+  claim if was.has_no_split_territory() { now.has_no_split_territory() }
+
+  same_shape_stays_whole(was, now)
+  prove every worker: WorkerName { has_same_shape(was, now, worker) }
+}
