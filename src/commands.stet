@@ -31,6 +31,36 @@ pub fn run(edit state: State, caller: Caller, command: Command) {
     state.district.has_no_split_territory()
   }
 
+  // A worker holds a block until they release it or a supervisor overrides their hold.
+  claim if succeeds {
+    every name: BlockName {
+      if (old state).district.holder(name) is some(holder)
+          and state.district.holder(name) != holder {
+        ends_hold(caller, command, holder, name)
+      }
+    }
+  }
+
+  // A block leaves the map, or its unvisited addresses change, only when that's what was asked.
+  claim if succeeds {
+    every name: BlockName {
+      if state.district.unvisited(name) != (old state).district.unvisited(name) {
+        changes_work(caller, command, (old state).district.holder(name), name)
+      }
+    }
+  }
+
+  // A worker can't redraw the map, except that resigning sends their own blocks to the pool.
+  claim if succeeds and caller is :worker(worker, _) {
+    every name: BlockName {
+      if state.district.owner(name) != (old state).district.owner(name) {
+        command is :by_worker(:resign)
+          and (old state).district.owner(name) == worker
+          and state.district.owner(name) is none
+      }
+    }
+  }
+
   caller.check_token(state.crew)
   match (caller, command) {
     (:supervisor(_), :by_supervisor(action)) => run_for_supervisor(edit state, action)
@@ -39,6 +69,31 @@ pub fn run(edit state: State, caller: Caller, command: Command) {
   }
 
   state.revision += 1
+}
+
+spec fn ends_hold(caller: Caller, command: Command, holder: WorkerName, name: BlockName) -> Bool {
+  match (caller, command) {
+    (:worker(worker, _), :by_worker(:release(blocks))) => worker == holder and blocks.has(name)
+    (:worker(worker, _), :by_worker(:resign)) => worker == holder
+    (:supervisor(_), :by_supervisor(:override(worker, blocks))) =>
+      worker == holder and blocks.has(name)
+    (:supervisor(_), :by_supervisor(:override_all(worker))) => worker == holder
+    else => false
+  }
+}
+
+spec fn changes_work(
+  caller: Caller,
+  command: Command,
+  holder: WorkerName?,
+  name: BlockName,
+) -> Bool {
+  match (caller, command) {
+    (:worker(worker, _), :by_worker(:visit(visited, _))) => visited == name and holder == worker
+    (:supervisor(_), :by_supervisor(:add_block(added, _, _, _))) => added == name and holder is none
+    (:supervisor(_), :by_supervisor(:remove_block(removed))) => removed == name and holder is none
+    else => false
+  }
 }
 
 fn run_for_supervisor(edit state: State, command: SupervisorCommand) {
@@ -96,6 +151,7 @@ fn move(edit state: State, transfers: [Transfer]) {
 
 fn hand_over(edit state: State, worker: WorkerName, blocks: [BlockName]) {
   claim district.has_same_territories((old state).district, state.district)
+  claim district.has_same_work((old state).district, state.district)
 
   for name in blocks { state.district.hand_over(worker, name) }
 

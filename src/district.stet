@@ -161,6 +161,8 @@ pub fn District.remove_block(edit self, name: BlockName) {
 // Territories are checked only after the last transfer, so two workers can swap blocks that neither
 // could give up first. If this fails, discard the district, since some blocks may have moved.
 pub fn District.move(edit self, transfers: [Transfer]) {
+  claim if succeeds { has_made_transfers(old self, self, transfers) }
+  claim has_same_work(old self, self)
   claim if succeeds and (old self).has_no_split_territory() { @has_no_split_territory() }
   claim every name: BlockName {
     if (old self).holder(name) is not none { @holder(name) == (old self).holder(name) }
@@ -177,6 +179,8 @@ pub fn District.move(edit self, transfers: [Transfer]) {
 
 // Returns the workers whose territories have changed.
 fn District.reassign(edit self, transfers: [Transfer]) -> Set<WorkerName> {
+  claim if succeeds { has_made_transfers(old self, self, transfers) }
+  claim has_same_work(old self, self)
   claim identical(@borders, old @borders)
   claim if succeeds {
     every name: BlockName { is_accounted_for(old self, self, name, result) }
@@ -187,13 +191,29 @@ fn District.reassign(edit self, transfers: [Transfer]) -> Set<WorkerName> {
   }
 
   var moved = Set<BlockName>(), affected = Set<WorkerName>()
-  for transfer in transfers {
+  for done, transfer in transfers {
+    invariant every each: BlockName { moved.has(each) == is_listed(transfers[..done], each) }
+    invariant every each: BlockName { moved.has(each) or @owner(each) == (old self).owner(each) }
+    invariant every earlier in transfers[..done] {
+      every each in earlier.blocks { has_moved(old self, self, earlier, each) }
+    }
+
     invariant every name: BlockName { is_accounted_for(old self, self, name, affected) }
 
     if transfer.from is some(worker) { affected.add(worker) }
     if transfer.to is some(worker) { affected.add(worker) }
 
-    for name in transfer.blocks {
+    for at, name in transfer.blocks {
+      invariant every each: BlockName {
+        moved.has(each) == (is_listed(transfers[..done], each) or transfer.blocks[..at].has(each))
+      }
+
+      invariant every each: BlockName { moved.has(each) or @owner(each) == (old self).owner(each) }
+      invariant every earlier in transfers[..done] {
+        every each in earlier.blocks { has_moved(old self, self, earlier, each) }
+      }
+
+      invariant every each in transfer.blocks[..at] { has_moved(old self, self, transfer, each) }
       invariant every each: BlockName { is_accounted_for(old self, self, each, affected) }
 
       if not moved.add(name) { fail Rejection(:twice, name) }
@@ -214,7 +234,7 @@ pub fn District.hand_over(edit self, worker: WorkerName, name: BlockName) {
   claim succeeds == ((old self).holder(name) == worker and (old self).owner(name) != worker)
   claim if succeeds { @holder(name) == @owner(name) }
   claim every other: BlockName { other == name or @holder(other) == (old self).holder(other) }
-  claim has_same_territories(old self, self)
+  claim has_same_territories(old self, self) and has_same_work(old self, self)
 
   var block = @block(name)
   if block.holder != worker { fail Rejection(:not_held, name) }
@@ -240,7 +260,13 @@ pub fn District.awaiting_release(self, worker: WorkerName) -> List<BlockName> {
 // ## Visits
 
 pub fn District.visit(edit self, worker: WorkerName, name: BlockName, address: Address) {
-  claim if succeeds { (old self).holder(name) == worker }
+  claim succeeds == ((old self).holder(name) == worker and (old self).is_due(name, address))
+  claim if succeeds {
+    every other: Address {
+      @is_due(name, other) == ((old self).is_due(name, other) and other != address)
+    }
+  }
+
   claim every other: BlockName { @holder(other) == (old self).holder(other) }
   claim has_same_territories(old self, self)
 

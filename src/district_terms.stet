@@ -6,6 +6,13 @@ pub spec fn District.owner(self, name: BlockName) -> WorkerName? { @blocks.row(n
 
 pub spec fn District.holder(self, name: BlockName) -> WorkerName? { @blocks.row(name)?.holder }
 
+// None if the block isn't on the map.
+pub spec fn District.unvisited(self, name: BlockName) -> Addresses? { @blocks.row(name)?.unvisited }
+
+spec fn District.is_due(self, name: BlockName, address: Address) -> Bool {
+  @unvisited(name) is some(left) and left.has(address)
+}
+
 spec fn District.has_border(self, name: BlockName, other: BlockName) -> Bool {
   @borders.row(name) is some(neighbors) and neighbors.has(other)
 }
@@ -127,4 +134,27 @@ proof fn pool_block_splits_nothing(was: District, now: District, changed: BlockN
 
   same_shape_stays_whole(was, now)
   prove every worker: WorkerName { has_same_shape(was, now, worker) }
+}
+
+// Whether both districts have the same blocks, with the same addresses left in each.
+pub spec fn has_same_work(was: District, now: District) -> Bool {
+  every name: BlockName { was.unvisited(name) == now.unvisited(name) }
+}
+
+spec fn has_moved(was: District, now: District, transfer: Transfer, name: BlockName) -> Bool {
+  was.owner(name) == transfer.from and now.owner(name) == transfer.to
+}
+
+// Whether just the transfers' blocks have moved, each from and to where its transfer says.
+spec fn has_made_transfers(was: District, now: District, transfers: [Transfer]) -> Bool {
+  (every transfer in transfers {
+    every name in transfer.blocks { has_moved(was, now, transfer, name) }
+  })
+    and (every name: BlockName {
+      was.owner(name) == now.owner(name) or is_listed(transfers, name)
+    })
+}
+
+spec fn is_listed(transfers: [Transfer], name: BlockName) -> Bool {
+  any transfer in transfers { transfer.blocks.has(name) }
 }
