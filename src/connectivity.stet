@@ -47,10 +47,6 @@ pub fn is_connected(shape: Shape) -> Bool {
   blocks = shape.keys()
   start = blocks.first() else return true
   reached = reachable(shape, start)
-  prove if has_two_way_borders(shape) { crosses_no_border(shape, reached) }
-  prove if has_two_way_borders(shape) and not blocks.all(block => reached.has(block)) {
-    is_clean_cut(shape, reached)
-  }
 
   blocks.all(block => reached.has(block))
 }

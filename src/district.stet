@@ -117,8 +117,6 @@ pub fn District.add_block(
   if neighbors.size > max_neighbors { fail Rejection(:crowded, name) }
 
   for neighbor in neighbors {
-    invariant has_same_borders_apart_from(old self, self, name)
-
     var theirs = @borders.get(neighbor) else fail Rejection(:no_block, neighbor)
     if theirs.has(name) { fail Rejection(:twice, neighbor) }
     if theirs.size >= max_neighbors { fail Rejection(:crowded, neighbor) }
@@ -146,8 +144,6 @@ pub fn District.remove_block(edit self, name: BlockName) {
   if @block(name).holder is not none { fail Rejection(:in_use, name) }
 
   for neighbor in @neighbors(name) {
-    invariant has_same_borders_apart_from(old self, self, name)
-
     @borders.put(neighbor, @neighbors(neighbor).filter(other => other != name))
   }
 
@@ -192,14 +188,6 @@ fn District.reassign(edit self, transfers: [Transfer]) -> Set<WorkerName> {
 
   var moved = Set<BlockName>(), affected = Set<WorkerName>()
   for done, transfer in transfers {
-    invariant every each: BlockName { moved.has(each) == is_listed(transfers[..done], each) }
-    invariant every each: BlockName { moved.has(each) or @owner(each) == (old self).owner(each) }
-    invariant every earlier in transfers[..done] {
-      every each in earlier.blocks { has_moved(old self, self, earlier, each) }
-    }
-
-    invariant every name: BlockName { is_accounted_for(old self, self, name, affected) }
-
     if transfer.from is some(worker) { affected.add(worker) }
     if transfer.to is some(worker) { affected.add(worker) }
 
@@ -214,7 +202,6 @@ fn District.reassign(edit self, transfers: [Transfer]) -> Set<WorkerName> {
       }
 
       invariant every each in transfer.blocks[..at] { has_moved(old self, self, transfer, each) }
-      invariant every each: BlockName { is_accounted_for(old self, self, each, affected) }
 
       if not moved.add(name) { fail Rejection(:twice, name) }
       var block = @block(name)

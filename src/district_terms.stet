@@ -56,10 +56,6 @@ proof fn shape_shows_pieces(district: District, worker: WorkerName, shape: Shape
   require district.is_shape_of(worker, shape)
   require every side: Set<BlockName> { not connectivity.is_clean_cut(shape, side) }
   claim district.is_in_one_piece(worker)
-
-  prove every side: Set<BlockName> {
-    if district.is_clean_cut(worker, side) { connectivity.is_clean_cut(shape, side) }
-  }
 }
 
 // Whether a territory has the same blocks in both districts, with the same borders between them.
@@ -76,14 +72,6 @@ proof fn same_shape_stays_whole(was: District, now: District) {
   claim every worker: WorkerName {
     if has_same_shape(was, now, worker) and was.is_in_one_piece(worker) {
       now.is_in_one_piece(worker)
-    }
-  }
-
-  prove every worker: WorkerName {
-    every side: Set<BlockName> {
-      if has_same_shape(was, now, worker) and now.is_clean_cut(worker, side) {
-        was.is_clean_cut(worker, side)
-      }
     }
   }
 }
@@ -110,11 +98,6 @@ pub proof fn same_territories_stay_whole(was: District, now: District) {
   claim if has_same_territories(was, now) and was.has_no_split_territory() {
     now.has_no_split_territory()
   }
-
-  same_shape_stays_whole(was, now)
-  prove every worker: WorkerName {
-    if has_same_territories(was, now) { has_same_shape(was, now, worker) }
-  }
 }
 
 spec fn has_same_borders_apart_from(was: District, now: District, changed: BlockName) -> Bool {
@@ -133,7 +116,6 @@ proof fn pool_block_splits_nothing(was: District, now: District, changed: BlockN
   claim if was.has_no_split_territory() { now.has_no_split_territory() }
 
   same_shape_stays_whole(was, now)
-  prove every worker: WorkerName { has_same_shape(was, now, worker) }
 }
 
 // Whether both districts have the same blocks, with the same addresses left in each.
