@@ -35,6 +35,8 @@ pub fn Addresses.remove(edit self, address: Address) -> Bool {
   if first < address { runs.push(Run { first, last: address - 1 }) }
   if address < last { runs.push(Run { first: address + 1, last }) }
   runs.extend(@runs[at + 1..])
+
+  // allow(slow-guard): the runs have just been copied, which costs more than checking their order.
   @runs = runs
   true
 }

@@ -47,7 +47,6 @@ pub fn is_connected(shape: Shape) -> Bool {
   blocks = shape.keys()
   start = blocks.first() else return true
   reached = reachable(shape, start)
-
   blocks.all(block => reached.has(block))
 }
 

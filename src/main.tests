@@ -328,6 +328,16 @@ test "a line that isn't a command closes the connection, and the lines after it 
   })
 }
 
+test "a line that's cut off by a lost connection isn't run" {
+  with_server(() => {
+    set_up("MOVE pool ann a1")
+    expect write_bytes("ann", "VISIT a1 1", 1s).bytes().is_empty()
+    close("ann")
+    wait(1s)
+    expect send("sue", "SHOW").contains("block a1 ann ann 2 1-3 ")
+  })
+}
+
 test "a worker's token survives a power failure" {
   with_server(() => {
     token = hire("ann")

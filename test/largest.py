@@ -116,10 +116,15 @@ def draw_map():
 
 
 def largest_district():
-    sue, stalled = Client(), Client()
-    stalled.run("WATCH")  # This client reads nothing more until the end.
+    stalled = Client()
+    stalled.run("WATCH")  # This client reads nothing more until the map is drawn.
     with timed("add 50,000 blocks"):
         draw_map()
+    sue = snapshot()
+    stalled.catch_up(sue.revision)
+    assert stalled.lines == sue.lines
+    assert stalled.resets > 1, "the stalled client never fell out of the store's history"
+    stalled.socket.shutdown(socket.SHUT_RDWR)
     assert sue.ask("BLOCK extra 0 - -") == "ERR full blocks"
 
     ann_token, bo_token = sue.run("HIRE ann"), sue.run("HIRE bo")
@@ -140,6 +145,7 @@ def largest_district():
     with timed("take three snapshots"):
         for client in [sue, ann, bo]:
             client.run("WATCH")
+    assert ann.lines["territory", "ann"].startswith("working 49750 ")
     with timed("dismiss that worker"):
         sue.run("DISMISS ann")
     with timed("accept the proposal"):
@@ -165,10 +171,9 @@ def largest_district():
             bo.run(f"VISIT {block(0, 0)} {address}")
 
     final = snapshot()
-    for client, token in [(sue, TOKEN), (stalled, TOKEN), (bo, bo_token), (watchers[0], tokens[0])]:
+    for client, token in [(sue, TOKEN), (bo, bo_token), (watchers[0], tokens[0])]:
         client.catch_up(final.revision)
         assert client.lines == snapshot(token).lines
-    assert stalled.resets > 1, "the stalled client never fell out of the store's history"
     return final
 
 
