@@ -21,3 +21,19 @@
 5. A mirror that has caught up shows what the server has, and a worker sees only their own blocks.
 6. Only a supervisor redraws the map, and a worker acts only on the blocks that they hold.
 7. What the server has confirmed survives a crash, and a command happens whole or not at all.
+
+## Other rules that a user would notice
+- A territory is connected by what it owns, whether or not those blocks have been released yet. It
+  may be empty, and the pool may be in pieces. Finished blocks still count toward it.
+- A move names each block once. Moving a block back to its holder cancels the handover, and passing
+  it through the pool or another territory doesn't skip the release.
+- A proposal covers only blocks that a leaver vacated, and offers them only to bordering territories.
+  One that no territory can reach waits, and is proposed once one can. Ties go to the first name.
+- A visit never changes the open proposal, so its balance is as of the last change to the map.
+- To take part of a proposal, send that part as a MOVE. The rest is proposed again.
+- A dismissed worker can still sign in, report visits and release, until they hold nothing. To shut
+  them out sooner, override their blocks or replace their token.
+- Once a worker has gone, their name can be hired again, with a new token. No worker is named `pool`.
+- A block's travel cost, neighbors and addresses are corrected by removing it and adding it again.
+- A client has 30 seconds to sign in or to finish a line. After that it may be silent for 10 minutes,
+  or indefinitely if it's watching. One that reads nothing for a minute while output waits is dropped.
