@@ -7,11 +7,14 @@ import ./names { WorkerName }
 import ./protocol
 import ./state { State }
 
-// Sue is a supervisor. Anyone else is a worker, whose token is their name.
-pub fn caller_named(name: Str) -> Caller {
+// Sue is a supervisor, and anyone else is a worker.
+pub fn caller_with(name: Str, token: Str) -> Caller {
   if name == "sue" { return :supervisor(name) }
-  :worker(WorkerName.of(name) else panic("{name} isn't a name"), hash_token(name))
+  :worker(WorkerName.of(name) else panic("{name} isn't a name"), hash_token(token))
 }
+
+// A worker's first token is their name.
+pub fn caller_named(name: Str) -> Caller { caller_with(name, name) }
 
 pub fn keeps_rules(before: State, after: State) -> Bool {
   var tx = saved_state.fake_tx("", Moment.epoch())
@@ -20,16 +23,19 @@ pub fn keeps_rules(before: State, after: State) -> Bool {
 }
 
 // Returns the reply. As in the server, a command that's refused leaves the state as it was.
-pub fn send_as(edit state: State, sender: Str, line: Str) -> Text {
+// `new_token` is the one that HIRE or TOKEN gives out, if that isn't the worker's name.
+pub fn send_by(edit state: State, caller: Caller, line: Str, new_token: Text? = none) -> Text {
   var draft = copy state
   {
     command: commands.Command = match protocol.parse(line) {
       :command(parsed) => parsed
-      :hire(worker) => :by_supervisor(:hire(worker, hash_token(worker)))
+      :hire(worker) => :by_supervisor(:hire(worker, hash_token(new_token else worker)))
+      :replace_token(worker) =>
+        :by_supervisor(:replace_token(worker, hash_token(new_token else worker)))
       else => panic("{line} needs a server")
     }
 
-    commands.run(edit draft, caller_named(sender), command)
+    commands.run(edit draft, caller, command)
   } catch rejection {
     return rejection.reply()
   }
@@ -37,6 +43,10 @@ pub fn send_as(edit state: State, sender: Str, line: Str) -> Text {
   expect keeps_rules(state, draft)
   state = draft
   "OK"
+}
+
+pub fn send_as(edit state: State, sender: Str, line: Str) -> Text {
+  send_by(edit state, caller_named(sender), line)
 }
 
 pub fn supervise(edit state: State, line: Str) -> Text { send_as(edit state, "sue", line) }

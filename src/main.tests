@@ -5,7 +5,7 @@ import server/scenarios {
 }
 
 import ./helpers { line_about, sample, sample_lines, send_as, view }
-import ./model { first_move, Model, Step }
+import ./model { Exchange, first_move, Model, Step }
 
 with scenarios
 
@@ -272,7 +272,7 @@ type Events = List<Event> where it.size <= 10
 test "every mirror keeps up with the district, through power failures" (events: Events) {
   set_time_limit(120s)
   with_server(() => {
-    var tokens = set_up(first_move), state = sample([first_move]), plain = Model()
+    var tokens = set_up(first_move), state = sample([first_move]), plain = Model.of_sample()
     tokens["sue"] = "token-of-supervisor-sue"
     var clients = Map<Text, Client>()
     for name, token in tokens { clients[name] = open_client(name, token) }
@@ -290,12 +290,11 @@ test "every mirror keeps up with the district, through power failures" (events: 
       }
 
       for step in steps {
-        turn = plain.step(step, line_about(state, "proposal"))
-        expected = send_as(edit state, turn.sender, turn.line)
+        Exchange { sender, line, reply: expected } = plain.step(edit state, step)
         if expected == "ERR token" { continue }  // The sender has left, and has no connection.
 
-        reply = clients[turn.sender].apply(send(turn.sender, turn.line))
-        if step is :hire(member) and expected == "OK" {
+        reply = clients[sender].apply(send(sender, line))
+        if step is :hire(member) | :replace_token(member) and expected == "OK" {
           tokens[member.name] = token_in(reply)
           clients[member.name] = open_client(member.name, token_in(reply))
         } else {

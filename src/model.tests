@@ -1,15 +1,21 @@
-// A slow, plain model of the sample map, written from the spec's words. It shares no code with the
-// server, and knows a border by the blocks' positions in the grid.
-import ./helpers { line_about, sample, send_as, supervise, view }
+// A slow, plain model of a small district, written from the spec's words. It shares no code with
+// the server, and keeps each border once, where the server lists it on both sides.
+import random
+import ./helpers { caller_with, line_about, sample, send_by, view }
+import ./state { State }
 
 pub type Member = ann | bo | cy
-pub type Cell = a1 | a2 | a3 | b1 | b2 | b3 | c1 | c2 | c3
+pub type Cell = a1 | a2 | a3 | b1 | b2 | b3 | c1 | c2 | c3 | d1 | d2 | d3
 pub type Door = first | second | third
+pub type Travel = Int where 0 <= it <= 1_000_000
 
 // Where a member is optional and is none, it's the pool after `to`, and otherwise whoever would be
 // right, so that many steps succeed.
 pub type Step =
+  | add(cell: Cell, travel: Travel, doors: List<Door>, neighbors: List<Cell>)
+  | remove(Cell)
   | move(cell: Cell, to: Member?)
+  | move_all(cells: List<Cell>, first: Cell, to: Member?)
   | move_from(from: Member, cell: Cell, to: Member?)
   | trade(first: Cell, second: Cell)
   | visit(by: Member?, cell: Cell, door: Door)
@@ -19,49 +25,71 @@ pub type Step =
   | dismiss(Member)
   | resign(Member)
   | hire(Member)
+  | replace_token(Member)
   | accept
   | decline
 
+// A cell that isn't on the map has a plot with these defaults.
 data Plot {
-  owner: Member?,
-  holder: Member?,
-  doors: List<Door> = Door.all,
+  is_mapped: Bool = false,
+  owner: Member? = none,
+  holder: Member? = none,
+  travel: Int = 0,
+  doors: List<Door> = [],
   is_vacated: Bool = false,
 }
 
 data Shift { cell: Cell, from: Member?, to: Member? }
 
-pub type Model { plots: List<Plot>, crew: List<Member> = Member.all, leaving: List<Member> = [] }
+pub type Model {
+  plots: List<Plot> = Cell.all.map(_ => Plot {}),
+  borders: List<(Cell, Cell)> = [],
+  crew: List<Member> = [],
+  leaving: List<Member> = [],
+  tokens: List<(Member, Text)> = [],  // every token that has been given out, oldest first
+}
 
-// What a step sends, and whether the server should accept it.
-pub data Turn { sender: Text, line: Text, is_accepted: Bool }
+// What a step sends, and whether the server should accept it. The sender is none for a supervisor.
+data Turn { sender: Member?, line: Text, is_accepted: Bool }
+
+// What a step sent, and what the commands replied.
+pub data Exchange { sender: Text, line: Text, reply: Text }
 
 pub const first_move = "MOVE pool ann a1,a2,a3 pool bo b1,b2,b3 pool cy c1,c2"
 
 // The sample map after `first_move`.
-pub fn Model.new() -> Model {
-  plots = Cell.all.map(cell => {
-    owner: Member? = if cell is :c3 { none } else { Member.all[Int(cell) / 3] }
-    Plot { owner, holder: owner }
-  })
+pub fn Model.of_sample() -> Model {
+  var model = Model { crew: Member.all, tokens: Member.all.map(member => (member, member.name)) }
+  for at, cell in Cell.all[..9] {
+    owner: Member? = if cell is :c3 { none } else { Member.all[at / 3] }
+    model.plots[at] = Plot { is_mapped: true, owner, holder: owner, travel: 2, doors: Door.all }
+    if at % 3 > 0 { model.borders.push((cell, Cell.all[at - 1])) }
+    if at / 3 > 0 { model.borders.push((cell, Cell.all[at - 3])) }
+  }
 
-  Model { plots }
+  model
 }
 
-fn touch(a: Cell, b: Cell) -> Bool {
-  (Int(a) / 3 - Int(b) / 3).abs() + (Int(a) % 3 - Int(b) % 3).abs() == 1
-}
+fn Model.touch(self, a: Cell, b: Cell) -> Bool { @borders.has((a, b)) or @borders.has((b, a)) }
 
 // Spreads from `starts` to every cell of `within` that it can.
-fn flood(starts: [Cell], within: [Cell]) -> List<Cell> {
+fn Model.flood(self, starts: [Cell], within: [Cell]) -> List<Cell> {
   var wet = copy starts
-  for _ in Cell.all {
+  for _ in within {
     for cell in within {
-      if wet.any(other => touch(cell, other)) { wet.push_unique(cell) }
+      if not wet.has(cell) and wet.any(other => @touch(cell, other)) { wet.push(cell) }
     }
   }
 
   wet
+}
+
+fn list_text(cells: [Cell]) -> Text {
+  if cells.is_empty() { "-" } else { cells.map(cell => cell.name).join(",") }
+}
+
+fn doors_text(doors: [Door]) -> Text {
+  ["-", "1", "2", "1-2", "3", "1,3", "2-3", "1-3"][doors.sum(door => 1 << Int(door))]
 }
 
 fn label(owner: Member?) -> Text { owner?.name else "pool" }
@@ -69,35 +97,64 @@ fn label(owner: Member?) -> Text { owner?.name else "pool" }
 fn Model.plot(self, cell: Cell) -> Plot { @plots[Int(cell)] }
 
 fn Model.cells(self, test: fn(Plot) -> Bool) -> List<Cell> {
-  Cell.all.filter(cell => test(@plot(cell)))
+  Cell.all.filter(cell => @plot(cell).is_mapped and test(@plot(cell)))
 }
 
 fn Model.holder(self, given: Member?, cell: Cell) -> Member {
   given else @plot(cell).holder else :ann
 }
 
+fn Model.latest_token(self, member: Member) -> Text {
+  @tokens.last_where(((owner, _)) => owner == member)?.1 else "none yet"
+}
+
 // ## Steps
 
-// `proposal` is the rest of the server's line for it, since the spec doesn't say who gets what.
-pub fn Model.step(edit self, step: Step, proposal: Text?) -> Turn {
+// Takes a step in both the model and the state, and expects them to agree on whether it's accepted.
+pub fn Model.step(edit self, edit state: State, step: Step) -> Exchange {
   var next = copy self
-  turn = next.attempt(step, proposal)
-  if turn.is_accepted {
+  Turn { sender, line, is_accepted } = next.attempt(step, line_about(state, "proposal"))
+  name: Text = sender?.name else "sue"
+  caller = caller_with(name, sender.map(member => @latest_token(member)) else "")
+  reply = send_by(edit state, caller, line, next.tokens.last()?.1)
+  expect (reply == "OK") == is_accepted
+
+  if is_accepted {
     gone = next.leaving.filter(member => next.cells(plot => plot.holder == member).is_empty())
     next.crew.retain(member => not gone.has(member))
     next.leaving.retain(member => not gone.has(member))
     self = next
   }
 
-  turn
+  Exchange { sender: name, line, reply }
 }
 
-fn turn(sender: Str, line: Str, is_accepted: Bool) -> Turn { Turn { sender, line, is_accepted } }
+fn turn(sender: Member?, line: Str, is_accepted: Bool) -> Turn {
+  Turn { sender, line, is_accepted }
+}
 
+// `proposal` is the rest of the server's line for it, since the spec doesn't say who gets what.
 fn Model.attempt(edit self, step: Step, proposal: Text?) -> Turn {
   number = (proposal else "0").cut(' ').0.to_int() else panic("a proposal has a number")
   match step {
+    :add(cell, travel, listed, neighbors) => {
+      is_sensible = not @plot(cell).is_mapped
+        and neighbors.all(other => @plot(other).is_mapped and is_once_in(neighbors, other))
+      doors = Door.all.filter(door => listed.has(door))
+      @plots[Int(cell)] = Plot { is_mapped: true, travel, doors }
+      @borders.extend(neighbors.map(other => (cell, other)))
+      line = "BLOCK {cell.name} {travel} {doors_text(doors)} {list_text(neighbors)}"
+      turn(none, line, is_sensible)
+    }
+    :remove(cell) => {
+      is_unused = @cells(plot => plot.owner is none and plot.holder is none).has(cell)
+      @plots[Int(cell)] = Plot {}
+      @borders.retain(((a, b)) => a != cell and b != cell)
+      turn(none, "REMOVE {cell.name}", is_unused)
+    }
     :move(cell, to) => @move([Shift { cell, from: @plot(cell).owner, to }])
+    :move_all(cells, first, to) =>
+      @move(([first] + cells).map(cell => Shift { cell, from: @plot(cell).owner, to }))
     :move_from(from, cell, to) => @move([Shift { cell, from, to }])
     :trade(first, second) => {
       (from, to) = (@plot(first).owner, @plot(second).owner)
@@ -107,46 +164,55 @@ fn Model.attempt(edit self, step: Step, proposal: Text?) -> Turn {
       member = @holder(by, cell)
       is_due = @plot(cell).holder == member and @plot(cell).doors.has(door)
       @plots[Int(cell)].doors.retain(other => other != door)
-      turn(member.name, "VISIT {cell.name} {Int(door) + 1}", is_due)
+      turn(member, "VISIT {cell.name} {Int(door) + 1}", is_due)
     }
     :release(by, cell) => {
       member = @holder(by, cell)
-      turn(member.name, "RELEASE {cell.name}", @let_go(member, cell))
+      turn(member, "RELEASE {cell.name}", @let_go(member, cell))
     }
     :override(of, cell) => {
       member = @holder(of, cell)
-      turn("sue", "OVERRIDE {member.name} {cell.name}", @let_go(member, cell))
+      turn(none, "OVERRIDE {member.name} {cell.name}", @let_go(member, cell))
     }
     :override_all(member) => {
       for cell in Cell.all { _ = @let_go(member, cell) }
-      turn("sue", "OVERRIDE {member.name} *", @crew.has(member))
+      turn(none, "OVERRIDE {member.name} *", @crew.has(member))
     }
-    :dismiss(member) => turn("sue", "DISMISS {member.name}", @leave(member))
+    :dismiss(member) => turn(none, "DISMISS {member.name}", @leave(member))
     :resign(member) => {
       has_left = @leave(member)
       for cell in Cell.all { _ = @let_go(member, cell) }
-      turn(member.name, "RESIGN", has_left)
+      turn(member, "RESIGN", has_left)
     }
     :hire(member) => {
       is_new = not @crew.has(member)
       @crew.push(member)
-      turn("sue", "HIRE {member.name}", is_new)
+      @tokens.push((member, "token-{@tokens.size}"))
+      turn(none, "HIRE {member.name}", is_new)
+    }
+    :replace_token(member) => {
+      @tokens.push((member, "token-{@tokens.size}"))
+      turn(none, "TOKEN {member.name}", @crew.has(member))
     }
     :accept => {
       _ = @move(shifts_in(proposal))
-      turn("sue", "ACCEPT {number}", proposal is not none)
+      turn(none, "ACCEPT {number}", proposal is not none)
     }
     :decline => {
       for shift in shifts_in(proposal) { @plots[Int(shift.cell)].is_vacated = false }
-      turn("sue", "DECLINE {number}", proposal is not none)
+      turn(none, "DECLINE {number}", proposal is not none)
     }
   }
 }
 
+fn is_once_in(cells: [Cell], cell: Cell) -> Bool { cells.count(other => other == cell) == 1 }
+
 fn Model.move(edit self, shifts: [Shift]) -> Turn {
   is_sensible = shifts.all(shift => {
     can_take = shift.to.map(to => @crew.has(to) and not @leaving.has(to)) else true
-    can_take and shift.from != shift.to and @plot(shift.cell).owner == shift.from
+    is_there = @cells(plot => plot.owner == shift.from).has(shift.cell)
+    is_once = is_once_in(shifts.map(other => other.cell), shift.cell)
+    can_take and is_there and is_once and shift.from != shift.to
   })
 
   for shift in shifts {
@@ -158,11 +224,11 @@ fn Model.move(edit self, shifts: [Shift]) -> Turn {
 
   are_whole = Member.all.all(member => {
     territory = @cells(plot => plot.owner == member)
-    flood(territory.first_items(1), territory).size == territory.size
+    @flood(territory.first_items(1), territory).size == territory.size
   })
 
   parts = shifts.map(shift => "{label(shift.from)} {label(shift.to)} {shift.cell.name}")
-  turn("sue", "MOVE {parts.join(" ")}", is_sensible and are_whole)
+  turn(none, "MOVE {parts.join(" ")}", is_sensible and are_whole)
 }
 
 fn Model.let_go(edit self, member: Member, cell: Cell) -> Bool {
@@ -204,19 +270,19 @@ fn Model.lines(self, viewer: Member?) -> List<Text> {
   }
 
   for cell in @cells(plot => viewer is none or plot.owner == viewer or plot.holder == viewer) {
-    Plot { owner, holder, doors, .. } = @plot(cell)
-    unvisited = ["-", "1", "2", "1-2", "3", "1,3", "2-3", "1-3"][doors.sum(door => 1 << Int(door))]
-    neighbors = Cell.all.filter(other => touch(cell, other)).map(other => other.name).join(",")
-    lines.push("block {cell.name} {label(owner)} {holder?.name else "-"} 2 {unvisited} {neighbors}")
+    Plot { owner, holder, travel, doors, .. } = @plot(cell)
+    neighbors = list_text(Cell.all.filter(other => @touch(cell, other)))
+    work = "{travel} {doors_text(doors)}"
+    lines.push("block {cell.name} {label(owner)} {holder?.name else "-"} {work} {neighbors}")
   }
 
   lines
 }
 
 fn Model.territory_line(self, owner: Member?, status: Str) -> Text {
-  plots = @plots.filter(plot => plot.owner == owner)
+  plots = @plots.filter(plot => plot.is_mapped and plot.owner == owner)
   doors = plots.sum(plot => plot.doors.size)
-  travel = 2 * plots.count(plot => not plot.doors.is_empty())
+  travel = plots.filter(plot => not plot.doors.is_empty()).sum(plot => plot.travel)
   "territory {label(owner)} {status} {plots.size} {doors} {travel} {doors + travel}"
 }
 
@@ -224,7 +290,7 @@ fn Model.territory_line(self, owner: Member?, status: Str) -> Text {
 fn Model.expect_fair(self, proposal: Text?) {
   owned = @cells(plot => plot.owner is not none)
   reachable =
-    flood(owned, @cells(plot => plot.is_vacated))[owned.size..].sorted_by(cell => Int(cell))
+    @flood(owned, @cells(plot => plot.is_vacated))[owned.size..].sorted_by(cell => Int(cell))
   shifts = shifts_in(proposal)
   expect shifts.map(shift => shift.cell).sorted_by(cell => Int(cell)) == reachable
 
@@ -232,18 +298,60 @@ fn Model.expect_fair(self, proposal: Text?) {
   expect after.move(shifts).is_accepted
 }
 
-test "the district agrees with the model" (steps: List<Step>) {
-  var state = sample([first_move]), model = Model()
-  for step in steps {
-    Turn { sender, line, is_accepted } = model.step(step, line_about(state, "proposal"))
-    expect (send_as(edit state, sender, line) == "OK") == is_accepted
-    model.expect_fair(line_about(state, "proposal"))
+// Only the latest token of a worker who is still on the crew can be used.
+fn Model.expect_tokens(self, state: State) {
+  for (member, token) in @tokens {
+    var scratch = copy state
+    is_valid = @crew.has(member) and token == @latest_token(member)
+    reply = send_by(edit scratch, caller_with(member.name, token), "VISIT nowhere 1")
+    expect (reply != "ERR token") == is_valid
+  }
+}
 
-    viewers: List<Member?> = [none, :ann, :bo, :cy]
-    for viewer in viewers {
-      shown = view(state, viewer?.name else "sue")
-        .filter(each => each.starts_with("territory ") or each.starts_with("block "))
-      expect shown.sorted() == model.lines(viewer).sorted()
+fn Model.check_step(edit self, edit state: State, step: Step) {
+  _ = @step(edit state, step)
+  @expect_fair(line_about(state, "proposal"))
+  @expect_tokens(state)
+
+  viewers: List<Member?> = [none, :ann, :bo, :cy]
+  for viewer in viewers {
+    shown = view(state, viewer?.name else "sue")
+      .filter(each => each.starts_with("territory ") or each.starts_with("block "))
+    expect shown.sorted() == @lines(viewer).sorted()
+  }
+}
+
+// ## Tests
+
+test "the sample district agrees with the model" (steps: List<Step>) {
+  var state = sample([first_move]), model = Model.of_sample()
+  for step in steps { model.check_step(edit state, step) }
+}
+
+// Draws a map of unequal blocks, in any order and with any borders, and shares most of it out.
+fn draw_district(seed: u64) -> (State, Model) {
+  var rng = random.new(seed), state = State.new(), model = Model {}
+  for member in Member.all { _ = model.step(edit state, :hire(member)) }
+
+  var cells: List<Cell> = Cell.all
+  rng.shuffle(edit cells)
+  cells.truncate(6 + rng.below(6))
+  for at, cell in cells {
+    neighbors = cells[..at].filter(_ => rng.below(at) < 2)
+    doors = Door.all.filter(_ => rng.below(3) > 0)
+    model.check_step(edit state, :add(cell, [0, 1, 2, 9][rng.below(4)], doors, neighbors))
+  }
+
+  for _ in 0..3 {
+    for cell in model.cells(plot => plot.owner is none) {
+      _ = model.step(edit state, :move(cell, Member.all[rng.below(3)]))
     }
   }
+
+  (state, model)
+}
+
+test "any district agrees with the model" (seed: u64, steps: List<Step>) {
+  var (state, model) = draw_district(seed)
+  for step in steps { model.check_step(edit state, step) }
 }
