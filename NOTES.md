@@ -29,7 +29,8 @@
   it through the pool or another territory doesn't skip the release.
 - A proposal covers only blocks that a leaver vacated, and offers them only to bordering territories.
   One that no territory can reach waits, and is proposed once one can. Ties go to the first name.
-- A visit never changes the open proposal, so its balance is as of the last change to the map.
+- Neither a visit nor a new block changes the open proposal. Its balance is as of the last move,
+  departure, removal or decline.
 - To take part of a proposal, send that part as a MOVE. The rest is proposed again.
 - A dismissed worker can still sign in, report visits and release, until they hold nothing. To shut
   them out sooner, override their blocks or replace their token.

@@ -47,6 +47,7 @@ pub type Model {
   crew: List<Member> = [],
   leaving: List<Member> = [],
   tokens: List<(Member, Text)> = [],  // every token that has been given out, oldest first
+  proposal_numbers: Set<Text> = Set(),
 }
 
 // What a step sends, and whether the server should accept it. The sender is none for a supervisor.
@@ -133,7 +134,7 @@ fn turn(sender: Member?, line: Str, is_accepted: Bool) -> Turn {
   Turn { sender, line, is_accepted }
 }
 
-// `proposal` is the rest of the server's line for it, since the spec doesn't say who gets what.
+// `proposal` is the rest of the server's line for it, since the model only judges proposals.
 fn Model.attempt(edit self, step: Step, proposal: Text?) -> Turn {
   number = (proposal else "0").cut(' ').0.to_int() else panic("a proposal has a number")
   match step {
@@ -279,11 +280,17 @@ fn Model.lines(self, viewer: Member?) -> List<Text> {
   lines
 }
 
-fn Model.territory_line(self, owner: Member?, status: Str) -> Text {
+// How many blocks a territory has, and the doors and the travel that are left in them.
+fn Model.work(self, owner: Member?) -> (Int, Int, Int) {
   plots = @plots.filter(plot => plot.is_mapped and plot.owner == owner)
   doors = plots.sum(plot => plot.doors.size)
   travel = plots.filter(plot => not plot.doors.is_empty()).sum(plot => plot.travel)
-  "territory {label(owner)} {status} {plots.size} {doors} {travel} {doors + travel}"
+  (plots.size, doors, travel)
+}
+
+fn Model.territory_line(self, owner: Member?, status: Str) -> Text {
+  (blocks, doors, travel) = @work(owner)
+  "territory {label(owner)} {status} {blocks} {doors} {travel} {doors + travel}"
 }
 
 // A proposal has to be a fair move of just those vacated blocks that some territory can reach.
@@ -298,6 +305,45 @@ fn Model.expect_fair(self, proposal: Text?) {
   expect after.move(shifts).is_accepted
 }
 
+fn Model.can_take(self, member: Member, cell: Cell) -> Bool {
+  @plot(cell).is_vacated and @cells(plot => plot.owner == member).any(other => @touch(cell, other))
+}
+
+// Whether the shifts could have been made one at a time, each by the bordering territory with the
+// least work, or the first by name of those that tie. No rule says which block it takes, so this
+// tries each.
+fn Model.is_balanced(self, shifts: [Shift]) -> Bool {
+  takers = Member.all.filter(member => Cell.all.any(cell => @can_take(member, cell)))
+  lightest = takers.min_by(member => (@work(member).1 + @work(member).2, member.name))
+    else return shifts.is_empty()
+
+  shifts.any(shift => {
+    if shift.to != lightest or not @can_take(lightest, shift.cell) { return false }
+    var next = copy self
+    next.plots[Int(shift.cell)] = Plot { ..@plot(shift.cell), owner: lightest, is_vacated: false }
+    next.is_balanced(shifts.filter(other => other != shift))
+  })
+}
+
+fn redraws_proposal(step: Step) -> Bool {
+  match step {
+    :remove(_) | :move(_, _) | :move_all(_, _, _) | :move_from(_, _, _) | :trade(_, _) => true
+    :dismiss(_) | :resign(_) | :accept | :decline => true
+    :add(_, _, _, _) | :visit(_, _, _) | :hire(_) | :replace_token(_) => false
+    :release(_, _) | :override(_, _) | :override_all(_) => false
+  }
+}
+
+// A proposal keeps its number for as long as it says the same, and no number is used again.
+fn Model.expect_numbered(edit self, before: Text?, after: Text?) {
+  text = after else return
+  if shifts_in(after) == shifts_in(before) {
+    expect after == before
+  } else {
+    expect @proposal_numbers.add(text.cut(' ').0)
+  }
+}
+
 // Only the latest token of a worker who is still on the crew can be used.
 fn Model.expect_tokens(self, state: State) {
   for (member, token) in @tokens {
@@ -309,8 +355,17 @@ fn Model.expect_tokens(self, state: State) {
 }
 
 fn Model.check_step(edit self, edit state: State, step: Step) {
-  _ = @step(edit state, step)
-  @expect_fair(line_about(state, "proposal"))
+  earlier = line_about(state, "proposal")
+  is_accepted = @step(edit state, step).reply == "OK"
+  proposal = line_about(state, "proposal")
+  @expect_fair(proposal)
+  @expect_numbered(earlier, proposal)
+  if is_accepted and redraws_proposal(step) {
+    expect @is_balanced(shifts_in(proposal))
+  } else {
+    expect proposal == earlier
+  }
+
   @expect_tokens(state)
 
   viewers: List<Member?> = [none, :ann, :bo, :cy]
@@ -354,4 +409,10 @@ fn draw_district(seed: u64) -> (State, Model) {
 test "any district agrees with the model" (seed: u64, steps: List<Step>) {
   var (state, model) = draw_district(seed)
   for step in steps { model.check_step(edit state, step) }
+}
+
+test "on any map, the least work takes the next vacated block" (seed: u64, leaver: Member) {
+  var (state, model) = draw_district(seed)
+  model.check_step(edit state, :dismiss(leaver))
+  model.check_step(edit state, :accept)
 }

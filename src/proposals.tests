@@ -29,6 +29,36 @@ test "the neighbor with less work left gets more" {
   expect line_about(state, "proposal") == "1 pool cy b1,b2,b3"
 }
 
+// A district in which Bo has left x1 and x2, which each border both Ann's block and Cy's. Each
+// argument is a block's travel cost and addresses.
+fn proposal_between(ann: Str, cy: Str, x1: Str) -> Text? {
+  state = sample([
+    "BLOCK west {cy} -",
+    "BLOCK east {ann} -",
+    "BLOCK x1 {x1} west,east",
+    "BLOCK x2 0 1 west,east,x1",
+    "MOVE pool cy west pool ann east pool bo x1,x2",
+    "DISMISS bo",
+  ])
+
+  line_about(state, "proposal")
+}
+
+test proposal_between {
+  // Travel counts toward a territory's work, unless its block is finished.
+  "9 1", "0 1-5", "0 1" => "1 pool cy x1,x2"
+  "9 -", "0 1-5", "0 1" => "1 pool ann x1,x2"
+
+  // The same goes for a block that it has just taken.
+  "0 1", "0 1-5", "9 1" => "1 pool ann x1 pool cy x2"
+  "0 1", "0 1-5", "9 -" => "1 pool ann x1,x2"
+
+  // A tie goes to the first name, whether it's there at the start or comes later.
+  "4 1", "0 1-5", "0 1" => "1 pool ann x1 pool cy x2"
+  "3 1", "0 1-5", "0 1" => "1 pool ann x1,x2"
+  "0 1-5", "3 1", "0 1" => "1 pool ann x2 pool cy x1"
+}
+
 test "a proposal reaches blocks behind the border, but leaves the rest of the pool alone" {
   state = sample(["MOVE pool ann a1 pool bo a2,a3,b3", "DISMISS bo"])
   expect line_about(state, "proposal") == "1 pool ann a2,a3,b3"
