@@ -5,6 +5,7 @@ import server/scenarios {
 }
 
 import ./helpers { line_about, sample, sample_lines, send_as, view }
+import ./limits { mirror_history }
 import ./model { Exchange, first_move, Model, Step }
 
 with scenarios
@@ -264,6 +265,68 @@ fn Client.apply(edit self, received: Str) -> Text {
   }
 
   reply
+}
+
+fn Client.blocks(self) -> List<Text> {
+  @lines.keys().filter_map(key => key.strip_prefix("block ").map(name => copy name)).sorted()
+}
+
+// Moves a row of new blocks between Ann and the pool, so many times that a client who isn't reading
+// falls out of the store's history. They end up in the pool, with nobody holding them.
+fn outrun_history() {
+  row = List.filled_by(250, i => "block-{i}-with-a-long-name")
+  for at, name in row {
+    expect send("sue", "BLOCK {name} 1 1 {if at == 0 { "a1" } else { row[at - 1] }}") == "OK"
+  }
+
+  for _ in 0..mirror_history / row.size {
+    expect send("sue", "MOVE pool ann {row.join(",")}") == "OK"
+    expect send("sue", "MOVE ann pool {row.join(",")}") == "OK"
+  }
+
+  expect send("sue", "OVERRIDE ann *") == "OK"
+}
+
+test "a worker's mirror that falls too far behind is reset, and goes on with its new blocks" {
+  with_server(() => {
+    tokens = set_up("MOVE pool ann a1,a2,a3")
+    var ann = open_client("ann", tokens["ann"])
+    outrun_history()
+
+    // While she isn't reading, Ann loses a3 and gains b1, and a2 is left for her to release.
+    for line in ["MOVE ann bo a3 pool ann b1", "OVERRIDE ann a3", "MOVE ann bo a2"] {
+      expect send("sue", line) == "OK"
+    }
+
+    backlog = receive("ann")
+    expect backlog.contains("\nreset\n")
+    _ = ann.apply(backlog)
+    expect ann.blocks() == ["a1", "a2", "b1"]
+
+    // She hears no more of the block that she lost, but is told when the other two go.
+    expect send("bo", "VISIT a3 1") == "OK"
+    expect not receive("ann").contains("a3")
+    for line in ["MOVE ann cy b1", "OVERRIDE ann *"] { expect send("sue", line) == "OK" }
+    _ = ann.apply(receive("ann"))
+    expect ann.blocks() == ["a1"]
+    expect ann.lines == open_client("ann", tokens["ann"]).lines
+  })
+}
+
+test "a supervisor's mirror that's reset keeps track of the proposal that came meanwhile" {
+  with_server(() => {
+    set_up("MOVE pool ann a1 pool bo a2")
+    var sam = open_client("sam", "token-of-supervisor-sam")
+    outrun_history()
+    expect send("sue", "DISMISS bo") == "OK"
+
+    backlog = receive("sam")
+    expect backlog.contains("\nreset\n")
+    _ = sam.apply(backlog)
+    expect sam.lines.has("proposal 1")
+    expect sam.apply(send("sam", "ACCEPT 1")) == "OK"
+    expect sam.lines == open_client("sam", "token-of-supervisor-sam").lines
+  })
 }
 
 type Event = step(Step) | steps(Step, Step) | power_failure
