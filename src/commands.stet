@@ -1,5 +1,7 @@
 // The commands that write. Each one edits a draft of the State, which is discarded if the command
 // is refused, so a command doesn't have to undo its earlier edits.
+part command_terms
+
 import ./access { Caller }
 import ./addresses { Address, Addresses }
 import ./block { TravelCost }
@@ -41,6 +43,21 @@ pub fn run(edit state: State, caller: Caller, command: Command) {
     }
   }
 
+  // A block only becomes active for its owner, and does so at once if nobody held it.
+  claim if succeeds {
+    district.activates_only_owners((old state).district, state.district)
+  }
+
+  // A release or an override that's accepted does hand the block to its owner.
+  claim if succeeds {
+    every name: BlockName {
+      if (old state).district.holder(name) is some(holder)
+          and ends_hold(caller, command, holder, name) {
+        state.district.holder(name) == state.district.owner(name)
+      }
+    }
+  }
+
   // A block leaves the map, or its unvisited addresses change, only when that's what was asked.
   claim if succeeds {
     every name: BlockName {
@@ -69,31 +86,6 @@ pub fn run(edit state: State, caller: Caller, command: Command) {
   }
 
   state.revision += 1
-}
-
-spec fn ends_hold(caller: Caller, command: Command, holder: WorkerName, name: BlockName) -> Bool {
-  match (caller, command) {
-    (:worker(worker, _), :by_worker(:release(blocks))) => worker == holder and blocks.has(name)
-    (:worker(worker, _), :by_worker(:resign)) => worker == holder
-    (:supervisor(_), :by_supervisor(:override(worker, blocks))) =>
-      worker == holder and blocks.has(name)
-    (:supervisor(_), :by_supervisor(:override_all(worker))) => worker == holder
-    else => false
-  }
-}
-
-spec fn changes_work(
-  caller: Caller,
-  command: Command,
-  holder: WorkerName?,
-  name: BlockName,
-) -> Bool {
-  match (caller, command) {
-    (:worker(worker, _), :by_worker(:visit(visited, _))) => visited == name and holder == worker
-    (:supervisor(_), :by_supervisor(:add_block(added, _, _, _))) => added == name and holder is none
-    (:supervisor(_), :by_supervisor(:remove_block(removed))) => removed == name and holder is none
-    else => false
-  }
 }
 
 fn run_for_supervisor(edit state: State, command: SupervisorCommand) {
@@ -152,6 +144,9 @@ fn move(edit state: State, transfers: [Transfer]) {
 fn hand_over(edit state: State, worker: WorkerName, blocks: [BlockName]) {
   claim district.has_same_territories((old state).district, state.district)
   claim district.has_same_work((old state).district, state.district)
+  claim if succeeds {
+    district.has_handed_over((old state).district, state.district, worker, blocks)
+  }
 
   for name in blocks { state.district.hand_over(worker, name) }
 

@@ -158,11 +158,8 @@ pub fn District.remove_block(edit self, name: BlockName) {
 // could give up first. If this fails, discard the district, since some blocks may have moved.
 pub fn District.move(edit self, transfers: [Transfer]) {
   claim if succeeds { has_made_transfers(old self, self, transfers) }
-  claim has_same_work(old self, self)
+  claim has_same_work(old self, self) and has_same_holds(old self, self)
   claim if succeeds and (old self).has_no_split_territory() { @has_no_split_territory() }
-  claim every name: BlockName {
-    if (old self).holder(name) is not none { @holder(name) == (old self).holder(name) }
-  }
 
   affected = @reassign(transfers)
   for worker in affected { @check_connected(worker) }
@@ -176,14 +173,10 @@ pub fn District.move(edit self, transfers: [Transfer]) {
 // Returns the workers whose territories have changed.
 fn District.reassign(edit self, transfers: [Transfer]) -> Set<WorkerName> {
   claim if succeeds { has_made_transfers(old self, self, transfers) }
-  claim has_same_work(old self, self)
+  claim has_same_work(old self, self) and has_same_holds(old self, self)
   claim identical(@borders, old @borders)
   claim if succeeds {
     every name: BlockName { is_accounted_for(old self, self, name, result) }
-  }
-
-  claim every name: BlockName {
-    if (old self).holder(name) is not none { @holder(name) == (old self).holder(name) }
   }
 
   var moved = Set<BlockName>(), affected = Set<WorkerName>()
@@ -192,6 +185,7 @@ fn District.reassign(edit self, transfers: [Transfer]) -> Set<WorkerName> {
     if transfer.to is some(worker) { affected.add(worker) }
 
     for at, name in transfer.blocks {
+      invariant has_same_holds(old self, self)
       invariant every each: BlockName {
         moved.has(each) == (is_listed(transfers[..done], each) or transfer.blocks[..at].has(each))
       }
@@ -236,8 +230,19 @@ pub fn District.holds_any(self, worker: WorkerName) -> Bool {
 
 // The blocks that a worker holds outside their own territory.
 pub fn District.awaiting_release(self, worker: WorkerName) -> List<BlockName> {
+  claim every name: BlockName {
+    result.has(name) == (@holder(name) == worker and @owner(name) != worker)
+  }
+
   var names = List<BlockName>()
   for row in @blocks.all_with_key(it => it.holder, worker) {
+    invariant every name in names { @holder(name) == worker and @owner(name) != worker }
+    invariant every name: BlockName {
+      if @holder(name) == worker and @owner(name) != worker {
+        names.has(name) or _rest.rows_left().has(name)
+      }
+    }
+
     if row.value().awaits_release() { names.push(row.key()) }
   }
 

@@ -140,3 +140,32 @@ spec fn has_made_transfers(was: District, now: District, transfers: [Transfer]) 
 spec fn is_listed(transfers: [Transfer], name: BlockName) -> Bool {
   any transfer in transfers { transfer.blocks.has(name) }
 }
+
+// Whether each block is active for its owner, unless a worker who held it before still does.
+pub spec fn activates_only_owners(was: District, now: District) -> Bool {
+  every name: BlockName {
+    now.holder(name) == now.owner(name)
+      or (was.holder(name) is not none and now.holder(name) == was.holder(name))
+  }
+}
+
+// Whether each block that was held has kept its holder, and each other is active for its owner.
+spec fn has_same_holds(was: District, now: District) -> Bool {
+  every name: BlockName { now.holder(name) == (was.holder(name) else now.owner(name)) }
+}
+
+// Whether just these blocks have changed hands, each from `worker` to its owner.
+pub spec fn has_handed_over(
+  was: District,
+  now: District,
+  worker: WorkerName,
+  blocks: [BlockName],
+) -> Bool {
+  every name: BlockName {
+    if blocks.has(name) {
+      was.holder(name) == worker and now.holder(name) == was.owner(name)
+    } else {
+      now.holder(name) == was.holder(name)
+    }
+  }
+}

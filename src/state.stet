@@ -57,9 +57,10 @@ pub State is saved_state.Stored {
 
     tx.guard_rule("no block is left with a worker who has gone", have_workers)
 
-    // No change splits a territory, including any change that's added later.
+    // These are proved of every change, including any that's added later.
     if not tx.skips_proof {
       proved require if was.has_no_split_territory() { now.has_no_split_territory() }
+      proved require district.activates_only_owners(was, now)
     }
   }
 }
