@@ -25,3 +25,34 @@ spec fn changes_work(
     else => false
   }
 }
+
+spec fn has_made_moves(was: State, now: District, caller: Caller, command: Command) -> Bool {
+  match (caller, command) {
+    (_, :by_supervisor(:move(transfers))) =>
+      district.has_made_transfers(was.district, now, transfers)
+    (_, :by_supervisor(:accept(number))) => was.proposals.proposed(number) is some(transfers)
+      and district.has_made_transfers(was.district, now, transfers)
+    (_, :by_supervisor(:dismiss(worker))) => district.has_vacated(was.district, now, worker)
+    (:worker(worker, _), :by_worker(:resign)) => district.has_vacated(was.district, now, worker)
+    else => district.has_same_owners(was.district, now)
+  }
+}
+
+spec fn is_authorized(crew: Crew, caller: Caller, command: Command) -> Bool {
+  match (caller, command) {
+    (:supervisor(_), :by_supervisor(_)) => true
+    (:worker(worker, token_hash), :by_worker(_)) =>
+      crew.workers.row(worker)?.token_hash == token_hash
+    else => false
+  }
+}
+
+// The one worker whose token, status or place on the crew a command may change.
+spec fn subject(caller: Caller, command: Command) -> WorkerName? {
+  match (caller, command) {
+    (:worker(worker, _), :by_worker(:release(_) | :resign)) => worker
+    (_, :by_supervisor(:hire(worker, _) | :replace_token(worker, _) | :dismiss(worker))) => worker
+    (_, :by_supervisor(:override(worker, _) | :override_all(worker))) => worker
+    else => none
+  }
+}

@@ -5,8 +5,8 @@ part command_terms
 import ./access { Caller }
 import ./addresses { Address, Addresses }
 import ./block { TravelCost }
-import ./crew { TokenHash }
-import ./district { Transfer }
+import ./crew { Crew, TokenHash }
+import ./district { District, Transfer }
 import ./names { BlockName, WorkerName }
 import ./rejection { Rejection }
 import ./state { State }
@@ -67,6 +67,25 @@ pub fn run(edit state: State, caller: Caller, command: Command) {
     }
   }
 
+  // A command moves all the blocks that it asks to, and no others.
+  claim if succeeds { has_made_moves(old state, state.district, caller, command) }
+
+  // Only adding or removing a block changes any border.
+  claim if succeeds and command is not :by_supervisor(:add_block(_, _, _, _) | :remove_block(_)) {
+    identical(state.district.borders, (old state).district.borders)
+  }
+
+  // Only a supervisor gives a supervisor's command, and a worker's needs their current token.
+  claim if succeeds { is_authorized((old state).crew, caller, command) }
+
+  // A command leaves every worker alone, apart from the one that it's by or about.
+  claim if succeeds {
+    every worker: WorkerName {
+      subject(caller, command) == worker
+        or state.crew.workers.row(worker) == (old state).crew.workers.row(worker)
+    }
+  }
+
   // A worker can't redraw the map, except that resigning sends their own blocks to the pool.
   claim if succeeds and caller is :worker(worker, _) {
     every name: BlockName {
@@ -75,6 +94,14 @@ pub fn run(edit state: State, caller: Caller, command: Command) {
           and (old state).district.owner(name) == worker
           and state.district.owner(name) is none
       }
+    }
+  }
+
+  // A worker can't change their own token either, or take back a dismissal.
+  claim if succeeds and caller is :worker(worker, token_hash) {
+    if state.crew.workers.row(worker) is some(now) {
+      now.token_hash == token_hash
+        and (now.status is :leaving or (old state).crew.workers.row(worker)?.status == :working)
     }
   }
 

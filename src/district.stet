@@ -159,6 +159,7 @@ pub fn District.remove_block(edit self, name: BlockName) {
 pub fn District.move(edit self, transfers: [Transfer]) {
   claim if succeeds { has_made_transfers(old self, self, transfers) }
   claim has_same_work(old self, self) and has_same_holds(old self, self)
+  claim identical(@borders, old @borders)
   claim if succeeds and (old self).has_no_split_territory() { @has_no_split_territory() }
 
   affected = @reassign(transfers)

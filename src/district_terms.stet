@@ -88,9 +88,12 @@ spec fn is_accounted_for(
       and (if now.owner(name) is some(worker) { affected.has(worker) }))
 }
 
+pub spec fn has_same_owners(was: District, now: District) -> Bool {
+  every name: BlockName { was.owner(name) == now.owner(name) }
+}
+
 pub spec fn has_same_territories(was: District, now: District) -> Bool {
-  identical(was.borders, now.borders)
-    and every name: BlockName { was.owner(name) == now.owner(name) }
+  identical(was.borders, now.borders) and has_same_owners(was, now)
 }
 
 pub proof fn same_territories_stay_whole(was: District, now: District) {
@@ -128,7 +131,7 @@ spec fn has_moved(was: District, now: District, transfer: Transfer, name: BlockN
 }
 
 // Whether just the transfers' blocks have moved, each from and to where its transfer says.
-spec fn has_made_transfers(was: District, now: District, transfers: [Transfer]) -> Bool {
+pub spec fn has_made_transfers(was: District, now: District, transfers: [Transfer]) -> Bool {
   (every transfer in transfers {
     every name in transfer.blocks { has_moved(was, now, transfer, name) }
   })
@@ -139,6 +142,17 @@ spec fn has_made_transfers(was: District, now: District, transfers: [Transfer]) 
 
 spec fn is_listed(transfers: [Transfer], name: BlockName) -> Bool {
   any transfer in transfers { transfer.blocks.has(name) }
+}
+
+// Whether all of a worker's territory has gone to the pool, and no other block has moved.
+pub spec fn has_vacated(was: District, now: District, worker: WorkerName) -> Bool {
+  every name: BlockName {
+    if was.owner(name) == worker {
+      now.owner(name) is none
+    } else {
+      now.owner(name) == was.owner(name)
+    }
+  }
 }
 
 // Whether each block is active for its owner, unless a worker who held it before still does.

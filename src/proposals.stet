@@ -25,6 +25,8 @@ pub fn Proposals.open_number(self) -> Int? {
   if @open.has(@number) { @number } else { none }
 }
 
+pub spec fn Proposals.proposed(self, number: Int) -> List<Transfer>? { @open.row(number) }
+
 pub fn Proposals.transfers(self, number: Int) -> List<Transfer> {
   @open.get(number) else fail Rejection(:stale, "proposal")
 }
