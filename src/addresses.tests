@@ -31,3 +31,10 @@ test "the runs agree with a plain list" (visits: List<SmallAddress>) {
     for other in 0..=13 { expect left.has(other) == model.has(other) }
   }
 }
+
+test "one list has all of another's addresses, wherever their runs are cut" {
+  expect of("1-3,4-6").has_all(of("2-5")) and of("1-9").has_all(of("1,3-4,9"))
+  expect of("-").has_all(of("-")) and of("10000").has_all(of("10000"))
+  expect not of("1-3,5-6").has_all(of(each("2-5", "4", "7", "1,6-7")))
+  expect not of("-").has_all(of("1"))
+}

@@ -26,6 +26,17 @@ spec fn changes_work(
   }
 }
 
+spec fn has_recorded_work(was: District, now: District, command: Command) -> Bool {
+  match command {
+    :by_worker(:visit(name, address)) => district.has_visited(was, now, name, address)
+    :by_supervisor(:add_block(name, travel, unvisited, _)) => was.unvisited(name) is none
+      and now.unvisited(name) == unvisited
+      and now.travel(name) == travel
+    :by_supervisor(:remove_block(name)) => now.unvisited(name) is none
+    else => true
+  }
+}
+
 spec fn has_made_moves(was: State, now: District, caller: Caller, command: Command) -> Bool {
   match (caller, command) {
     (_, :by_supervisor(:move(transfers))) =>

@@ -58,13 +58,18 @@ pub fn run(edit state: State, caller: Caller, command: Command) {
     }
   }
 
-  // A block leaves the map, or its unvisited addresses change, only when that's what was asked.
+  // A block leaves the map, or its addresses or travel cost change, only when that was asked.
   claim if succeeds {
     every name: BlockName {
-      if state.district.unvisited(name) != (old state).district.unvisited(name) {
+      if not district.has_same_work_in((old state).district, state.district, name) {
         changes_work(caller, command, (old state).district.holder(name), name)
       }
     }
+  }
+
+  // A visit takes away just its address, and a new block has just the work that it was given.
+  claim if succeeds {
+    has_recorded_work((old state).district, state.district, command)
   }
 
   // A command moves all the blocks that it asks to, and no others.

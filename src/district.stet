@@ -106,6 +106,7 @@ pub fn District.add_block(
   neighbors: [BlockName],
 ) {
   claim if succeeds { (old @blocks).row(name) is none and @holder(name) is none }
+  claim if succeeds { @travel(name) == travel and @unvisited(name) == unvisited }
   claim every other: BlockName {
     other == name or @blocks.row(other) == (old @blocks).row(other)
   }
@@ -254,12 +255,7 @@ pub fn District.awaiting_release(self, worker: WorkerName) -> List<BlockName> {
 
 pub fn District.visit(edit self, worker: WorkerName, name: BlockName, address: Address) {
   claim succeeds == ((old self).holder(name) == worker and (old self).is_due(name, address))
-  claim if succeeds {
-    every other: Address {
-      @is_due(name, other) == ((old self).is_due(name, other) and other != address)
-    }
-  }
-
+  claim if succeeds { has_visited(old self, self, name, address) }
   claim every other: BlockName { @holder(other) == (old self).holder(other) }
   claim has_same_territories(old self, self)
 

@@ -9,7 +9,9 @@ pub spec fn District.holder(self, name: BlockName) -> WorkerName? { @blocks.row(
 // None if the block isn't on the map.
 pub spec fn District.unvisited(self, name: BlockName) -> Addresses? { @blocks.row(name)?.unvisited }
 
-spec fn District.is_due(self, name: BlockName, address: Address) -> Bool {
+pub spec fn District.travel(self, name: BlockName) -> Int? { @blocks.row(name)?.travel }
+
+pub spec fn District.is_due(self, name: BlockName, address: Address) -> Bool {
   @unvisited(name) is some(left) and left.has(address)
 }
 
@@ -121,9 +123,23 @@ proof fn pool_block_splits_nothing(was: District, now: District, changed: BlockN
   same_shape_stays_whole(was, now)
 }
 
-// Whether both districts have the same blocks, with the same addresses left in each.
+// Whether the block is in both districts or in neither, with the same addresses and travel cost.
+pub spec fn has_same_work_in(was: District, now: District, name: BlockName) -> Bool {
+  was.unvisited(name) == now.unvisited(name) and was.travel(name) == now.travel(name)
+}
+
 pub spec fn has_same_work(was: District, now: District) -> Bool {
-  every name: BlockName { was.unvisited(name) == now.unvisited(name) }
+  every name: BlockName { has_same_work_in(was, now, name) }
+}
+
+// Whether the only change in the work is that this address, which was unvisited, has gone.
+pub spec fn has_visited(was: District, now: District, name: BlockName, address: Address) -> Bool {
+  was.is_due(name, address)
+    and (every other: Address {
+      now.is_due(name, other) == (was.is_due(name, other) and other != address)
+    })
+    and now.travel(name) == was.travel(name)
+    and (every other: BlockName { other == name or has_same_work_in(was, now, other) })
 }
 
 spec fn has_moved(was: District, now: District, transfer: Transfer, name: BlockName) -> Bool {

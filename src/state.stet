@@ -34,10 +34,12 @@ pub State is saved_state.Stored {
     stay_done = now.blocks.all_changes(was.blocks, (_, old_block, new_block) => {
       earlier = old_block else return true
       later = new_block else return true
-      later.unvisited.count() <= earlier.unvisited.count()
+      earlier.unvisited.has_all(later.unvisited) and later.travel == earlier.travel
     })
 
-    tx.guard_rule("a block's unvisited addresses never grow", stay_done)
+    kept_stay_done =
+      tx.keeps_rule("a block keeps its travel cost, and never gains an address", stay_done)
+    proved require kept_stay_done
 
     have_workers = now.blocks.all_new_values(
       was.blocks,

@@ -1,5 +1,6 @@
 // These tests break the rules in `State.rules` on purpose, which the commands never do.
 import ./addresses
+import ./block { TravelCost }
 import ./district { Transfer }
 import ./helpers { keeps_rules, sample }
 import ./rejection { Rejection }
@@ -25,9 +26,16 @@ test "a block can't go to a worker who doesn't exist" {
   ]))
 }
 
-test "a block can't get more addresses" {
-  expect not is_allowed(state => {
+fn may_replace_b2(travel: TravelCost, unvisited: Str) -> Bool {
+  is_allowed(state => {
     state.district.remove_block("b2")
-    state.district.add_block("b2", 2, addresses.parse("1-4") else panic("it's well formed"), [])
+    left = addresses.parse(unvisited) else panic("it's well formed")
+    state.district.add_block("b2", travel, left, [])
   })
+}
+
+test "a block can't get more addresses, other ones or a new travel cost" {
+  expect may_replace_b2(2, each("1-3", "1,2-3", "1,3", "-"))
+  expect not may_replace_b2(2, each("1-4", "2-4", "4"))
+  expect not may_replace_b2(each(1, 3), "1-3")
 }
