@@ -28,8 +28,14 @@ pub Addresses is Bytes
 
 pub fn Addresses.has(self, address: Int) -> Bool { @runs.any(run => run.has(address)) }
 
+// How many addresses there are, found by trying each.
+pub spec fn Addresses.size(self) -> Int {
+  opaque
+  range_list(1, max_address + 1).count(address => is_in_runs(@runs, address))
+}
+
 pub fn Addresses.count(self) -> Int {
-  claim result == range_list(1, max_address + 1).count(address => @has(address))
+  claim result == @size()
 
   proof runs_add_up(@runs, max_address)
   @runs.sum(run => run.last - run.first + 1)

@@ -62,8 +62,28 @@ spec fn is_authorized(crew: Crew, caller: Caller, command: Command) -> Bool {
 spec fn subject(caller: Caller, command: Command) -> WorkerName? {
   match (caller, command) {
     (:worker(worker, _), :by_worker(:release(_) | :resign)) => worker
-    (_, :by_supervisor(:hire(worker, _) | :replace_token(worker, _) | :dismiss(worker))) => worker
-    (_, :by_supervisor(:override(worker, _) | :override_all(worker))) => worker
+    (_, :by_supervisor(action)) => named_worker(action)
     else => none
   }
+}
+
+spec fn named_worker(command: SupervisorCommand) -> WorkerName? {
+  match command {
+    :hire(worker, _) | :replace_token(worker, _) | :dismiss(worker) => worker
+    :override(worker, _) | :override_all(worker) => worker
+    else => none
+  }
+}
+
+spec fn changes_only(was: Crew, now: Crew, changed: WorkerName?) -> Bool {
+  every worker: WorkerName {
+    changed == worker or now.workers.row(worker) == was.workers.row(worker)
+  }
+}
+
+// Whether the worker is as they were, or else is now leaving with the same token, or has gone.
+spec fn stays_or_leaves(was: Crew, now: Crew, worker: WorkerName) -> Bool {
+  later = now.workers.row(worker) else return true
+  earlier = was.workers.row(worker) else return false
+  later == earlier or (later.token_hash == earlier.token_hash and later.status is :leaving)
 }

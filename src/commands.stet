@@ -33,6 +33,11 @@ pub fn run(edit state: State, caller: Caller, command: Command) {
     state.district.has_no_split_territory()
   }
 
+  // Each workload stays exactly the sum of its blocks' work.
+  claim if succeeds {
+    district.keeps_workloads((old state).district, state.district)
+  }
+
   // A worker holds a block until they release it or a supervisor overrides their hold.
   claim if succeeds {
     every name: BlockName {
@@ -85,29 +90,12 @@ pub fn run(edit state: State, caller: Caller, command: Command) {
 
   // A command leaves every worker alone, apart from the one that it's by or about.
   claim if succeeds {
-    every worker: WorkerName {
-      subject(caller, command) == worker
-        or state.crew.workers.row(worker) == (old state).crew.workers.row(worker)
-    }
-  }
-
-  // A worker can't redraw the map, except that resigning sends their own blocks to the pool.
-  claim if succeeds and caller is :worker(worker, _) {
-    every name: BlockName {
-      if state.district.owner(name) != (old state).district.owner(name) {
-        command is :by_worker(:resign)
-          and (old state).district.owner(name) == worker
-          and state.district.owner(name) is none
-      }
-    }
+    changes_only((old state).crew, state.crew, subject(caller, command))
   }
 
   // A worker can't change their own token either, or take back a dismissal.
-  claim if succeeds and caller is :worker(worker, token_hash) {
-    if state.crew.workers.row(worker) is some(now) {
-      now.token_hash == token_hash
-        and (now.status is :leaving or (old state).crew.workers.row(worker)?.status == :working)
-    }
+  claim if succeeds and caller is :worker(worker, _) {
+    stays_or_leaves((old state).crew, state.crew, worker)
   }
 
   caller.check_token(state.crew)
@@ -123,6 +111,10 @@ pub fn run(edit state: State, caller: Caller, command: Command) {
 fn run_for_supervisor(edit state: State, command: SupervisorCommand) {
   claim if succeeds and (old state).district.has_no_split_territory() {
     state.district.has_no_split_territory()
+  }
+
+  claim if succeeds {
+    changes_only((old state).crew, state.crew, named_worker(command))
   }
 
   match command {
@@ -154,6 +146,10 @@ fn run_for_worker(edit state: State, worker: WorkerName, command: WorkerCommand)
     state.district.has_no_split_territory()
   }
 
+  claim if succeeds { stays_or_leaves((old state).crew, state.crew, worker) }
+  claim if succeeds { changes_only((old state).crew, state.crew, worker) }
+  claim if command is :visit(_, _) { identical(state.crew, (old state).crew) }
+
   match command {
     :release(blocks) => hand_over(edit state, worker, blocks)
     :visit(name, address) => state.district.visit(worker, name, address)
@@ -176,6 +172,7 @@ fn move(edit state: State, transfers: [Transfer]) {
 fn hand_over(edit state: State, worker: WorkerName, blocks: [BlockName]) {
   claim district.has_same_territories((old state).district, state.district)
   claim district.has_same_work((old state).district, state.district)
+  claim district.keeps_workloads((old state).district, state.district)
   claim if succeeds {
     district.has_handed_over((old state).district, state.district, worker, blocks)
   }

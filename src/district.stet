@@ -80,6 +80,7 @@ pub fn District.workload(self, owner: WorkerName?) -> Workload {
 fn District.set_block(edit self, name: BlockName, take new_block: Block?) {
   claim @blocks.differs_only_at(old @blocks, name) and @blocks.row(name) == old new_block
   claim identical(@borders, old @borders)
+  claim keeps_workloads(old self, self)
 
   if @blocks.get(name) is some(block) {
     @set_workload(block.owner, @workload(block.owner).minus(block.workload()))
@@ -112,6 +113,7 @@ pub fn District.add_block(
   }
 
   claim if succeeds and (old self).has_no_split_territory() { @has_no_split_territory() }
+  claim keeps_workloads(old self, self)
 
   if @blocks.has(name) { fail Rejection(:exists, name) }
   if @blocks.size() >= max_blocks { fail Rejection(:full, "blocks") }
@@ -141,6 +143,7 @@ pub fn District.remove_block(edit self, name: BlockName) {
   }
 
   claim if succeeds and (old self).has_no_split_territory() { @has_no_split_territory() }
+  claim keeps_workloads(old self, self)
 
   if @block(name).holder is not none { fail Rejection(:in_use, name) }
 
@@ -161,6 +164,7 @@ pub fn District.move(edit self, transfers: [Transfer]) {
   claim if succeeds { has_made_transfers(old self, self, transfers) }
   claim has_same_work(old self, self) and has_same_holds(old self, self)
   claim identical(@borders, old @borders)
+  claim keeps_workloads(old self, self)
   claim if succeeds and (old self).has_no_split_territory() { @has_no_split_territory() }
 
   affected = @reassign(transfers)
@@ -177,6 +181,7 @@ fn District.reassign(edit self, transfers: [Transfer]) -> Set<WorkerName> {
   claim if succeeds { has_made_transfers(old self, self, transfers) }
   claim has_same_work(old self, self) and has_same_holds(old self, self)
   claim identical(@borders, old @borders)
+  claim keeps_workloads(old self, self)
   claim if succeeds {
     every name: BlockName { is_accounted_for(old self, self, name, result) }
   }
@@ -218,6 +223,7 @@ pub fn District.hand_over(edit self, worker: WorkerName, name: BlockName) {
   claim if succeeds { @holder(name) == @owner(name) }
   claim every other: BlockName { other == name or @holder(other) == (old self).holder(other) }
   claim has_same_territories(old self, self) and has_same_work(old self, self)
+  claim keeps_workloads(old self, self)
 
   var block = @block(name)
   if block.holder != worker { fail Rejection(:not_held, name) }
@@ -258,6 +264,7 @@ pub fn District.visit(edit self, worker: WorkerName, name: BlockName, address: A
   claim if succeeds { has_visited(old self, self, name, address) }
   claim every other: BlockName { @holder(other) == (old self).holder(other) }
   claim has_same_territories(old self, self)
+  claim keeps_workloads(old self, self)
 
   var block = @block(name)
   if block.holder != worker { fail Rejection(:not_held, name) }

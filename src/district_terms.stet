@@ -199,3 +199,34 @@ pub spec fn has_handed_over(
     }
   }
 }
+
+// ## Workloads
+
+// What one block adds to each part of a territory's workload. These don't use `Block.workload`.
+spec fn blocks_in(block: Block, owner: WorkerName?) -> Int {
+  if block.owner == owner { 1 } else { 0 }
+}
+
+spec fn addresses_in(block: Block, owner: WorkerName?) -> Int {
+  if block.owner == owner { block.unvisited.size() } else { 0 }
+}
+
+spec fn travel_in(block: Block, owner: WorkerName?) -> Int {
+  if addresses_in(block, owner) > 0 { block.travel } else { 0 }
+}
+
+pub spec fn District.is_work_of(self, owner: WorkerName?, load: Workload) -> Bool {
+  load.blocks == @blocks.sum(block => blocks_in(block, owner))
+    and load.addresses == @blocks.sum(block => addresses_in(block, owner))
+    and load.travel == @blocks.sum(block => travel_in(block, owner))
+}
+
+// Whether the workload of the pool, and of every worker, is the sum of its blocks' work.
+pub spec fn District.has_exact_workloads(self) -> Bool {
+  opaque
+  every owner: WorkerName? { @is_work_of(owner, @workload(owner)) }
+}
+
+pub spec fn keeps_workloads(was: District, now: District) -> Bool {
+  if was.has_exact_workloads() { now.has_exact_workloads() }
+}

@@ -62,13 +62,16 @@ pub State is saved_state.Stored {
     // These are proved of every change, including any that's added later.
     if not tx.skips_proof {
       proved require if was.has_no_split_territory() { now.has_no_split_territory() }
+      proved require if was.has_exact_workloads() { now.has_exact_workloads() }
       proved require district.activates_only_owners(was, now)
     }
   }
 }
 
-pub proof fn new_state_has_no_split_territory() {
+// The proofs above show that each change keeps these true, and this shows that they start out so.
+pub proof fn new_state_is_sound() {
   claim State.new().district.has_no_split_territory()
+  claim State.new().district.has_exact_workloads()
 }
 
 fn totals_match(was: District, now: District, part: readonly fn(Workload) -> Int) -> Bool {
