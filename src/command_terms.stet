@@ -49,6 +49,15 @@ spec fn has_made_moves(was: State, now: District, caller: Caller, command: Comma
   }
 }
 
+spec fn has_drawn_borders(was: District, now: District, command: Command) -> Bool {
+  match command {
+    :by_supervisor(:add_block(name, _, _, neighbors)) =>
+      district.has_set_borders(was, now, name, neighbors)
+    :by_supervisor(:remove_block(name)) => district.has_set_borders(was, now, name, [])
+    else => true
+  }
+}
+
 spec fn is_authorized(crew: Crew, caller: Caller, command: Command) -> Bool {
   match (caller, command) {
     (:supervisor(_), :by_supervisor(_)) => true

@@ -85,6 +85,12 @@ pub fn run(edit state: State, caller: Caller, command: Command) {
     identical(state.district.borders, (old state).district.borders)
   }
 
+  // Those two change just that block's borders, and on both sides.
+  claim if succeeds and (old state).district.has_two_way_borders() {
+    state.district.has_two_way_borders()
+      and has_drawn_borders((old state).district, state.district, command)
+  }
+
   // Only a supervisor gives a supervisor's command, and a worker's needs their current token.
   claim if succeeds { is_authorized((old state).crew, caller, command) }
 

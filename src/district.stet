@@ -114,12 +114,27 @@ pub fn District.add_block(
 
   claim if succeeds and (old self).has_no_split_territory() { @has_no_split_territory() }
   claim keeps_workloads(old self, self)
+  claim if succeeds and (old self).has_two_way_borders() {
+    @has_two_way_borders() and has_set_borders(old self, self, name, neighbors)
+  }
 
   if @blocks.has(name) { fail Rejection(:exists, name) }
   if @blocks.size() >= max_blocks { fail Rejection(:full, "blocks") }
   if neighbors.size > max_neighbors { fail Rejection(:crowded, name) }
 
-  for neighbor in neighbors {
+  for at, neighbor in neighbors {
+    invariant every each: BlockName {
+      (@borders.row(each) is none) == ((old @borders).row(each) is none)
+    }
+
+    invariant every each in neighbors[..at] { @borders.row(each) is not none }
+    invariant every each: BlockName {
+      every other: BlockName {
+        @has_border(each, other)
+          == ((old self).has_border(each, other) or (other == name and neighbors[..at].has(each)))
+      }
+    }
+
     var theirs = @borders.get(neighbor) else fail Rejection(:no_block, neighbor)
     if theirs.has(name) { fail Rejection(:twice, neighbor) }
     if theirs.size >= max_neighbors { fail Rejection(:crowded, neighbor) }
@@ -144,10 +159,26 @@ pub fn District.remove_block(edit self, name: BlockName) {
 
   claim if succeeds and (old self).has_no_split_territory() { @has_no_split_territory() }
   claim keeps_workloads(old self, self)
+  claim if succeeds and (old self).has_two_way_borders() {
+    @has_two_way_borders() and has_set_borders(old self, self, name, [])
+  }
 
   if @block(name).holder is not none { fail Rejection(:in_use, name) }
 
-  for neighbor in @neighbors(name) {
+  neighbors = @neighbors(name)
+  for at, neighbor in neighbors {
+    invariant every each: BlockName {
+      (@borders.row(each) is none) == ((old @borders).row(each) is none)
+    }
+
+    invariant every each: BlockName {
+      every other: BlockName {
+        @has_border(each, other)
+          == ((old self).has_border(each, other)
+            and not (other == name and neighbors[..at].has(each)))
+      }
+    }
+
     @borders.put(neighbor, @neighbors(neighbor).filter(other => other != name))
   }
 

@@ -15,7 +15,7 @@ pub spec fn District.is_due(self, name: BlockName, address: Address) -> Bool {
   @unvisited(name) is some(left) and left.has(address)
 }
 
-spec fn District.has_border(self, name: BlockName, other: BlockName) -> Bool {
+pub spec fn District.has_border(self, name: BlockName, other: BlockName) -> Bool {
   @borders.row(name) is some(neighbors) and neighbors.has(other)
 }
 
@@ -229,4 +229,27 @@ pub spec fn District.has_exact_workloads(self) -> Bool {
 
 pub spec fn keeps_workloads(was: District, now: District) -> Bool {
   if was.has_exact_workloads() { now.has_exact_workloads() }
+}
+
+// ## Borders
+
+// Whether each border is listed on both of its sides, and just the map's blocks have such a list.
+pub spec fn District.has_two_way_borders(self) -> Bool {
+  (every name: BlockName { (@borders.row(name) is none) == (@blocks.row(name) is none) })
+    and (every name: BlockName {
+      every other: BlockName { @has_border(name, other) == @has_border(other, name) }
+    })
+}
+
+// Whether the only change in the borders is that this block has just these neighbors.
+pub spec fn has_set_borders(
+  was: District,
+  now: District,
+  changed: BlockName,
+  neighbors: [BlockName],
+) -> Bool {
+  (every other: BlockName {
+    now.has_border(changed, other) == neighbors.has(other)
+      and now.has_border(other, changed) == neighbors.has(other)
+  }) and has_same_borders_apart_from(was, now, changed)
 }

@@ -63,6 +63,7 @@ pub State is saved_state.Stored {
     if not tx.skips_proof {
       proved require if was.has_no_split_territory() { now.has_no_split_territory() }
       proved require if was.has_exact_workloads() { now.has_exact_workloads() }
+      proved require if was.has_two_way_borders() { now.has_two_way_borders() }
       proved require district.activates_only_owners(was, now)
     }
   }
@@ -72,6 +73,7 @@ pub State is saved_state.Stored {
 pub proof fn new_state_is_sound() {
   claim State.new().district.has_no_split_territory()
   claim State.new().district.has_exact_workloads()
+  claim State.new().district.has_two_way_borders()
 }
 
 fn totals_match(was: District, now: District, part: readonly fn(Workload) -> Int) -> Bool {
