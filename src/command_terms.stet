@@ -37,6 +37,16 @@ spec fn has_recorded_work(was: District, now: District, command: Command) -> Boo
   }
 }
 
+// Whether each block is named once, is where the move says, and goes to the pool or to someone who
+// is working. It's proved that the borders of every saved district run both ways.
+spec fn is_sensible(state: State, transfers: [Transfer]) -> Bool {
+  state.district.has_two_way_borders()
+    and state.district.fits(transfers)
+    and every transfer in transfers {
+      if transfer.to is some(worker) { state.crew.workers.row(worker)?.status == :working }
+    }
+}
+
 spec fn has_made_moves(was: State, now: District, caller: Caller, command: Command) -> Bool {
   match (caller, command) {
     (_, :by_supervisor(:move(transfers))) =>

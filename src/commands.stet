@@ -38,6 +38,13 @@ pub fn run(edit state: State, caller: Caller, command: Command) {
     district.keeps_workloads((old state).district, state.district)
   }
 
+  // A move that makes sense is refused only if making it leaves a territory in pieces.
+  claim if fails and caller is :supervisor(_) and command is :by_supervisor(:move(transfers)) {
+    if is_sensible(old state, transfers) {
+      district.shows_split((old state).district, state.district, transfers)
+    }
+  }
+
   // A worker holds a block until they release it or a supervisor overrides their hold.
   claim if succeeds {
     every name: BlockName {
@@ -167,6 +174,10 @@ fn run_for_worker(edit state: State, worker: WorkerName, command: WorkerCommand)
 }
 
 fn move(edit state: State, transfers: [Transfer]) {
+  claim if fails and is_sensible(old state, transfers) {
+    district.shows_split((old state).district, state.district, transfers)
+  }
+
   for transfer in transfers {
     if transfer.to is some(worker) { state.crew.check_is_working(worker) }
   }

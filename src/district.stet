@@ -66,8 +66,11 @@ fn District.shape(self, worker: WorkerName) -> Shape {
 
 fn District.check_connected(self, worker: WorkerName) {
   claim if succeeds { @is_in_one_piece(worker) }
+  claim if fails and @has_two_way_borders() { not @is_in_one_piece(worker) }
 
   shape = @shape(worker)
+  proof shape_has_two_way_borders(self, worker, shape)
+  proof cut_of_shape_cuts_territory(self, worker, shape)
   if not connectivity.is_connected(shape) { fail Rejection(:split, worker) }
   proof shape_shows_pieces(self, worker, shape)
 }
@@ -192,6 +195,10 @@ pub fn District.remove_block(edit self, name: BlockName) {
 // Territories are checked only after the last transfer, so two workers can swap blocks that neither
 // could give up first. If this fails, discard the district, since some blocks may have moved.
 pub fn District.move(edit self, transfers: [Transfer]) {
+  claim if fails and (old self).has_two_way_borders() and (old self).fits(transfers) {
+    shows_split(old self, self, transfers)
+  }
+
   claim if succeeds { has_made_transfers(old self, self, transfers) }
   claim has_same_work(old self, self) and has_same_holds(old self, self)
   claim identical(@borders, old @borders)
@@ -209,6 +216,7 @@ pub fn District.move(edit self, transfers: [Transfer]) {
 
 // Returns the workers whose territories have changed.
 fn District.reassign(edit self, transfers: [Transfer]) -> Set<WorkerName> {
+  claim if (old self).fits(transfers) { succeeds }
   claim if succeeds { has_made_transfers(old self, self, transfers) }
   claim has_same_work(old self, self) and has_same_holds(old self, self)
   claim identical(@borders, old @borders)

@@ -60,6 +60,18 @@ proof fn shape_shows_pieces(district: District, worker: WorkerName, shape: Shape
   claim district.is_in_one_piece(worker)
 }
 
+proof fn shape_has_two_way_borders(district: District, worker: WorkerName, shape: Shape) {
+  require district.is_shape_of(worker, shape)
+  claim if district.has_two_way_borders() { connectivity.has_two_way_borders(shape) }
+}
+
+proof fn cut_of_shape_cuts_territory(district: District, worker: WorkerName, shape: Shape) {
+  require district.is_shape_of(worker, shape)
+  claim every side: Set<BlockName> {
+    if connectivity.is_clean_cut(shape, side) { district.is_clean_cut(worker, side) }
+  }
+}
+
 // Whether a territory has the same blocks in both districts, with the same borders between them.
 spec fn has_same_shape(was: District, now: District, worker: WorkerName) -> Bool {
   (every name: BlockName { (was.owner(name) == worker) == (now.owner(name) == worker) })
@@ -158,6 +170,25 @@ pub spec fn has_made_transfers(was: District, now: District, transfers: [Transfe
 
 spec fn is_listed(transfers: [Transfer], name: BlockName) -> Bool {
   any transfer in transfers { transfer.blocks.has(name) }
+}
+
+// Whether the transfers name each block just once, and it's on the map where they say that it is.
+pub spec fn District.fits(self, transfers: [Transfer]) -> Bool {
+  every done, transfer in transfers {
+    every at, name in transfer.blocks {
+      not is_listed(transfers[..done], name)
+        and not transfer.blocks[..at].has(name)
+        and @blocks.row(name) is not none
+        and @owner(name) == transfer.from
+    }
+  }
+}
+
+// Whether `now` is what the transfers make of `was`, and has a territory that's in pieces.
+pub spec fn shows_split(was: District, now: District, transfers: [Transfer]) -> Bool {
+  has_made_transfers(was, now, transfers)
+    and identical(was.borders, now.borders)
+    and not now.has_no_split_territory()
 }
 
 // Whether all of a worker's territory has gone to the pool, and no other block has moved.
