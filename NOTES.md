@@ -34,6 +34,7 @@
 - To take part of a proposal, send that part as a MOVE. The rest is proposed again.
 - A dismissed worker can still sign in, report visits and release, until they hold nothing. To shut
   them out sooner, override their blocks or replace their token.
+- A worker who names a block that isn't on the map gets `ERR not_held`, as for someone else's.
 - Once a worker has gone, their name can be hired again, with a new token. No worker is named `pool`.
 - A block's travel cost, neighbors and addresses are corrected by removing it and adding it again.
 - A client has 30 seconds to sign in or to finish a line. After that it may be silent for 10 minutes,

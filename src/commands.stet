@@ -145,7 +145,11 @@ fn run_for_supervisor(edit state: State, command: SupervisorCommand) {
       state.proposals.decline(number)
       state.proposals.refresh(state.district)
     }
-    :override(worker, blocks) => hand_over(edit state, worker, blocks)
+    :override(worker, blocks) => {
+      // A supervisor is told of a wrong name.
+      for name in blocks { _ = state.district.block(name) }
+      hand_over(edit state, worker, blocks)
+    }
     :override_all(worker) => hand_over_all(edit state, worker)
     :dismiss(worker) => {
       leave(edit state, worker)

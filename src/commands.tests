@@ -36,3 +36,12 @@ test "a block that was on its way to a worker who leaves stays with its holder" 
   expect line_about(state, "block a1") == "pool ann 2 1-3 a2,b1"
   expect line_about(state, "territory bo") is none and blocks_of(state, "ann") == ""
 }
+
+test "a refusal doesn't tell a worker whether someone else's block is on the map" {
+  var with_block = sample(["MOVE pool ann a1 pool bo b2", "MOVE ann pool a1"])
+  var without = sample(["MOVE pool ann a1", "MOVE ann pool a1", "REMOVE b2"])
+  line = each("VISIT b2 1", "VISIT b2 9", "RELEASE b2", "RELEASE a1,b2")
+  expect send_as(edit with_block, "ann", line) == "ERR not_held b2"
+  expect send_as(edit without, "ann", line) == "ERR not_held b2"
+  expect supervise(edit without, "OVERRIDE ann b2") == "ERR no_block b2"
+}

@@ -256,6 +256,13 @@ fn District.reassign(edit self, transfers: [Transfer]) -> Set<WorkerName> {
 
 // ## Handing blocks over
 
+// A block that isn't on the map gets the same refusal as someone else's, so that a worker can't
+// find out which blocks there are.
+fn District.held_block(self, worker: WorkerName, name: BlockName) -> Block {
+  if @blocks.get(name) is some(block) and block.holder == worker { return block }
+  fail Rejection(:not_held, name)
+}
+
 // Ends a worker's hold on a block that was moved away from them.
 pub fn District.hand_over(edit self, worker: WorkerName, name: BlockName) {
   claim succeeds == ((old self).holder(name) == worker and (old self).owner(name) != worker)
@@ -264,8 +271,7 @@ pub fn District.hand_over(edit self, worker: WorkerName, name: BlockName) {
   claim has_same_territories(old self, self) and has_same_work(old self, self)
   claim keeps_workloads(old self, self)
 
-  var block = @block(name)
-  if block.holder != worker { fail Rejection(:not_held, name) }
+  var block = @held_block(worker, name)
   if not block.awaits_release() { fail Rejection(:not_moved, name) }
   block.hand_over()
   @set_block(name, block)
@@ -305,8 +311,7 @@ pub fn District.visit(edit self, worker: WorkerName, name: BlockName, address: A
   claim has_same_territories(old self, self)
   claim keeps_workloads(old self, self)
 
-  var block = @block(name)
-  if block.holder != worker { fail Rejection(:not_held, name) }
+  var block = @held_block(worker, name)
   if not block.visit(address) { fail Rejection(:not_due, name) }
   @set_block(name, block)
 }
