@@ -47,6 +47,10 @@ spec fn is_sensible(state: State, transfers: [Transfer]) -> Bool {
     }
 }
 
+spec fn can_leave(state: State, worker: WorkerName) -> Bool {
+  state.district.has_two_way_borders() and state.crew.workers.row(worker) is not none
+}
+
 spec fn has_made_moves(was: State, now: District, caller: Caller, command: Command) -> Bool {
   match (caller, command) {
     (_, :by_supervisor(:move(transfers))) =>
@@ -105,4 +109,30 @@ spec fn stays_or_leaves(was: Crew, now: Crew, worker: WorkerName) -> Bool {
   later = now.workers.row(worker) else return true
   earlier = was.workers.row(worker) else return false
   later == earlier or (later.token_hash == earlier.token_hash and later.status is :leaving)
+}
+
+// Why a worker's command is refused, or none if it isn't. This reads only their own row of the
+// crew, and the blocks that they hold.
+spec fn refusal(
+  state: State,
+  worker: WorkerName,
+  token_hash: TokenHash,
+  command: Command,
+) -> Rejection? {
+  if state.crew.workers.row(worker)?.token_hash != token_hash {
+    return Rejection { reason: :token, subject: "" }
+  }
+
+  match command {
+    :by_worker(action) => action_refusal(state.district, worker, action)
+    :by_supervisor(_) => Rejection { reason: :forbidden, subject: "" }
+  }
+}
+
+spec fn action_refusal(was: District, worker: WorkerName, command: WorkerCommand) -> Rejection? {
+  match command {
+    :visit(name, address) => was.visit_refusal(worker, name, address)
+    :release(blocks) => was.release_refusal(worker, blocks, 0)
+    :resign => none
+  }
 }

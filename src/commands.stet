@@ -45,6 +45,21 @@ pub fn run(edit state: State, caller: Caller, command: Command) {
     }
   }
 
+  // Whether a worker's command is refused, and why, depends only on their token and on the blocks
+  // that they hold. So no refusal tells them of any other block.
+  claim if caller is :worker(worker, token_hash) and (old state).district.has_two_way_borders() {
+    if fails rejection {
+      refusal(old state, worker, token_hash, command) == rejection
+    } else {
+      refusal(old state, worker, token_hash, command) is none
+    }
+  }
+
+  // Nothing on the map stands in the way of a dismissal.
+  claim if caller is :supervisor(_) and command is :by_supervisor(:dismiss(worker)) {
+    if can_leave(old state, worker) { succeeds }
+  }
+
   // A worker holds a block until they release it or a supervisor overrides their hold.
   claim if succeeds {
     every name: BlockName {
@@ -127,6 +142,10 @@ fn run_for_supervisor(edit state: State, command: SupervisorCommand) {
   }
 
   claim if succeeds {
+    district.keeps_workloads((old state).district, state.district)
+  }
+
+  claim if succeeds {
     changes_only((old state).crew, state.crew, named_worker(command))
   }
 
@@ -163,8 +182,20 @@ fn run_for_worker(edit state: State, worker: WorkerName, command: WorkerCommand)
     state.district.has_no_split_territory()
   }
 
+  claim if succeeds {
+    district.keeps_workloads((old state).district, state.district)
+  }
+
   claim if succeeds { stays_or_leaves((old state).crew, state.crew, worker) }
   claim if succeeds { changes_only((old state).crew, state.crew, worker) }
+  claim if succeeds {
+    action_refusal((old state).district, worker, command) is none
+  }
+
+  claim if fails rejection and can_leave(old state, worker) {
+    action_refusal((old state).district, worker, command) == rejection
+  }
+
   claim if command is :visit(_, _) { identical(state.crew, (old state).crew) }
 
   match command {
@@ -198,17 +229,36 @@ fn hand_over(edit state: State, worker: WorkerName, blocks: [BlockName]) {
     district.has_handed_over((old state).district, state.district, worker, blocks)
   }
 
-  for name in blocks { state.district.hand_over(worker, name) }
+  claim if succeeds {
+    (old state).district.release_refusal(worker, blocks, 0) is none
+  }
+
+  claim if fails rejection and (old state).crew.workers.row(worker) is not none {
+    (old state).district.release_refusal(worker, blocks, 0) == rejection
+  }
+
+  for at, name in blocks {
+    invariant district.has_handed_over((old state).district, state.district, worker, blocks[..at])
+    invariant every each in blocks[..at] { state.district.owner(each) != worker }
+    invariant (old state).district.release_refusal(worker, blocks, 0)
+      == (old state).district.release_refusal(worker, blocks, at)
+
+    state.district.hand_over(worker, name)
+  }
 
   remove_if_gone(edit state, worker)
 }
 
 fn hand_over_all(edit state: State, worker: WorkerName) {
+  claim if (old state).crew.workers.row(worker) is not none { succeeds }
+
   hand_over(edit state, worker, state.district.awaiting_release(worker))
 }
 
 // Moves a worker's territory to the pool. That doesn't end their hold on its blocks.
 fn leave(edit state: State, worker: WorkerName) {
+  claim if can_leave(old state, worker) { succeeds }
+
   state.crew.begin_leaving(worker)
   blocks = state.district.territory(worker)
   state.proposals.add_vacated(blocks)

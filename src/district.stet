@@ -52,6 +52,7 @@ pub fn District.neighbors(self, name: BlockName) -> List<BlockName> {
 
 pub fn District.territory(self, worker: WorkerName) -> List<BlockName> {
   claim every name: BlockName { result.has(name) == (@owner(name) == worker) }
+  claim has_no_repeats(result)
 
   @blocks.all_with_key(it => it.owner, worker).keys()
 }
@@ -217,6 +218,10 @@ pub fn District.move(edit self, transfers: [Transfer]) {
 // Returns the workers whose territories have changed.
 fn District.reassign(edit self, transfers: [Transfer]) -> Set<WorkerName> {
   claim if (old self).fits(transfers) { succeeds }
+  claim if succeeds {
+    every worker in result { is_involved(transfers, worker) }
+  }
+
   claim if succeeds { has_made_transfers(old self, self, transfers) }
   claim has_same_work(old self, self) and has_same_holds(old self, self)
   claim identical(@borders, old @borders)
@@ -266,6 +271,11 @@ fn District.held_block(self, worker: WorkerName, name: BlockName) -> Block {
 // Ends a worker's hold on a block that was moved away from them.
 pub fn District.hand_over(edit self, worker: WorkerName, name: BlockName) {
   claim succeeds == ((old self).holder(name) == worker and (old self).owner(name) != worker)
+  claim if fails rejection {
+    rejection
+      == Rejection(if (old self).holder(name) == worker { :not_moved } else { :not_held }, name)
+  }
+
   claim if succeeds { @holder(name) == @owner(name) }
   claim every other: BlockName { other == name or @holder(other) == (old self).holder(other) }
   claim has_same_territories(old self, self) and has_same_work(old self, self)
@@ -287,8 +297,11 @@ pub fn District.awaiting_release(self, worker: WorkerName) -> List<BlockName> {
     result.has(name) == (@holder(name) == worker and @owner(name) != worker)
   }
 
+  claim has_no_repeats(result)
+
   var names = List<BlockName>()
   for row in @blocks.all_with_key(it => it.holder, worker) {
+    invariant has_no_repeats(names) and every name in names { not _rest.rows_left().has(name) }
     invariant every name in names { @holder(name) == worker and @owner(name) != worker }
     invariant every name: BlockName {
       if @holder(name) == worker and @owner(name) != worker {
@@ -306,6 +319,7 @@ pub fn District.awaiting_release(self, worker: WorkerName) -> List<BlockName> {
 
 pub fn District.visit(edit self, worker: WorkerName, name: BlockName, address: Address) {
   claim succeeds == ((old self).holder(name) == worker and (old self).is_due(name, address))
+  claim if fails rejection { (old self).visit_refusal(worker, name, address) == rejection }
   claim if succeeds { has_visited(old self, self, name, address) }
   claim every other: BlockName { @holder(other) == (old self).holder(other) }
   claim has_same_territories(old self, self)

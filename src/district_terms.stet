@@ -184,11 +184,18 @@ pub spec fn District.fits(self, transfers: [Transfer]) -> Bool {
   }
 }
 
-// Whether `now` is what the transfers make of `was`, and has a territory that's in pieces.
+// Whether `now` is what the transfers make of `was`, and a territory that they changed is in
+// pieces.
 pub spec fn shows_split(was: District, now: District, transfers: [Transfer]) -> Bool {
   has_made_transfers(was, now, transfers)
     and identical(was.borders, now.borders)
-    and not now.has_no_split_territory()
+    and any worker: WorkerName {
+      is_involved(transfers, worker) and not now.is_in_one_piece(worker)
+    }
+}
+
+spec fn is_involved(transfers: [Transfer], worker: WorkerName) -> Bool {
+  any transfer in transfers { transfer.from == worker or transfer.to == worker }
 }
 
 // Whether all of a worker's territory has gone to the pool, and no other block has moved.
@@ -283,4 +290,44 @@ pub spec fn has_set_borders(
     now.has_border(changed, other) == neighbors.has(other)
       and now.has_border(other, changed) == neighbors.has(other)
   }) and has_same_borders_apart_from(was, now, changed)
+}
+
+// ## What a worker is refused
+
+// These read nothing of a block that the worker doesn't hold, not even whether it's on the map.
+pub spec fn District.held_row(self, worker: WorkerName, name: BlockName) -> Block? {
+  if @holder(name) == worker { @blocks.row(name) } else { none }
+}
+
+pub spec fn District.visit_refusal(
+  self,
+  worker: WorkerName,
+  name: BlockName,
+  address: Address,
+) -> Rejection? {
+  block = @held_row(worker, name) else return Rejection { reason: :not_held, subject: name }
+  if block.unvisited.has(address) { none } else { Rejection { reason: :not_due, subject: name } }
+}
+
+// The first thing that's wrong with releasing `blocks[at..]`, once those before it have gone.
+pub spec fn District.release_refusal(
+  self,
+  worker: WorkerName,
+  blocks: [BlockName],
+  at: Int,
+) -> Rejection? {
+  decreases blocks.size - at
+
+  name = blocks.get(at) else return none
+  if @held_row(worker, name) is none or blocks[..at].has(name) {
+    Rejection { reason: :not_held, subject: name }
+  } else if @held_row(worker, name)?.owner == worker {
+    Rejection { reason: :not_moved, subject: name }
+  } else {
+    @release_refusal(worker, blocks, at + 1)
+  }
+}
+
+pub spec fn has_no_repeats(names: [BlockName]) -> Bool {
+  every at, name in names { not names[..at].has(name) }
 }
