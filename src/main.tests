@@ -214,6 +214,32 @@ test "workers see their own blocks through a handover, and only the workloads of
   })
 }
 
+// Each pair of choices has the same effect on the workloads, and differs only in what's hidden.
+test "a worker's mirror is sent the same, whichever of the others' blocks change" {
+  with_server(() => {
+    set_up("MOVE pool ann a1 pool bo b2,b3")
+    watch("ann")
+    expect send("bo", each("VISIT b2 1", "VISIT b3 3")) == "OK"
+    expect receive("ann") == "territory bo working 2 5 4 9\nsync 14"
+    expect send("sue", each("BLOCK d1 1 1-2 c1", "BLOCK d9 1 5,9 b2,c3")) == "OK"
+    expect receive("ann") == "territory pool unassigned 7 20 13 33\nsync 15"
+    expect send("sue", each("REMOVE c2", "REMOVE a3")) == "OK"
+    expect receive("ann") == "territory pool unassigned 6 17 11 28\nsync 16"
+
+    // Only the first of these borders Bo's blocks, and so leads to a proposal.
+    expect send("sue", each("MOVE pool cy c3", "MOVE pool cy c1")) == "OK"
+    expect send("sue", "DISMISS bo") == "OK"
+    expect receive("ann") == """
+      territory cy working 1 3 2 5
+      territory pool unassigned 5 14 9 23
+      sync 17
+      territory bo leaving 0 0 0 0
+      territory pool unassigned 7 19 13 32
+      sync 18
+      """
+  })
+}
+
 test "supervisors are sent a proposal when someone leaves, and told when it's gone" {
   with_server(() => {
     set_up("MOVE pool ann a1 pool bo a2")

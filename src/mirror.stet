@@ -2,6 +2,8 @@
 //
 // A mirror has no queue of its own. It remembers how far it has got, and is sent the current state
 // of whatever has changed since, so a slow client skips ahead and holds nobody else up.
+part mirror_terms
+
 import ./access { Caller }
 import ./block { Block }
 import ./names { BlockName, territory_label, WorkerName }
@@ -13,6 +15,17 @@ data Position { revision: Int, blocks: Int, borders: Int, workloads: Int, worker
 // None in `territories` stands for the pool.
 data Changes { blocks: Set<BlockName> = Set(), territories: Set<WorkerName?> = Set() }
 
+// What a line is about. The code that chooses lines can pass on nothing else, so a proof can check
+// each one before it's written.
+type Line =
+  | reset
+  | sync
+  | territory(WorkerName?)
+  | block(BlockName)
+  | drop_block(BlockName)
+  | proposal(Int)
+  | drop_proposal(Int)
+
 pub type Mirror {
   viewer: Caller,
   position: Position? = none,  // none until the first snapshot
@@ -21,30 +34,56 @@ pub type Mirror {
   // The blocks in a worker's mirror, so that they aren't told when anyone else's are dropped.
   own_blocks: Set<BlockName> = Set(),
 }
+  claim @viewer is :supervisor(_) or @proposal is none
 
-pub fn Mirror.new(viewer: Caller) -> Mirror { Mirror { viewer } }
+pub fn Mirror.new(viewer: Caller) -> Mirror {
+  claim result.viewer == viewer and result.own_blocks.is_empty()
+
+  Mirror { viewer }
+}
 
 pub fn Mirror.revision(self) -> Int? { @position?.revision }
 
 // Passes `emit` the lines that bring the client up to `state`, which has to come from the store.
 pub fn Mirror.catch_up<E>(edit self, state: State, emit: fn(Str) fails E) {
+  // A worker is sent no proposal, and no block but their own. They're only told to drop a block
+  // that has been theirs.
+  claim before Line.text(line, _) {
+    may_be_sent(state, old @viewer, line)
+      or (line is :drop_block(name) and (old @own_blocks).has(name))
+  }
+
+  claim @viewer == old @viewer
+  claim every name in @own_blocks {
+    (old @own_blocks).has(name) or is_shown_to(state, @viewer, name)
+  }
+
+  @each_new_line(state, line => emit(line.text(state)))
+}
+
+fn Mirror.each_new_line<E>(edit self, state: State, send: fn(Line) fails E) {
   if @revision() == state.revision { return }
 
   proposal = visible_proposal(state, @viewer)
   if @position is some(position) and changes_since(state, position) is some(changes) {
-    for owner in changes.territories { emit(territory_line(state, owner)) }
+    for owner in changes.territories { send(:territory(owner)) }
     for name in changes.blocks {
-      if @update_block(state, name) is some(line) { emit(line) }
+      invariant @viewer == old @viewer
+      invariant every each in @own_blocks {
+        (old @own_blocks).has(each) or is_shown_to(state, @viewer, each)
+      }
+
+      if @update_block(state, name) is some(line) { send(line) }
     }
 
     if proposal != @proposal {
-      if @proposal is some(number) { emit("drop proposal {number}") }
-      if proposal is some(number) { emit(proposal_line(state, number)) }
+      if @proposal is some(number) { send(:drop_proposal(number)) }
+      if proposal is some(number) { send(:proposal(number)) }
     }
 
-    emit("sync {state.revision}")
+    send(:sync)
   } else {
-    snapshot(state, @viewer, emit)
+    each_line(state, @viewer, send)
     if @viewer is :worker(_, _) { @own_blocks = Set.of(visible_blocks(state, @viewer)) }
   }
 
@@ -53,14 +92,27 @@ pub fn Mirror.catch_up<E>(edit self, state: State, emit: fn(Str) fails E) {
 }
 
 // Returns the line about a block that has changed, or none if it's nothing to do with the viewer.
-fn Mirror.update_block(edit self, state: State, name: BlockName) -> Text? {
+fn Mirror.update_block(edit self, state: State, name: BlockName) -> Line? {
+  claim @viewer == old @viewer
+  claim every each in @own_blocks {
+    (old @own_blocks).has(each) or is_shown_to(state, @viewer, each)
+  }
+
+  claim if is_shown_to(state, @viewer, name) {
+    result == :block(name)
+  } else if @viewer is :supervisor(_) or (old @own_blocks).has(name) {
+    result == :drop_block(name) and (@viewer is :supervisor(_) or not @own_blocks.has(name))
+  } else {
+    result is none
+  }
+
   is_worker = @viewer is :worker(_, _)
   if state.district.blocks.get(name) is some(block) and may_see(@viewer, block) {
     if is_worker { @own_blocks.add(name) }
-    return block_line(state, name, block)
+    return :block(name)
   }
 
-  if not is_worker or @own_blocks.swap_remove(name) { "drop block {name}" } else { none }
+  if not is_worker or @own_blocks.swap_remove(name) { :drop_block(name) } else { none }
 }
 
 fn position_of(state: State) -> Position {
@@ -90,16 +142,19 @@ fn changes_since(state: State, since: Position) -> Changes? {
 
 // Passes each line of all that the viewer may see to `emit`.
 pub fn snapshot<E>(state: State, viewer: Caller, emit: fn(Str) fails E) {
-  emit("reset")
-  emit(territory_line(state, none))
-  for row in state.crew.workers.all() { emit(territory_line(state, row.key())) }
-  for name in visible_blocks(state, viewer) {
-    emit(block_line(state, name, state.district.known_block(name)))
-  }
+  // A worker is sent no proposal, and no block but their own.
+  claim before Line.text(line, _) { may_be_sent(state, viewer, line) }
 
-  if visible_proposal(state, viewer) is some(number) { emit(proposal_line(state, number)) }
+  each_line(state, viewer, line => emit(line.text(state)))
+}
 
-  emit("sync {state.revision}")
+fn each_line<E>(state: State, viewer: Caller, send: fn(Line) fails E) {
+  send(:reset)
+  send(:territory(none))
+  for row in state.crew.workers.all() { send(:territory(row.key())) }
+  for name in visible_blocks(state, viewer) { send(:block(name)) }
+  if visible_proposal(state, viewer) is some(number) { send(:proposal(number)) }
+  send(:sync)
 }
 
 fn may_see(viewer: Caller, block: Block) -> Bool {
@@ -111,6 +166,8 @@ fn may_see(viewer: Caller, block: Block) -> Bool {
 
 // The blocks that pass `may_see`, found without reading the others.
 fn visible_blocks(state: State, viewer: Caller) -> List<BlockName> {
+  claim every name: BlockName { result.has(name) == is_shown_to(state, viewer, name) }
+
   match viewer {
     :supervisor(_) => state.district.blocks.all().keys()
     :worker(name, _) => state.district.territory(name) + state.district.awaiting_release(name)
@@ -119,6 +176,18 @@ fn visible_blocks(state: State, viewer: Caller) -> List<BlockName> {
 
 fn visible_proposal(state: State, viewer: Caller) -> Int? {
   if viewer is :supervisor(_) { state.proposals.open_number() } else { none }
+}
+
+fn Line.text(self, state: State) -> Text {
+  match self {
+    :reset => "reset"
+    :sync => "sync {state.revision}"
+    :territory(owner) => territory_line(state, owner)
+    :block(name) => block_line(state, name)
+    :drop_block(name) => "drop block {name}"
+    :proposal(number) => proposal_line(state, number)
+    :drop_proposal(number) => "drop proposal {number}"
+  }
 }
 
 // The transfers are written as MOVE takes them, so a supervisor can send back just some of them.
@@ -142,7 +211,8 @@ fn territory_line(state: State, owner: WorkerName?) -> Text {
   "territory {label} {status} {load.blocks} {load.addresses} {load.travel} {load.total()}"
 }
 
-fn block_line(state: State, name: BlockName, block: Block) -> Text {
+fn block_line(state: State, name: BlockName) -> Text {
+  block = state.district.known_block(name)
   neighbors = list_text(state.district.neighbors(name))
   owner = territory_label(block.owner)
   holder: Text = block.holder else "-"
