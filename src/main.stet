@@ -11,6 +11,9 @@ import server/saved_state
 import ./state { database }
 import ./talk
 
+// Every write goes through `talk.save`, so the claims on `commands.run` cover them all.
+claim never uses saved_state.Database.change except [talk.save]
+
 data Options is cli.Cli {
   listen: net.Address,  // where clients connect
   data: cli.File?,      // the folder that holds the district (data by default)

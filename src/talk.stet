@@ -5,6 +5,7 @@ import net
 import server/config
 import server/listener
 import server/rules
+import server/saved_state
 import ./access { Caller }
 import ./commands { Command }
 import ./mirror { Mirror }
@@ -107,6 +108,13 @@ fn Session.update_mirror(edit self, edit connection: listener.Connection) {
 }
 
 fn Session.respond(edit self, edit connection: listener.Connection, line: [u8]) -> Text {
+  // A write gets its OK only once the store has confirmed that very command, from this caller.
+  claim if succeeds and protocol.parse(line) returns :command(parsed) {
+    any save(caller, command) returned _ { caller == old @caller and command == parsed }
+  }
+
+  claim if succeeds { save never failed }
+
   caller = @caller
   match protocol.parse(line) {
     :show if @mirror is none => {
@@ -152,6 +160,9 @@ fn send_line(edit connection: listener.Connection, edit output: Text, line: Str)
 
 // Checks and carries out a command in one change, so that no other can come between the two.
 fn save(caller: Caller, command: Command) {
+  claim if succeeds { saved_state.Database.change returned _ }
+  claim before commands.run(_, by, asked) { by == caller and asked == command }
+
   database.change(rules.no_caller(), (state, _) => commands.run(edit state, caller, command))
 }
 
