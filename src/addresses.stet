@@ -15,13 +15,6 @@ fn are_in_order(runs: [Run]) -> Bool {
   every i in 1..runs.size { runs[i - 1].last < runs[i].first }
 }
 
-proof fn runs_are_apart(runs: [Run]) {
-  require every i in 1..runs.size { runs[i - 1].last < runs[i].first }
-  claim every j in 0..runs.size {
-    every i in 0..j { runs[i].last < runs[j].first }
-  }
-}
-
 pub type Addresses { runs: List<Run> } where are_in_order(runs)
 
 pub Addresses is Bytes
@@ -52,7 +45,6 @@ proof fn runs_add_up(runs: [Run], limit: Int) {
   claim runs.sum(run => run.last - run.first + 1)
     == range_list(1, limit + 1).count(address => is_in_runs(runs, address))
 
-  runs_are_apart(runs)
   if runs.last() is some(top) {
     lower = runs[..runs.size - 1]
     runs_add_up(lower, top.first - 1)
@@ -68,22 +60,13 @@ proof fn runs_add_up(runs: [Run], limit: Int) {
 pub fn Addresses.has_all(self, other: Addresses) -> Bool {
   claim result == every address: Address { @has(address) or not other.has(address) }
 
-  proof runs_are_apart(@runs)
   var at = 0
-  for done, run in other.runs {
-    invariant 0 <= at <= @runs.size
-    invariant at == 0 or (done > 0 and @runs[at - 1].last < other.runs[done - 1].last)
-    invariant every address: Address {
-      @has(address) or not other.runs[..done].any(each => each.has(address))
-    }
-
+  for run in other.runs {
     var next: Int = run.first
     while next <= run.last {
-      invariant 0 <= at <= @runs.size and run.first <= next
       invariant at == 0 or @runs[at - 1].last < min(next, run.last)
       invariant every address: Address { @has(address) or not run.first <= address < next }
 
-      prove other.has(next)
       mine = @runs.get(at) else return false
       if next < mine.first { return false }
       if mine.last < next { at += 1 } else { next = mine.last + 1 }

@@ -24,7 +24,7 @@ spec fn is_inner_border(shape: Shape, block: BlockName, other: BlockName) -> Boo
   shape.has(other) and shape.get(block) is some(neighbors) and neighbors.has(other)
 }
 
-pub spec fn has_two_way_borders(shape: Shape) -> Bool {
+spec fn has_two_way_borders(shape: Shape) -> Bool {
   every block: BlockName {
     every other: BlockName {
       is_inner_border(shape, block, other) == is_inner_border(shape, other, block)

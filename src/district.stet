@@ -70,8 +70,6 @@ fn District.check_connected(self, worker: WorkerName) {
   claim if fails and @has_two_way_borders() { not @is_in_one_piece(worker) }
 
   shape = @shape(worker)
-  proof shape_has_two_way_borders(self, worker, shape)
-  proof cut_of_shape_cuts_territory(self, worker, shape)
   if not connectivity.is_connected(shape) { fail Rejection(:split, worker) }
   proof shape_shows_pieces(self, worker, shape)
 }

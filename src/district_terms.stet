@@ -60,18 +60,6 @@ proof fn shape_shows_pieces(district: District, worker: WorkerName, shape: Shape
   claim district.is_in_one_piece(worker)
 }
 
-proof fn shape_has_two_way_borders(district: District, worker: WorkerName, shape: Shape) {
-  require district.is_shape_of(worker, shape)
-  claim if district.has_two_way_borders() { connectivity.has_two_way_borders(shape) }
-}
-
-proof fn cut_of_shape_cuts_territory(district: District, worker: WorkerName, shape: Shape) {
-  require district.is_shape_of(worker, shape)
-  claim every side: Set<BlockName> {
-    if connectivity.is_clean_cut(shape, side) { district.is_clean_cut(worker, side) }
-  }
-}
-
 // Whether a territory has the same blocks in both districts, with the same borders between them.
 spec fn has_same_shape(was: District, now: District, worker: WorkerName) -> Bool {
   (every name: BlockName { (was.owner(name) == worker) == (now.owner(name) == worker) })

@@ -68,7 +68,6 @@ fn Mirror.each_new_line<E>(edit self, state: State, send: fn(Line) fails E) {
   if @position is some(position) and changes_since(state, position) is some(changes) {
     for owner in changes.territories { send(:territory(owner)) }
     for name in changes.blocks {
-      invariant @viewer == old @viewer
       invariant every each in @own_blocks {
         (old @own_blocks).has(each) or is_shown_to(state, @viewer, each)
       }
