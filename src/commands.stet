@@ -149,6 +149,14 @@ fn run_for_supervisor(edit state: State, command: SupervisorCommand) {
     changes_only((old state).crew, state.crew, named_worker(command))
   }
 
+  claim if succeeds and command is not :override(_, _) | :override_all(_) {
+    district.has_same_holds((old state).district, state.district)
+  }
+
+  claim if succeeds and command is not :add_block(_, _, _, _) | :remove_block(_) {
+    district.has_same_work((old state).district, state.district)
+  }
+
   match command {
     :hire(worker, token_hash) => state.crew.hire(worker, token_hash)
     :replace_token(worker, token_hash) => state.crew.replace_token(worker, token_hash)
@@ -197,6 +205,9 @@ fn run_for_worker(edit state: State, worker: WorkerName, command: WorkerCommand)
   }
 
   claim if command is :visit(_, _) { identical(state.crew, (old state).crew) }
+  claim if succeeds and command is not :visit(_, _) {
+    district.has_same_work((old state).district, state.district)
+  }
 
   match command {
     :release(blocks) => hand_over(edit state, worker, blocks)
@@ -209,6 +220,13 @@ fn run_for_worker(edit state: State, worker: WorkerName, command: WorkerCommand)
 }
 
 fn move(edit state: State, transfers: [Transfer]) {
+  claim identical(state.crew, (old state).crew)
+  claim district.keeps_workloads((old state).district, state.district)
+  claim district.has_same_holds((old state).district, state.district)
+  claim if succeeds and (old state).district.has_no_split_territory() {
+    state.district.has_no_split_territory()
+  }
+
   claim if fails and is_sensible(old state, transfers) {
     district.shows_split((old state).district, state.district, transfers)
   }
@@ -222,6 +240,7 @@ fn move(edit state: State, transfers: [Transfer]) {
 }
 
 fn hand_over(edit state: State, worker: WorkerName, blocks: [BlockName]) {
+  claim changes_only((old state).crew, state.crew, worker)
   claim district.has_same_territories((old state).district, state.district)
   claim district.has_same_work((old state).district, state.district)
   claim district.keeps_workloads((old state).district, state.district)
@@ -250,6 +269,16 @@ fn hand_over(edit state: State, worker: WorkerName, blocks: [BlockName]) {
 }
 
 fn hand_over_all(edit state: State, worker: WorkerName) {
+  claim changes_only((old state).crew, state.crew, worker)
+  claim district.keeps_workloads((old state).district, state.district)
+  claim if succeeds {
+    district.has_let_go((old state).district, state.district, worker)
+  }
+
+  claim if succeeds and (old state).district.has_no_split_territory() {
+    state.district.has_no_split_territory()
+  }
+
   claim if (old state).crew.workers.row(worker) is not none { succeeds }
 
   hand_over(edit state, worker, state.district.awaiting_release(worker))
@@ -257,6 +286,13 @@ fn hand_over_all(edit state: State, worker: WorkerName) {
 
 // Moves a worker's territory to the pool. That doesn't end their hold on its blocks.
 fn leave(edit state: State, worker: WorkerName) {
+  claim changes_only((old state).crew, state.crew, worker)
+  claim district.keeps_workloads((old state).district, state.district)
+  claim district.has_same_holds((old state).district, state.district)
+  claim if succeeds and (old state).district.has_no_split_territory() {
+    state.district.has_no_split_territory()
+  }
+
   claim if can_leave(old state, worker) { succeeds }
 
   state.crew.begin_leaving(worker)

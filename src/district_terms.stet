@@ -206,7 +206,7 @@ pub spec fn activates_only_owners(was: District, now: District) -> Bool {
 }
 
 // Whether each block that was held has kept its holder, and each other is active for its owner.
-spec fn has_same_holds(was: District, now: District) -> Bool {
+pub spec fn has_same_holds(was: District, now: District) -> Bool {
   every name: BlockName { now.holder(name) == (was.holder(name) else now.owner(name)) }
 }
 
@@ -223,6 +223,13 @@ pub spec fn has_handed_over(
     } else {
       now.holder(name) == was.holder(name)
     }
+  }
+}
+
+// Whether all that `worker` held is now active for its owner, and no other block has changed hands.
+pub spec fn has_let_go(was: District, now: District, worker: WorkerName) -> Bool {
+  every name: BlockName {
+    now.holder(name) == if was.holder(name) == worker { was.owner(name) } else { was.holder(name) }
   }
 }
 
