@@ -101,24 +101,58 @@ There can be 50,000 blocks and 5,000 workers. A block can have 256 neighbors, ad
 and a travel cost up to 1,000,000. A request can be 64 KB.
 
 ## What's proved
-These are proved for all inputs, assuming that the store's tables work as documented.
-- No saved change leaves a territory in pieces.
-- An accepted move takes just the blocks that it names, from and to where it says, and changes no
-  block's addresses.
-- A worker holds a block until they release it or resign, or a supervisor overrides their hold.
-- A visit is recorded exactly when the worker holds the block and the address is unvisited, and it
-  removes just that address. Apart from a supervisor adding or removing a block that nobody holds,
-  no other command changes the addresses or which blocks exist.
-- No worker's command moves a block, except that resigning sends their own to the pool.
+These are proved for all inputs, for a district that began empty, assuming that the store's tables
+work as documented. They don't rule out a panic.
+
+**Of every saved change,** including any that's added later (src/state.stet):
+- No territory is left in pieces, and every border runs both ways.
+- Each workload's blocks, addresses and travel are exactly the sums over its blocks, where a
+  finished block has no travel. Adding the last two for the `territory` line is only tested.
+- A block that stays on the map keeps its travel cost, and never gains an address.
+- A block only becomes active for its owner, and does so at once if nobody held it.
 
 A block has one field for its owner, so it can't be in two territories, or in none and not the pool.
 
-Three rules are checked on every change, and nothing is saved if one is broken. Each workload is the
-sum of its blocks' work, a block's unvisited addresses never grow, and no block is left with a
-worker who has gone.
+**Of every command,** once it's parsed and its caller is known (src/commands.stet):
+- Only a supervisor gives a supervisor's command, and a worker's needs their current token.
+- MOVE and ACCEPT move just the blocks that they list, from and to where they say. DISMISS and
+  RESIGN send just that worker's territory to the pool. Nothing else changes a block's owner.
+- A worker holds a block until they release it or resign, or a supervisor overrides their hold. Each
+  of those hands it to its owner.
+- A visit removes just its address. BLOCK adds just its block, with the work and the borders that it
+  was given, and REMOVE takes away just a block that nobody holds, with its borders. Nothing else
+  changes any addresses, travel costs or borders, or which blocks exist.
+- A command leaves every worker's token and status alone, apart from the one that it's by or about.
+  A worker can't change their own token, or take back a dismissal.
+- A MOVE that names each block once, where it is, and for the pool or someone who is working, is
+  refused only if it would split a territory. Anyone on the crew can resign or be dismissed.
+- A visit is accepted exactly when the worker holds the block and the address is unvisited, and a
+  release when they hold each block, no longer own it and name it once.
+- Whether a worker's command is refused, and why, depends on no block but those that they hold.
 
-The rest is only tested, much of it against a plain model (src/model.tests) or with simulated races
-and crashes (src/main.tests). That includes parsing, signing in, that MOVE and VISIT hand their
-arguments to the proved code, how a block's work is counted, that borders run both ways, that a fair
-move isn't refused, proposals, mirrors and what they hide from workers, and that confirmed commands
-survive a crash. test/largest.py runs the built server with the most blocks and workers.
+Those last three leave out a command that's refused as it's saved, by a full disk or by one of the
+checks below. That the checks let every fair command through is only tested.
+
+**Of a worker's mirror or snapshot** (src/mirror.stet):
+- It has no proposal, and no line for a block that they neither own nor hold, except to drop one
+  that has been theirs.
+- No line's text depends on any other block, beyond the workloads, the revision and the names of
+  their own blocks' neighbors. That the order and number of lines give nothing more away is only
+  tested, and nothing checks their timing.
+
+**Of a connection** (src/talk.stet): there's just one way to write, and a write gets no `OK` if the
+store failed to confirm it. Apart from HIRE and TOKEN, which are only tested for this, `OK` also
+means that the command that was parsed was handed to the store for that caller.
+
+## What's checked or only tested
+Three rules are checked on every change, and nothing is saved if one is broken. Two of them are also
+proved above: the workloads add up, and a block keeps its travel cost and gains no address. The third
+is only checked: no block is left with a worker who has gone.
+
+The rest is only tested. That includes parsing, signing in, what HIRE and TOKEN do for their own
+worker, who gets what in a proposal and that it can be accepted, that a mirror misses nothing and
+writes the right values, and that confirmed commands survive a crash.
+- src/model.tests compares every command that writes with a plain model, on maps of unequal blocks
+  with any borders, and checks each proposal's balance.
+- src/main.tests runs the server with simulated races, crashes and mirrors that fall behind.
+- test/largest.py runs the built server with the most blocks and workers.
