@@ -13,6 +13,7 @@ from contextlib import contextmanager
 ROWS, COLUMNS, WORKERS = 200, 250, 5_000
 PORT = int(os.environ["PORT"])
 TOKEN = "token-of-supervisor-sue"
+MOST_RUNS = ",".join(str(address) for address in range(1, 10_000, 2))
 
 
 class Client:
@@ -57,9 +58,9 @@ class Client:
 
 
 @contextmanager
-def running_server():
+def running_server(data="data"):
     server = subprocess.Popen(
-        [os.environ["PROGRAM"], "--listen", f"127.0.0.1:{PORT}"],
+        [os.environ["PROGRAM"], "--listen", f"127.0.0.1:{PORT}", "--data", data],
         env={**os.environ, "SUPERVISORS": f"sue:{TOKEN}"},
         stdout=subprocess.PIPE,
     )
@@ -159,8 +160,7 @@ def largest_district():
     sue.run(f"MOVE bo pool {block(0, 0)}")
     bo.run(f"RELEASE {block(0, 0)}")
     sue.run(f"REMOVE {block(0, 0)}")
-    odd = ",".join(str(address) for address in range(1, 10_000, 2))
-    sue.run(f"BLOCK {block(0, 0)} 0 {odd} {block(0, 1)}")
+    sue.run(f"BLOCK {block(0, 0)} 0 {MOST_RUNS} {block(0, 1)}")
     sue.run(f"MOVE pool bo {block(0, 0)}")
 
     watchers = [Client(token) for token in tokens[:300]]
@@ -177,6 +177,20 @@ def largest_district():
     return final
 
 
+def heavy_territory():
+    """Its blocks take more than the 64 MiB that a store lets one change write by default."""
+    names = [f"b{n}" for n in range(4_000)]
+    sue = Client()
+    with timed("add a row of 4,000 blocks with the most runs"):
+        for name, previous in zip(names, ["-", *names]):
+            sue.run(f"BLOCK {name} 0 {MOST_RUNS} {previous}")
+
+    sue.run("HIRE ann")
+    for first in range(0, len(names), 500):
+        sue.run("MOVE pool ann " + ",".join(names[first : first + 500]))
+    sue.run("DISMISS ann")
+
+
 with running_server():
     before_kill = largest_district()
 
@@ -184,3 +198,6 @@ with timed("restart after a kill, and shut down"), running_server() as restarted
     assert snapshot().lines == before_kill.lines
     restarted.terminate()
     assert restarted.wait(20) == 0
+
+with running_server("heavy"):
+    heavy_territory()
