@@ -185,10 +185,29 @@ def heavy_territory():
         for name, previous in zip(names, ["-", *names]):
             sue.run(f"BLOCK {name} 0 {MOST_RUNS} {previous}")
 
-    sue.run("HIRE ann")
-    for first in range(0, len(names), 500):
-        sue.run("MOVE pool ann " + ",".join(names[first : first + 500]))
-    sue.run("DISMISS ann")
+    ann, bo = Client(sue.run("HIRE ann")), Client(sue.run("HIRE bo"))
+    sue.run("BLOCK edge 0 - b0")
+    row = ",".join(names)
+
+    # Every command that can rewrite many blocks, each with the whole row.
+    for client, request in [
+        (sue, f"MOVE pool ann {row}"),
+        (sue, f"MOVE ann bo {row}"),
+        (ann, f"RELEASE {row}"),
+        (sue, f"MOVE bo ann {row} pool bo edge"),
+        (sue, f"OVERRIDE bo {row}"),
+        (sue, "DISMISS ann"),
+        (sue, "ACCEPT 1"),
+        (sue, "OVERRIDE ann *"),
+        (bo, "RESIGN"),
+    ]:
+        with timed(request[:20]):
+            client.run(request)
+
+    final = snapshot()
+    assert final.lines["territory", "pool"] == "unassigned 4001 20000000 0 20000000"
+    assert final.lines["block", "b0"] == f"pool - 0 {MOST_RUNS} b1,edge"
+    return final
 
 
 with running_server():
@@ -200,4 +219,7 @@ with timed("restart after a kill, and shut down"), running_server() as restarted
     assert restarted.wait(20) == 0
 
 with running_server("heavy"):
-    heavy_territory()
+    before_kill = heavy_territory()
+
+with timed("restart after those changes"), running_server("heavy"):
+    assert snapshot().lines == before_kill.lines
