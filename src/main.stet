@@ -14,6 +14,9 @@ import ./talk
 // Every write goes through `talk.save`, so the claims on `commands.run` cover them all.
 claim never uses saved_state.Database.change except [talk.save]
 
+// A command is one change, and may rewrite every block. The district's own limits bound its size.
+const store_options = saved_state.Options { max_change_bytes: system.no_limit }
+
 data Options is cli.Cli {
   listen: net.Address,  // where clients connect
   data: cli.File?,      // the folder that holds the district (data by default)
@@ -38,7 +41,7 @@ fn main() {
   options = cli.read<Options>("census")
   supervisors = config.tokens_from_env("SUPERVISORS")
   data: Path = options.data?.path() else "data"
-  with saved_state.Store = database.open_in(data) {
+  with saved_state.Store = database.open_in(data, store_options) {
     database.upkeep().run(() => run_listener(options.listen, supervisors))
   }
 }
