@@ -51,7 +51,8 @@ number if it differs, so the open one can always be accepted.
 ## The protocol
 A request is one line of words, and its reply is a line that begins with `OK` or `ERR`. A name is 1
 to 32 lower-case letters, digits and dashes, and doesn't begin with a dash. A list has commas and no
-spaces. A block's addresses are numbered, as on its address list, and are written like `1-3,7`.
+spaces. A block's addresses are numbered, as on its address list, and are written in rising
+order, like `1-3,7`.
 
 | Who | Request | What it does |
 |-|-|-|

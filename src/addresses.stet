@@ -101,11 +101,19 @@ pub fn Addresses.text(self) -> Text {
     .join(",")
 }
 
-// Reads what `text` writes. The runs have to be in rising order, and can't overlap.
+// Reads what `text` writes. The runs have to be in rising order, and can't overlap. Those that
+// touch are joined, so a list takes the same room however it was written.
 pub fn parse(text: Str) -> Addresses? {
   var runs = List<Run>()
   if text != "-" {
-    for part in text.split(',') { runs.push(try parse_run(part)) }
+    for part in text.split(',') {
+      run = try parse_run(part)
+      if runs.last() is some(previous) and previous.last + 1 == run.first {
+        runs[runs.size - 1].last = run.last
+      } else {
+        runs.push(run)
+      }
+    }
   }
 
   if are_in_order(runs) { Addresses { runs } } else { none }

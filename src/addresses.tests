@@ -5,6 +5,11 @@ test "a list of addresses reads back as it was written" {
   expect of(text).text() == text
 }
 
+test "runs that touch are joined" {
+  expect of(each("1,2,3,5,6", "1-2,3,5-6", "1,2-3,5,6")).text() == "1-3,5-6"
+  expect of(List.filled_by(max_address, at => "{at + 1}").join(",")) == of("1-10000")
+}
+
 test "a list that's malformed, out of range or out of order is refused" {
   expect parse(
     each("", "0", "10001", "3-1", "1-", "-1", "1,,2", "1-2-3", "2,1", "1-3,3", "+1", "x")
@@ -33,7 +38,8 @@ test "the runs agree with a plain list" (visits: List<SmallAddress>) {
 }
 
 test "one list has all of another's addresses, wherever their runs are cut" {
-  expect of("1-3,4-6").has_all(of("2-5")) and of("1-9").has_all(of("1,3-4,9"))
+  touching = Addresses { runs: [Run { first: 1, last: 3 }, Run { first: 4, last: 6 }] }
+  expect touching.has_all(of("2-5")) and of("1-9").has_all(of("1,3-4,9"))
   expect of("-").has_all(of("-")) and of("10000").has_all(of("10000"))
   expect not of("1-3,5-6").has_all(of(each("2-5", "4", "7", "1,6-7")))
   expect not of("-").has_all(of("1"))
