@@ -240,6 +240,18 @@ test "a worker's mirror is sent the same, whichever of the others' blocks change
   })
 }
 
+test "a worker isn't told whose territory a hidden change was in" {
+  with_server(() => {
+    set_up("MOVE pool ann a1 pool bo b2,b3 pool cy c3")
+    expect send("sue", "MOVE bo cy b3") == "OK"
+    watch("ann")
+    (sender, line) =
+      each(("bo", "RELEASE b3"), ("sue", "TOKEN cy"), ("sue", "MOVE bo cy b2 cy bo c3"))
+    expect send(sender, line).starts_with("OK")
+    expect receive("ann") == "sync 15"
+  })
+}
+
 test "supervisors are sent a proposal when someone leaves, and told when it's gone" {
   with_server(() => {
     set_up("MOVE pool ann a1 pool bo a2")
