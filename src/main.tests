@@ -278,7 +278,12 @@ test "a mirror may stay silent, but it ends as soon as its token is replaced" {
 }
 
 // A client that watches, and keeps its copy as README.md says to. `lines` is by kind and name.
-data Client { name: Text, lines: Map<Text, Text> = Map(), is_open: Bool = true }
+data Client {
+  name: Text,
+  lines: Map<Text, Text> = Map(),
+  is_open: Bool = true,
+  last_territory: Text = "",  // in the update that's arriving
+}
 
 fn open_client(name: Str, token: Str) -> Client {
   close(name)
@@ -287,10 +292,25 @@ fn open_client(name: Str, token: Str) -> Client {
   client
 }
 
+// An update has to name just the territories that look different, in order, so that its lines say
+// no more than the copies before and after it do.
+fn Client.expect_only_news(edit self, line: Str) {
+  match line.words().list()[..] {
+    ["territory", name, ..] | ["drop", "territory", name] if @lines.has("sync") => {
+      expect @lines.get("territory {name}") != line
+      expect @last_territory < name
+      @last_territory = name
+    }
+    ["sync", _] => @last_territory = ""
+    else => {}
+  }
+}
+
 // Returns the last reply among the lines.
 fn Client.apply(edit self, received: Str) -> Text {
   var reply = ""
   for line in received.lines() {
+    @expect_only_news(line)
     match line.words().list()[..] {
       ["OK" | "ERR", ..] => reply = line
       ["BYE", _] => @is_open = false
@@ -309,20 +329,43 @@ fn Client.blocks(self) -> List<Text> {
   @lines.keys().filter_map(key => key.strip_prefix("block ").map(name => copy name)).sorted()
 }
 
-// Moves a row of new blocks between Ann and the pool, so many times that a client who isn't reading
-// falls out of the store's history. They end up in the pool, with nobody holding them.
-fn outrun_history() {
+// Moves a row of new blocks between Ann and the pool, so that a client who isn't reading falls
+// behind. They end up in the pool, with nobody holding them.
+fn churn_blocks(edits: Int) {
   row = List.filled_by(250, i => "block-{i}-with-a-long-name")
   for at, name in row {
     expect send("sue", "BLOCK {name} 1 1 {if at == 0 { "a1" } else { row[at - 1] }}") == "OK"
   }
 
-  for _ in 0..mirror_history / row.size {
+  for _ in 0..edits / (2 * row.size) {
     expect send("sue", "MOVE pool ann {row.join(",")}") == "OK"
     expect send("sue", "MOVE ann pool {row.join(",")}") == "OK"
   }
 
   expect send("sue", "OVERRIDE ann *") == "OK"
+}
+
+fn outrun_history() { churn_blocks(2 * mirror_history) }
+
+test "a worker who falls behind learns nothing from the changes that they skip" {
+  with_server(() => {
+    tokens = set_up("MOVE pool ann a1 pool bo b2,b3 pool cy c3")
+    var ann = open_client("ann", tokens["ann"])
+    churn_blocks(2_000)
+    for (sender, line) in [
+      ("sue", "MOVE pool cy c2"),
+      ("sue", "MOVE cy pool c2"),
+      ("cy", each("RELEASE c2", "VISIT c3 1")),
+      ("bo", "VISIT b2 1"),
+    ] {
+      expect send(sender, line) == "OK"
+    }
+
+    backlog = receive("ann")
+    expect not backlog.contains("\nreset\n")
+    _ = ann.apply(backlog)
+    expect ann.lines == open_client("ann", tokens["ann"]).lines
+  })
 }
 
 test "a worker's mirror that falls too far behind is reset, and goes on with its new blocks" {
