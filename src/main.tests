@@ -386,7 +386,9 @@ test "a worker's mirror that falls too far behind is reset, and goes on with its
 
     // She hears no more of the block that she lost, but is told when the other two go.
     expect send("bo", "VISIT a3 1") == "OK"
-    expect not receive("ann").contains("a3")
+    news = receive("ann")
+    expect not news.contains("a3")
+    _ = ann.apply(news)
     for line in ["MOVE ann cy b1", "OVERRIDE ann *"] { expect send("sue", line) == "OK" }
     _ = ann.apply(receive("ann"))
     expect ann.blocks() == ["a1"]

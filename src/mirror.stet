@@ -9,8 +9,9 @@ import ./block { Block }
 import ./names { BlockName, territory_label, WorkerName }
 import ./state { State }
 
-// How far a mirror has got in each table's history of edits.
-data Position { revision: Int, blocks: Int, borders: Int, workloads: Int, workers: Int }
+// The state that a mirror was last sent, and how far that is in each table's history of edits.
+// Mirrors share the state with the store, and let go of it at the next change.
+data Position { state: Frozen<State>, blocks: Int, borders: Int, workloads: Int, workers: Int }
 
 // None in `territories` stands for the pool.
 data Changes { blocks: Set<BlockName> = Set(), territories: Set<WorkerName?> = Set() }
@@ -42,10 +43,10 @@ pub fn Mirror.new(viewer: Caller) -> Mirror {
   Mirror { viewer }
 }
 
-pub fn Mirror.revision(self) -> Int? { @position?.revision }
+pub fn Mirror.revision(self) -> Int? { @position?.state.revision }
 
 // Passes `emit` the lines that bring the client up to `state`, which has to come from the store.
-pub fn Mirror.catch_up<E>(edit self, state: State, emit: fn(Str) fails E) {
+pub fn Mirror.catch_up<E>(edit self, state: Frozen<State>, emit: fn(Str) fails E) {
   // A worker is sent no proposal, and no block but their own. They're only told to drop a block
   // that has been theirs.
   claim before Line.text(line, _) {
@@ -61,12 +62,12 @@ pub fn Mirror.catch_up<E>(edit self, state: State, emit: fn(Str) fails E) {
   @each_new_line(state, line => emit(line.text(state)))
 }
 
-fn Mirror.each_new_line<E>(edit self, state: State, send: fn(Line) fails E) {
+fn Mirror.each_new_line<E>(edit self, state: Frozen<State>, send: fn(Line) fails E) {
   if @revision() == state.revision { return }
 
   proposal = visible_proposal(state, @viewer)
   if @position is some(position) and changes_since(state, position) is some(changes) {
-    for owner in changes.territories { send(:territory(owner)) }
+    for owner in changed_territories(position.state, state, changes) { send(:territory(owner)) }
     for name in changes.blocks {
       invariant every each in @own_blocks {
         (old @own_blocks).has(each) or is_shown_to(state, @viewer, each)
@@ -114,9 +115,17 @@ fn Mirror.update_block(edit self, state: State, name: BlockName) -> Line? {
   if not is_worker or @own_blocks.swap_remove(name) { :drop_block(name) } else { none }
 }
 
-fn position_of(state: State) -> Position {
+// A handover or a new token edits a territory's rows without changing its line. So neither the
+// edits nor their order may decide what's sent, or a worker could tell where those had happened.
+fn changed_territories(was: State, now: State, changes: Changes) -> List<WorkerName?> {
+  changes.territories.keys()
+    .filter(owner => territory_line(was, owner) != territory_line(now, owner))
+    .sorted_by(territory_label)
+}
+
+fn position_of(state: Frozen<State>) -> Position {
   Position {
-    revision: state.revision,
+    state,
     blocks: state.district.blocks.watch_position(),
     borders: state.district.borders.watch_position(),
     workloads: state.district.workloads.watch_position(),
