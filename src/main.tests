@@ -83,6 +83,17 @@ test "nothing runs without a valid token" {
   })
 }
 
+fn expect_supervisor_can_use(token: Str) {
+  scenarios.run(main, settings: ["--listen", "127.0.0.1:8090", "SUPERVISORS=sue:{token}"], () => {
+    expect_last_reply("guesser", "AUTH {token} x", "ERR token")
+    expect send("sue", "AUTH {token}") == "OK supervisor sue"
+  })
+}
+
+test "a supervisor's token can be a phrase" {
+  expect_supervisor_can_use("correct horse battery staple")
+}
+
 test "a name is hired once, and only by a supervisor" {
   with_server(() => {
     _ = hire("ann")
