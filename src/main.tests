@@ -79,19 +79,34 @@ test "nothing runs without a valid token" {
   with_server(() => {
     expect_last_reply("stranger", "HIRE eve\nHIRE mal", "ERR token")
     expect_last_reply("guesser", "AUTH wrong\nHIRE eve", "ERR token")
+    near_miss =
+      each("AUTH", "AUTH ", "AUTHtoken-of-supervisor-sue", "AUTH token-of-supervisor-sue x")
+    expect_last_reply("near miss", near_miss, "ERR token")
     _ = hire("eve")
   })
 }
 
 fn expect_supervisor_can_use(token: Str) {
   scenarios.run(main, settings: ["--listen", "127.0.0.1:8090", "SUPERVISORS=sue:{token}"], () => {
-    expect_last_reply("guesser", "AUTH {token} x", "ERR token")
+    expect_last_reply("guesser", "AUTH {token[..token.size - 1]}", "ERR token")
     expect send("sue", "AUTH {token}") == "OK supervisor sue"
   })
 }
 
 test "a supervisor's token can be a phrase" {
   expect_supervisor_can_use("correct horse battery staple")
+}
+
+type TokenPiece = u8 where it < 8
+
+test "a supervisor can sign in with any token that the server starts with" (
+  pieces: List<TokenPiece>,
+) {
+  middle = pieces.map(piece => ["a", "Z9", " ", "\t", ":", "=/+", "é", "AUTH "][piece]).join("")
+  token = "<{middle}>"
+
+  // The setting allows 16,384 bytes.
+  expect_supervisor_can_use(token + "x".repeat(each(0, 16_384 - token.size)))
 }
 
 test "a name is hired once, and only by a supervisor" {
