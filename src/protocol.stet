@@ -9,10 +9,11 @@ import ./rejection { Rejection }
 // `hire` and `replace_token` become commands once the server has made a token for them.
 pub type Request = show | watch | hire(WorkerName) | replace_token(WorkerName) | command(Command)
 
-// Returns the token in a connection's first line.
+// Returns the token in a connection's first line. A supervisor's may have spaces inside it.
 pub fn parse_sign_in(line: [u8]) -> Text? {
-  ["AUTH", token] = (try line.utf8()).words().list()[..] else return none
-  token
+  text = (try line.utf8()).trim()
+  ["AUTH", _, ..] = text.words().list()[..] else return none
+  text.trim_prefix("AUTH").trim()
 }
 
 pub fn parse(line: [u8]) -> Request {

@@ -13,7 +13,7 @@ import ./protocol
 import ./rejection { Rejection }
 import ./state { database }
 
-const max_sign_in_size = 512
+const max_sign_in_size = 17 << 10  // SUPERVISORS takes a token of up to 16 KB.
 const max_line_size = 64 << 10
 const output_chunk_size = 32 << 10
 const signed_in_idle_timeout = 10m
