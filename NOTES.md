@@ -1,8 +1,15 @@
 # Notes
 
 ## Open questions about the spec
+- **Should a worker's connections be limited?** They aren't. From a VPN or a tunnel, one worker can
+  take every connection that the server has room for, and then a supervisor who comes to replace
+  their token gets `BYE full`. A limit for each worker would stop that, but could lock out a phone
+  whose lost connections haven't yet been noticed.
 - **Is dismissing a worker an override?** We say no. They may still be at a door, so their blocks
-  stay held until they release them or a supervisor overrides. A worker who resigns releases theirs.
+  stay held until they release them or a supervisor overrides. Until then they can report any of
+  those addresses as visited, and no command undoes a visit. A worker who resigns releases theirs.
+- **Should visits rebalance the open proposal?** We say no, since its number would keep changing as
+  a supervisor read it. So one that's left open for long may no longer be fair.
 - **How do addresses and travel add up?** The spec gives no units. A travel cost is counted in
   visits, and a block with no addresses left costs nothing, since nobody has to go there.
 - **Whose workload is a block that is being handed over?** The new territory's, although the old
@@ -37,5 +44,7 @@
 - A worker who names a block that isn't on the map gets `ERR not_held`, as for someone else's.
 - Once a worker has gone, their name can be hired again, with a new token. No worker is named `pool`.
 - A block's travel cost, neighbors and addresses are corrected by removing it and adding it again.
-- A client has 30 seconds to sign in or to finish a line. After that it may be silent for 10 minutes,
-  or indefinitely if it's watching. One that reads nothing for a minute while output waits is dropped.
+- Addresses in a row are shown as one run, so a block that's added with `1,2,3` shows `1-3`.
+- A client has 30 seconds to begin signing in, and 30 to finish any line. Once signed in, it may be
+  silent for 10 minutes, or indefinitely if it's watching. One that reads nothing for a minute while
+  output waits is dropped.

@@ -96,10 +96,16 @@ that began with the same two words.
 Supervisors get every line. A worker gets every territory, but only the blocks that they own or
 hold, and a block that they hold but don't own is one to release. A client that's watching gets its
 own command's changes before the reply. One that falls behind skips ahead, and may get a `reset`.
+A worker who has gone, or whose token is replaced, gets `BYE token` in place of that last change, so
+their client should then forget its copy.
 
 ### Limits
 There can be 50,000 blocks and 5,000 workers. A block can have 256 neighbors, addresses up to 10,000
 and a travel cost up to 1,000,000. A request can be 64 KB.
+
+Everyone waits while a large command runs. Dismissing a worker who has 50,000 ordinary blocks takes
+half a second. If every other address in them has been visited, and each had 10,000, it takes about
+25 s and 11 GB. Moving 8,000 blocks while 5,000 workers watch takes about 10 s.
 
 ## What's proved
 These are proved for all inputs, for a district that began empty, assuming that the store's tables
@@ -131,15 +137,17 @@ A block has one field for its owner, so it can't be in two territories, or in no
   release when they hold each block, no longer own it and name it once.
 - Whether a worker's command is refused, and why, depends on no block but those that they hold.
 
-Those last three leave out a command that's refused as it's saved, by a full disk or by one of the
-checks below. That the checks let every fair command through is only tested.
+Those last three leave out a command that's refused as it's saved, for lack of disk or memory or by
+one of the checks below. That every other fair command gets saved is only tested.
 
 **Of a worker's mirror or snapshot** (src/mirror.stet):
 - It has no proposal, and no line for a block that they neither own nor hold, except to drop one
   that has been theirs.
 - No line's text depends on any other block, beyond the workloads, the revision and the names of
   their own blocks' neighbors. That the order and number of lines give nothing more away is only
-  tested, and nothing checks their timing.
+  tested. A `reset` does show that much has changed, and nothing checks their timing.
+
+That a connection is given the mirror of whoever signed in is only tested.
 
 **Of a connection** (src/talk.stet): there's just one way to write, and a write gets no `OK` if the
 store failed to confirm it. Apart from HIRE and TOKEN, which are only tested for this, `OK` also
@@ -150,10 +158,12 @@ Three rules are checked on every change, and nothing is saved if one is broken. 
 proved above: the workloads add up, and a block keeps its travel cost and gains no address. The third
 is only checked: no block is left with a worker who has gone.
 
-The rest is only tested. That includes parsing, signing in, what HIRE and TOKEN do for their own
-worker, who gets what in a proposal and that it can be accepted, that a mirror misses nothing and
-writes the right values, and that confirmed commands survive a crash.
+The rest is only tested. That includes parsing, signing in, what a command does to the token and
+status of the worker that it's about, that a release leaves a working worker on the crew, who gets
+what in a proposal and that it can be accepted, that a mirror misses nothing and writes the right
+values, and that confirmed commands survive a crash.
 - src/model.tests compares every command that writes with a plain model, on maps of unequal blocks
   with any borders, and checks each proposal's balance.
 - src/main.tests runs the server with simulated races, crashes and mirrors that fall behind.
-- test/largest.py runs the built server with the most blocks and workers.
+- test/largest.py runs the built server with the most blocks and workers, and with thousands of the
+  largest blocks in one command.
