@@ -102,10 +102,10 @@ type TokenPiece = u8 where it < 8
 test "a supervisor can sign in with any token that the server starts with" (
   pieces: List<TokenPiece>,
 ) {
-  middle = pieces.map(piece => ["a", "Z9", " ", "\t", ":", "=/+", "é", "AUTH "][piece]).join("")
+  middle = pieces.map(piece => ["a", "Z9", " ", "  ", ":", "=/+", "é", "AUTH "][piece]).join("")
   token = "<{middle}>"
 
-  // The setting allows 16,384 bytes.
+  // The setting allows 16,384 bytes, and no control characters.
   expect_supervisor_can_use(token + "x".repeat(each(0, 16_384 - token.size)))
 }
 
