@@ -139,6 +139,50 @@ test "a worker who has left can't act for a new one with the same name" {
   })
 }
 
+// ## A worker's connections
+
+// Gives elm to Ann and oak to Bo, and returns their tokens. Neither has signed in.
+fn set_up_elm_and_oak() -> (Text, Text) {
+  expect send("sue", "BLOCK elm 4 1-20 -\nBLOCK oak 2 1-12 elm") == "OK\nOK"
+  tokens = (token_in(send("sue", "HIRE ann")), token_in(send("sue", "HIRE bo")))
+  expect send("sue", "MOVE pool ann elm pool bo oak") == "OK"
+  tokens
+}
+
+fn sign_in_ann(token: Str, connections: [Str]) {
+  for connection in connections { expect send(connection, "AUTH {token}") == "OK worker ann" }
+}
+
+// The client sends nothing more, and gets just these lines before the server closes the connection.
+fn expect_goodbye(connection: Str, expected: Str = "BYE replaced") {
+  reply = write_bytes(connection, "", 1s)
+  expect reply.bytes().utf8_lossy() == "{expected}\n"
+  expect reply.is_closed()
+}
+
+fn expect_can_show(connections: [Str], revision: Int) {
+  for connection in connections {
+    expect send(connection, "SHOW").ends_with("\nsync {revision}\nOK")
+  }
+}
+
+test "a worker's fifth sign-in replaces their first, and nobody else's" {
+  with_server(() => {
+    (ann, bo) = set_up_elm_and_oak()
+    expect send("bo", "AUTH {bo}") == "OK worker bo"
+    for n in 1..=6 { sign_in_supervisor("s{n}") }
+    sign_in_ann(ann, ["a1", "a2", "a3", "a4"])
+    for connection in ["a1", "sam"] { watch(connection) }
+
+    sign_in_ann(ann, ["a5"])
+    expect_goodbye("a1")
+    sign_in_ann(ann, ["a6"])
+    expect_goodbye("a2")
+    expect receive("sam") == ""
+    expect_can_show(["a3", "a4", "a5", "a6", "bo", "sue", "s1", "s2", "s3", "s4", "s5", "s6"], 5)
+  })
+}
+
 // ## Acting at the same time
 
 test "when two supervisors give away the same block, only one succeeds" {
