@@ -183,6 +183,114 @@ test "a worker's fifth sign-in replaces their first, and nobody else's" {
   })
 }
 
+type Person = ann | bo | sue
+type Habit = silent | watching | midline
+type Ending = hang_up | unknown_line | long_line
+
+// A number picks one of the connections that are open.
+type CrowdStep =
+  | sign_in(Person, Habit)
+  | sign_in_thrice(Person, Habit)
+  | fail_sign_in(Person)
+  | show(u8)
+  | end(u8, Ending)
+  | replace_anns_token
+  | dismiss_ann
+
+type CrowdSteps = List<CrowdStep> where it.size <= 12
+
+data Phone { name: Text, person: Person, habit: Habit }
+
+// A plain model of who is connected. `open` is in the order of signing in.
+data Crowd { tokens: Map<Person, Text>, open: List<Phone> = [], sign_ins: Int = 0 }
+
+fn Phone.expect_can_show(self) {
+  expect send(@name, if @habit is :midline { "OW" } else { "SHOW" }).ends_with("\nOK")
+}
+
+fn Phone.begin_line(self) {
+  if @habit is :midline { expect write_bytes(@name, "SH", 10ms).bytes().is_empty() }
+}
+
+fn Crowd.sign_in(edit self, person: Person, habit: Habit) {
+  @sign_ins += 1
+  phone = Phone { name: "phone {@sign_ins}", person, habit }
+  role = if person is :sue { "supervisor" } else { "worker" }
+  expect send(phone.name, "AUTH {@tokens[person]}") == "OK {role} {person.name}"
+
+  theirs = @open.filter(each => each.person == person)
+  if person is not :sue and theirs.size == 4 {
+    expect_goodbye(theirs[0].name)
+    @open.retain(each => each != theirs[0])
+  }
+
+  if habit is :watching { watch(phone.name) }
+  phone.begin_line()
+  @open.push(phone)
+}
+
+fn Crowd.read_news(self) {
+  for phone in @open {
+    if phone.habit is :watching { expect not receive(phone.name).contains("BYE") }
+  }
+}
+
+fn Crowd.step(edit self, step: CrowdStep) {
+  match step {
+    :sign_in(person, habit) => @sign_in(person, habit)
+    :sign_in_thrice(person, habit) => for _ in 0..3 { @sign_in(person, habit) }
+    :fail_sign_in(person) => expect_last_reply("stranger", "AUTH {@tokens[person]}0", "ERR token")
+    :show(_) | :end(_, _) if @open.is_empty() => {}
+    :show(pick) => {
+      phone = @open[pick % @open.size]
+      phone.expect_can_show()
+      phone.begin_line()
+    }
+    :end(pick, ending) => {
+      phone = @open.remove(pick % @open.size)
+      match ending {
+        :hang_up => close(phone.name)
+        :unknown_line => expect_last_reply(phone.name, "HELLO", "ERR unknown")
+        :long_line => expect_last_reply(phone.name, "a".repeat(65 << 10), "BYE too_long")
+      }
+    }
+    :replace_anns_token => {
+      @tokens[:ann] = token_in(send("sue", "TOKEN ann"))
+      @open.retain(phone => phone.person is not :ann)
+      @read_news()
+    }
+    :dismiss_ann => {
+      expect send("sue", "DISMISS ann") == "OK"
+      @read_news()
+    }
+  }
+}
+
+test "the only connection that a sign-in closes is the first of that worker's other four" (
+  steps: CrowdSteps,
+) {
+  set_time_limit(120s)
+  with_server(() => {
+    (ann, bo) = set_up_elm_and_oak()
+    var crowd = Crowd { tokens: Map.of_pairs([(Person.ann, ann), (Person.bo, bo)]) }
+    crowd.tokens[:sue] = "token-of-supervisor-sue"
+
+    // Everyone starts just short of a worker's limit, and goes past it at the end.
+    for person in Person.all {
+      for habit in Habit.all { crowd.sign_in(person, habit) }
+    }
+
+    for step in steps { crowd.step(step) }
+    for person in Person.all { crowd.step(:sign_in_thrice(person, :silent)) }
+
+    wait(6s)
+    for phone in crowd.open {
+      expect write_bytes(phone.name, "", 10ms).bytes().is_empty()
+      phone.expect_can_show()
+    }
+  })
+}
+
 // ## Acting at the same time
 
 test "when two supervisors give away the same block, only one succeeds" {
