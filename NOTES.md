@@ -1,10 +1,6 @@
 # Notes
 
 ## Open questions about the spec
-- **Should a worker's connections be limited?** They aren't. From a VPN or a tunnel, one worker can
-  take every connection that the server has room for, and then a supervisor who comes to replace
-  their token gets `BYE full`. A limit for each worker would stop that, but could lock out a phone
-  whose lost connections haven't yet been noticed.
 - **Is dismissing a worker an override?** We say no. They may still be at a door, so their blocks
   stay held until they release them or a supervisor overrides. Until then they can report any of
   those addresses as visited, and no command undoes a visit. A worker who resigns releases theirs.
@@ -28,6 +24,8 @@
 5. A mirror that has caught up shows what the server has, and a worker sees only their own blocks.
 6. Only a supervisor redraws the map, and a worker acts only on the blocks that they hold.
 7. What the server has confirmed survives a crash, and a command happens whole or not at all.
+8. No worker has more than four connections that can act for them, even when several sign in at once.
+9. A worker's earlier connections never keep them out, and their signing in never closes anyone else's.
 
 ## Other rules that a user would notice
 - A territory is connected by what it owns, whether or not those blocks have been released yet. It
@@ -48,3 +46,7 @@
 - A client has 30 seconds to begin signing in, and 30 to finish any line. Once signed in, it may be
   silent for 10 minutes, or indefinitely if it's watching. One that reads nothing for a minute while
   output waits is dropped.
+- A replaced connection has three seconds to finish the request that's under way. If the disk or the
+  client is slower than that, it's closed without the rest of its replies.
+- If one of a worker's four clients has hung up with requests still unanswered, a new sign-in waits
+  up to a second for those. After that it still counts, since it can still act.

@@ -78,7 +78,19 @@ means that nothing was saved, so try later. After `ERR unsure` or no reply, look
 though a VISIT is always safe to repeat.
 
 The server closes the connection after `ERR token`, `ERR unknown`, or a line `BYE reason`, where the
-reason is `token`, `idle`, `too_long`, `full` or `shutdown`.
+reason is `token`, `replaced`, `idle`, `too_long`, `full` or `shutdown`.
+
+### A worker's connections
+A worker, whether working or leaving, has at most four signed-in connections. One that has ended
+doesn't count, and nor does one whose token is no longer valid. Supervisors have no such limit.
+
+A fifth sign-in gets its usual `OK`, and whichever of the other four signed in first gets
+`BYE replaced` and is closed within five seconds. That one begins no further request. A command
+that's under way happens whole or not at all, and any reply comes before the `BYE`. A client that
+isn't reading may miss both. Nothing else changes, and no other client is told.
+
+Clients that haven't signed in, or a burst of sign-ins that comes faster than connections close, may
+still fill the server for a while. A new client then gets `BYE full`.
 
 ### Mirrors
 Snapshots and changes are lines in lower case. Each of the first three replaces any earlier line
@@ -149,6 +161,11 @@ one of the checks below. That every other fair command gets saved is only tested
 
 That a connection is given the mirror of whoever signed in is only tested.
 
+**Of the list of who is connected** (src/seats.stet): no token has more than four places on it. A
+sign-in always gets one, and takes away only that token's oldest, and only if it had four. Leaving
+frees just that place. That each worker's connection takes a place, gives it up when it ends, and
+stops and closes when it loses it, is only tested.
+
 **Of a connection** (src/talk.stet): there's just one way to write, and a write gets no `OK` if the
 store failed to confirm it. Apart from HIRE and TOKEN, which are only tested for this, `OK` also
 means that the command that was parsed was handed to the store for that caller.
@@ -164,6 +181,8 @@ what in a proposal and that it can be accepted, that a mirror misses nothing and
 values, and that confirmed commands survive a crash.
 - src/model.tests compares every command that writes with a plain model, on maps of unequal blocks
   with any borders, and checks each proposal's balance.
-- src/main.tests runs the server with simulated races, crashes and mirrors that fall behind.
+- src/main.tests runs the server with simulated races, crashes, mirrors that fall behind, and
+  connections that come and go in any order.
+- test/faulty_phone.py has a worker sign in more often than the built server has room for.
 - test/largest.py runs the built server with the most blocks and workers, and with thousands of the
   largest blocks in one command.

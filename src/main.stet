@@ -8,6 +8,7 @@ import tasks
 import server/config
 import server/listener
 import server/saved_state
+import ./seats { Seating, Seats }
 import ./state { database }
 import ./talk
 
@@ -41,7 +42,7 @@ fn main() {
   options = cli.read<Options>("census")
   supervisors = config.tokens_from_env("SUPERVISORS")
   data: Path = options.data?.path() else "data"
-  with saved_state.Store = database.open_in(data, store_options) {
+  with saved_state.Store = database.open_in(data, store_options), Seats = Seating() {
     database.upkeep().run(() => run_listener(options.listen, supervisors))
   }
 }

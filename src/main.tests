@@ -183,6 +183,147 @@ test "a worker's fifth sign-in replaces their first, and nobody else's" {
   })
 }
 
+test "a connection that has ended, or that failed to sign in, replaces nothing" {
+  with_server(() => {
+    (ann, _) = set_up_elm_and_oak()
+    sign_in_ann(ann, ["a1", "a2", "a3", "a4"])
+    expect_last_reply("a3", "HELLO", "ERR unknown")
+    expect_last_reply("stranger", "AUTH wrong", "ERR token")
+    sign_in_ann(ann, ["a5"])
+    expect_can_show(["a1", "a2", "a4", "a5"], 5)
+  })
+}
+
+test "a client that hung up while its command was being saved doesn't count" {
+  with_server(() => {
+    (ann, _) = set_up_elm_and_oak()
+    sign_in_ann(ann, ["a1", "a2", "a3", "a4"])
+    set_disk_fault(:slow(300ms))
+    expect write_bytes("a3", "VISIT elm 1\n", 10ms).bytes().is_empty()
+    close("a3")
+    sign_in_ann(ann, ["a5"])
+    expect_can_show(["a1", "a2", "a4", "a5"], 6)
+  })
+}
+
+test "a connection that has timed out doesn't count" {
+  with_server(() => {
+    (ann, _) = set_up_elm_and_oak()
+    sign_in_ann(ann, ["a1", "a2", "a3", "a4"])
+    for connection in ["a1", "a2"] { watch(connection) }
+    expect write_bytes("a3", "SH", 1s).bytes().is_empty()
+    wait(30s)
+    expect_goodbye("a3", "BYE idle")
+    wait(10m)
+    expect_goodbye("a4", "BYE idle")
+    sign_in_ann(ann, ["a5", "a6"])
+    expect_can_show(["a1", "a2", "a5", "a6"], 5)
+  })
+}
+
+test "a line that's finished after its connection was replaced isn't run" {
+  with_server(() => {
+    (ann, _) = set_up_elm_and_oak()
+    sign_in_ann(ann, ["a1", "a2", "a3", "a4"])
+    expect write_bytes("a1", "VISIT elm 1", 1s).bytes().is_empty()
+    sign_in_ann(ann, ["a5"])
+
+    // A scene can't write to a connection that it has seen closed, so the BYE is read afterward.
+    expect_last_reply("a1", "", "BYE replaced")
+    expect send("a5", "VISIT elm 1") == "OK"
+    expect send("a5", "SHOW").ends_with("\nblock elm ann ann 4 2-20 oak\nsync 6\nOK")
+  })
+}
+
+test "a new token has four connections of its own, even once its worker is leaving" {
+  with_server(() => {
+    (old_token, _) = set_up_elm_and_oak()
+    old_phones = ["a1", "a2", "a3", "a4"]
+    sign_in_ann(old_token, old_phones)
+    for connection in old_phones { watch(connection) }
+    new_token = token_in(send("sue", "TOKEN ann"))
+    for connection in old_phones { expect_goodbye(connection, "BYE token") }
+
+    sign_in_ann(new_token, ["a5", "a6", "a7", "a8"])
+    expect_can_show(["a5", "a6", "a7", "a8"], 6)
+    expect send("sue", "DISMISS ann") == "OK"
+    sign_in_ann(new_token, ["a9"])
+    expect_goodbye("a5")
+  })
+}
+
+test "when six sign in at once, each gets in, and just four can act afterward" {
+  with_server(() => {
+    (ann, _) = set_up_elm_and_oak()
+    sign_in_ann(ann, ["a1"])
+    request = "AUTH {ann}"
+    phones = ["a2", "a3", "a4", "a5", "a6", "a7"]
+    var still_open = 0
+    for at, reply in send_at_once(phones.map(phone => (phone, request[..]))) {
+      if "{reply}\n{receive(phones[at])}".trim_end() == "OK worker ann\nBYE replaced" { continue }
+      expect reply == "OK worker ann"
+      expect_can_show([phones[at]], 5)
+      still_open += 1
+    }
+
+    expect still_open == 4
+    expect_goodbye("a1")
+  })
+}
+
+test "a connection that's replaced amid its visits has a reply to each that was made" {
+  with_server(() => {
+    (ann, _) = set_up_elm_and_oak()
+    sign_in_ann(ann, ["a1", "a2", "a3", "a4"])
+    set_disk_fault(:slow(200ms))
+    visits = List.filled_by(20, n => "VISIT elm {n + 1}\n").join("")
+    expect write_bytes("a1", visits, 300ms).bytes().is_empty()
+    sign_in_ann(ann, ["a5"])
+    last_words = write_bytes("a1", "", 5s)
+    set_disk_fault(:ok)
+    wait(10s)
+
+    made = last_words.bytes().utf8_lossy().count("OK\n")
+    expect 0 < made < 5
+    expect last_words.bytes().utf8_lossy() == "{"OK\n".repeat(made)}BYE replaced\n"
+    expect last_words.is_closed()
+    expect_can_show(["a5"], 5 + made)
+  })
+}
+
+test "a replaced connection doesn't wait for a slow disk, and its command is still whole" {
+  with_server(() => {
+    (ann, _) = set_up_elm_and_oak()
+    sign_in_ann(ann, ["a1", "a2", "a3", "a4"])
+    set_disk_fault(:slow(each(4s, 20s)))
+    expect write_bytes("a1", "VISIT elm 1\nVISIT elm 2\n", 300ms).bytes().is_empty()
+    sign_in_ann(ann, ["a5"])
+    wait(3.5s)
+    expect_goodbye("a1")
+
+    set_disk_fault(:ok)
+    wait(1m)
+    expect send("a5", "VISIT elm 2") == "OK"
+    expect send("a5", "SHOW").ends_with("\nblock elm ann ann 4 3-20 oak\nsync 7\nOK")
+  })
+}
+
+test "a replaced connection that has stopped reading is closed within five seconds" {
+  with_server(() => {
+    token = set_up("MOVE pool ann a1")["ann"]
+    watch("ann")
+    churn_blocks(2_000)
+    sign_in_ann(token, ["a2", "a3", "a4", "a5"])
+
+    // If it reads again in time, it gets the rest. A server that was still waiting would send that.
+    is_in_time = each(true, false)
+    wait(if is_in_time { 1s } else { 4.8s })
+    rest = write_bytes("ann", "", 1s)
+    expect rest.bytes().ends_with("\nBYE replaced\n") == is_in_time
+    expect rest.is_closed()
+  })
+}
+
 type Person = ann | bo | sue
 type Habit = silent | watching | midline
 type Ending = hang_up | unknown_line | long_line

@@ -2,6 +2,7 @@
 // only what's on disk.
 import error
 import net
+import tasks
 import server/config
 import server/listener
 import server/rules
@@ -11,12 +12,18 @@ import ./commands { Command }
 import ./mirror { Mirror }
 import ./protocol
 import ./rejection { Rejection }
+import ./seats { Seat }
 import ./state { database }
 
 const max_sign_in_size = 17 << 10  // SUPERVISORS takes a token of up to 16 KB.
 const max_line_size = 64 << 10
 const output_chunk_size = 32 << 10
 const signed_in_idle_timeout = 10m
+
+// How long a replaced connection has to finish the request that's under way. The listener then
+// takes up to half a second, and it has to be closed within five.
+const replaced_timeout = 3s
+const replaced_goodbye = "BYE replaced\n"
 
 pub const options: listener.Options = listener.Options {
   idle_timeout: 30s,  // until the client has signed in
@@ -27,19 +34,73 @@ pub const options: listener.Options = listener.Options {
   memory_per_connection: 2 * max_line_size,
 }
 
-// `mirror` is none until the client sends WATCH.
-type Session { caller: Caller, mirror: Mirror? = none }
+type Session {
+  caller: Caller,
+  seat: read Seat? = none,  // A supervisor needs none.
+  mirror: Mirror? = none,   // none until the client sends WATCH
+}
 
 pub fn handle_connection(edit connection: listener.Connection, supervisors: config.Tokens) {
-  var session = Session { caller: sign_in(edit connection, supervisors) else return }
+  caller = sign_in(edit connection, supervisors) else return
+  match caller {
+    :supervisor(_) => {
+      var session = Session { caller }
+      session.serve(edit connection)
+    }
+    :worker(_, token_hash) => {
+      seat = Seat(token_hash, connection.socket)
+      serve_until_replaced(edit connection, caller, seat)
+    }
+  }
+}
+
+fn serve_until_replaced(edit connection: listener.Connection, caller: Caller, seat: Seat) {
+  var session = Session { caller, seat }
+  socket = connection.socket
+  tasks.cancel_when(
+    () => {
+      session.serve(edit connection)
+      if seat.is_lost() { connection.send(replaced_goodbye) }
+      connection.flush()  // If the listener did this, nothing could cut the wait short.
+      connection.mark_idle()
+    },
+    () => cut_off_when_overdue(socket, seat),
+  ) catch reason {
+    if not seat.is_lost() { fail reason }
+  }
+
+  // After a plain return, the listener would wait 8 s for a client that keeps sending.
+  if seat.is_lost() { fail listener.EndReason.closed }
+}
+
+// Ends a replaced connection whose own task is stuck, waiting for the client or for the disk.
+fn cut_off_when_overdue(socket: net.Conn, seat: Seat) {
+  was_lost = seat.key().wait_until(forever, () => seat.is_lost())
+  if was_lost and tasks.sleep(replaced_timeout) is :woke {
+    _ = Net.write_some(socket, replaced_goodbye)  // This sends nothing if another write is waiting.
+    Net.shutdown(socket)
+  }
+}
+
+// Answers requests until the connection should be closed.
+fn Session.serve(edit self, edit connection: listener.Connection) {
+  connection.send(match @caller {
+    :supervisor(name) => "OK supervisor {name}\n"
+    :worker(name, _) => "OK worker {name}\n"
+  })
+
   connection.idle_timeout = signed_in_idle_timeout
-  while session.caller.has_valid_token(database.state().crew) {
-    line = session.read_request(edit connection) else {
-      session.update_mirror(edit connection)
+  while not @was_replaced() {
+    if not @caller.has_valid_token(database.state().crew) { return connection.send("BYE token\n") }
+
+    request = @read_request(edit connection)
+    if @was_replaced() { return }  // A line may have arrived just as the seat was lost.
+    line = request else {
+      @update_mirror(edit connection)
       continue
     }
 
-    reply = session.respond(edit connection, line) catch e {
+    reply = @respond(edit connection, line) catch e {
       match e {
         Rejection(rejection) => {
           // After a line that isn't a command, the client may be speaking some other protocol.
@@ -58,14 +119,14 @@ pub fn handle_connection(edit connection: listener.Connection, supervisors: conf
     }
 
     // The mirror goes first, so that it shows the command's effect by the time the reply arrives.
-    session.update_mirror(edit connection)
+    @update_mirror(edit connection)
     connection.send("{reply}\n")
   }
-
-  connection.send("BYE token\n")
 }
 
-// Answers the first line, and returns none if the connection should be closed.
+fn Session.was_replaced(self) -> Bool { @seat is some(seat) and seat.is_lost() }
+
+// Reads the first line. If that doesn't sign anyone in, it says so and returns none.
 fn sign_in(edit connection: listener.Connection, supervisors: config.Tokens) -> Caller? {
   connection.mark_idle()
   outcome = match protocol.parse_sign_in(connection.read_line(max_sign_in_size)) {
@@ -73,28 +134,30 @@ fn sign_in(edit connection: listener.Connection, supervisors: config.Tokens) -> 
     none => :invalid
   }
 
-  connection.send(match outcome {
-    :valid(:supervisor(name)) => "OK supervisor {name}\n"
-    :valid(:worker(name, _)) => "OK worker {name}\n"
-    :invalid => "ERR token\n"
-    :try_later => "ERR unavailable\n"
-  })
+  match outcome {
+    :valid(caller) => return caller
+    :invalid => connection.send("ERR token\n")
+    :try_later => connection.send("ERR unavailable\n")
+  }
 
-  :valid(caller) = outcome else return none
-  caller
+  none
 }
 
-// Returns none if the mirror has fallen behind before a whole line has arrived.
+// Returns none if the mirror falls behind, or the seat is lost, before a whole line has arrived.
 fn Session.read_request(self, edit connection: listener.Connection) -> List<u8>? {
   connection.mark_idle()  // A shutdown doesn't wait for a connection that is between requests.
-  watched = @mirror else return connection.read_line(max_line_size)
+  watched = @mirror else {
+    seat = @seat else return connection.read_line(max_line_size)
+    return connection.read_line_or(max_line_size, seat.key(), () => seat.is_lost())
+  }
 
   revision = watched.revision()
   news = database.watch(state => state.revision != revision) catch _ {
     fail listener.EndReason.aborted
   }
 
-  connection.read_line_or(max_line_size, news.key, () => news.is_due())
+  if @seat is some(seat) { seat.wake_when_lost(news.key) }
+  connection.read_line_or(max_line_size, news.key, () => news.is_due() or @was_replaced())
 }
 
 fn Session.update_mirror(edit self, edit connection: listener.Connection) {
