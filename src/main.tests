@@ -533,6 +533,76 @@ test "workers see their own blocks through a handover, and only the workloads of
   })
 }
 
+test "a worker gets only their own blocks from every SHOW and WATCH on a connection" {
+  with_server(() => {
+    (ann, bo) = set_up_elm_and_oak()
+    expect send("sue", "DISMISS bo") == "OK"
+    sign_in_ann(ann, ["ann"])
+    for request in ["SHOW", "WATCH", "SHOW", "WATCH"] {
+      expect send("ann", request) == """
+        reset
+        territory pool unassigned 1 12 2 14
+        territory ann working 1 20 4 24
+        territory bo leaving 0 0 0 0
+        block elm ann ann 4 1-20 oak
+        sync 6
+        OK
+        """
+    }
+
+    expect send("bo", "AUTH {bo}\nVISIT oak 1") == "OK worker bo\nOK"
+    expect receive("ann") == "territory pool unassigned 1 11 2 13\nsync 7"
+  })
+}
+
+table Ask   | line: Str {
+  show      | "SHOW"
+  watch     | "WATCH"
+  visit_elm | "VISIT elm 1"
+  visit_oak | "VISIT oak 1"
+  hire      | "HIRE cy"
+  malformed | "SHOW sue"
+}
+
+type Asks = List<(Person, Ask)> where it.size <= 12
+
+// What each line is about, leaving out those that everyone is sent.
+fn private_subjects(received: Str) -> List<Text> {
+  received.lines().filter_map(line => match line.trim_prefix("drop ").words().list()[..] {
+    [kind, name, ..] if kind is "block" | "proposal" => "{kind} {name}"
+    else => none
+  })
+}
+
+fn subjects_for(person: Person) -> List<Text> {
+  match person {
+    :ann => ["block elm"]
+    :bo => ["block oak"]
+    :sue => ["block elm", "block oak", "proposal 1"]
+  }
+}
+
+test "a connection has the view of whoever signed in on it, whatever anyone sends" (asks: Asks) {
+  set_time_limit(120s)
+  with_server(() => {
+    (ann, bo) = set_up_elm_and_oak()
+    expect send("sue", "DISMISS bo") == "OK"
+    sign_in_ann(ann, ["ann"])
+    expect send("bo", "AUTH {bo}") == "OK worker bo"
+
+    for (sender, ask) in asks {
+      reply = send(sender.name, ask.line)
+      if ask is :show | :watch { expect private_subjects(reply) == subjects_for(sender) }
+      for person in Person.all {
+        received = if person == sender { reply } else { receive(person.name) }
+        expect private_subjects(received).all(subject => subjects_for(person).has(subject))
+      }
+    }
+
+    expect_last_reply("ann", "AUTH token-of-supervisor-sue\nSHOW", "ERR unknown")
+  })
+}
+
 // Each pair of choices has the same effect on the workloads, and differs only in what's hidden.
 test "a worker's mirror is sent the same, whichever of the others' blocks change" {
   with_server(() => {
