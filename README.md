@@ -159,7 +159,11 @@ one of the checks below. That every other fair command gets saved is only tested
   their own blocks' neighbors. That the order and number of lines give nothing more away is only
   tested. A `reset` does show that much has changed, and nothing checks their timing.
 
-That a connection is given the mirror of whoever signed in is only tested.
+**Of whose view a connection gets** (src/main.stet, src/access.stet): it signs in once, and every
+snapshot and update that's made for it is for whoever that was. A token that's found among the
+workers' signs in that worker, and only one that passes the check of the supervisors' tokens signs
+in a supervisor. Reading and looking up the token are only tested, and so is that no other code
+writes about blocks to a connection.
 
 **Of the list of who is connected** (src/seats.stet): no token has more than four places on it. A
 sign-in always gets one, and takes away only that token's oldest, and only if it had four. Leaving
@@ -175,7 +179,7 @@ Three rules are checked on every change, and nothing is saved if one is broken. 
 proved above: the workloads add up, and a block keeps its travel cost and gains no address. The third
 is only checked: no block is left with a worker who has gone.
 
-The rest is only tested. That includes parsing, signing in, what a command does to the token and
+The rest is only tested. That includes parsing, finding tokens, what a command does to the token and
 status of the worker that it's about, that a release leaves a working worker on the crew, who gets
 what in a proposal and that it can be accepted, that a mirror misses nothing and writes the right
 values, and that confirmed commands survive a crash.

@@ -21,6 +21,16 @@ pub fn identify(
   supervisors: config.Tokens,
   crew: Crew,
 ) -> auth_throttle.Outcome<Caller> {
+  // A worker's token signs in that worker, and only a token from the setting signs in a supervisor.
+  claim if crew.owner_of_token(hash_token(token)) is some(owner) {
+    result == :valid(:worker(owner, hash_token(token)))
+  } else if result is :valid(caller) {
+    caller is :supervisor(who)
+      and any auth_throttle.verify_token_text(_, given, _) returned outcome {
+        given == token and outcome == :valid(who)
+      }
+  }
+
   // A worker's token is too long to guess, so only the other tries are throttled.
   token_hash = hash_token(token)
   if crew.owner_of_token(token_hash) is some(name) { return :valid(:worker(name, token_hash)) }

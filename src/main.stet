@@ -8,12 +8,27 @@ import tasks
 import server/config
 import server/listener
 import server/saved_state
+import ./access
+import ./mirror
 import ./seats { Seating, Seats }
 import ./state { database }
 import ./talk
 
 // Every write goes through `talk.save`, so the claims on `commands.run` cover them all.
 claim never uses saved_state.Database.change except [talk.save]
+
+// A connection signs in once, and every snapshot and update on it is for whoever that was.
+claim before access.identify(_, _, _, _) inside talk.handle_connection {
+  not access.identify called
+}
+
+claim before mirror.snapshot(_, viewer, _) inside talk.handle_connection {
+  any access.identify returned outcome { outcome == :valid(viewer) }
+}
+
+claim before mirror.Mirror.catch_up(watched, _, _) inside talk.handle_connection {
+  any access.identify returned outcome { outcome == :valid(watched.viewer) }
+}
 
 // A command is one change, and may rewrite every block. The district's own limits bound its size.
 const store_options = saved_state.Options { max_change_bytes: system.no_limit }

@@ -28,7 +28,7 @@ type Line =
   | drop_proposal(Int)
 
 pub type Mirror {
-  viewer: Caller,
+  pub readonly viewer: Caller,
   position: Position? = none,  // none until the first snapshot
   proposal: Int? = none,       // the number of the one that the client has
 

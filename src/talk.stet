@@ -39,6 +39,7 @@ type Session {
   seat: read Seat? = none,  // A supervisor needs none.
   mirror: Mirror? = none,   // none until the client sends WATCH
 }
+  claim if @mirror is some(watched) { watched.viewer == @caller }
 
 pub fn handle_connection(edit connection: listener.Connection, supervisors: config.Tokens) {
   caller = sign_in(edit connection, supervisors) else return
