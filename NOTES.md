@@ -1,19 +1,7 @@
 # Notes
 
 ## Open questions about the spec
-- **Is dismissing a worker an override?** We say no. They may still be at a door, so their blocks
-  stay held until they release them or a supervisor overrides. Until then they can report any of
-  those addresses as visited, and no command undoes a visit. A worker who resigns releases theirs.
-- **Should visits rebalance the open proposal?** We say no, since its number would keep changing as
-  a supervisor read it. So one that's left open for long may no longer be fair.
-- **How do addresses and travel add up?** The spec gives no units. A travel cost is counted in
-  visits, and a block with no addresses left costs nothing, since nobody has to go there.
-- **Whose workload is a block that is being handed over?** The new territory's, although the old
-  worker is still the one who may visit it.
-- **Does "visible to all" include workers?** We say yes. They see every territory's totals, but only
-  their own blocks.
-- **Who draws the map, and who are the supervisors?** Supervisors add the blocks. They are named in
-  a setting, and any of them may change any territory.
+None.
 
 ## Rules that must always hold
 1. Every block is in exactly one territory, or in the unassigned pool.
@@ -21,13 +9,21 @@
 3. A block becomes active for its new worker only after the old one releases it or a supervisor
    overrides, so two workers never knock on the same doors.
 4. A workload is exactly the work that is left. No visit is counted twice, and no move loses one.
-5. A mirror that has caught up shows what the server has, and a worker sees only their own blocks.
+5. A mirror that has caught up shows what the server has, and a worker sees only their own blocks,
+   whatever they send and in whatever order.
 6. Only a supervisor redraws the map, and a worker acts only on the blocks that they hold.
 7. What the server has confirmed survives a crash, and a command happens whole or not at all.
-8. No worker has more than four connections that can act for them, even when several sign in at once.
-9. A worker's earlier connections never keep them out, and their signing in never closes anyone else's.
+8. No worker has more than four connections that can act for them, even when several sign in at
+   once.
+9. A worker's earlier connections never keep them out, and their signing in never closes anyone
+   else's.
 
 ## Other rules that a user would notice
+- Any supervisor draws the map, and may change any territory.
+- Workers see every territory's totals.
+- A travel cost is counted in visits, and a block with no addresses left costs nothing.
+- A block that's being handed over counts toward its new territory's workload, although the old
+  worker is still the one who may visit it.
 - A territory is connected by what it owns, whether or not those blocks have been released yet. It
   may be empty, and the pool may be in pieces. Finished blocks still count toward it.
 - A move names each block once. Moving a block back to its holder cancels the handover, and passing
@@ -37,8 +33,8 @@
 - Neither a visit nor a new block changes the open proposal. Its balance is as of the last move,
   departure, removal or decline.
 - To take part of a proposal, send that part as a MOVE. The rest is proposed again.
-- A dismissed worker can still sign in, report visits and release, until they hold nothing. To shut
-  them out sooner, override their blocks or replace their token.
+- Dismissal isn't an override. A dismissed worker can still sign in, report visits and release,
+  until they hold nothing. A worker who resigns releases their blocks.
 - A worker who names a block that isn't on the map gets `ERR not_held`, as for someone else's.
 - Once a worker has gone, their name can be hired again, with a new token. No worker is named `pool`.
 - A block's travel cost, neighbors and addresses are corrected by removing it and adding it again.

@@ -48,6 +48,15 @@ bordering territory with the least work takes the next block, until none can rea
 one proposal at a time. The server works it out again as territories change, and gives it a new
 number if it differs, so the open one can always be accepted.
 
+### Dismissing someone who isn't trusted
+A dismissed worker can still report visits in the blocks that they hold, and no command undoes a
+visit. So send these, in this order:
+
+1. `TOKEN ann` shuts her out on every connection. Don't pass the new token on.
+2. `DISMISS ann` moves her territory to the pool.
+3. `OVERRIDE ann *` ends her hold on every block, and then she has gone. If she held none, she went
+   at the last step, and this gets `ERR no_worker ann`.
+
 ## The protocol
 A request is one line of words, and its reply is a line that begins with `OK` or `ERR`. A name is 1
 to 32 lower-case letters, digits and dashes, and doesn't begin with a dash. A list has commas and no

@@ -130,6 +130,19 @@ test "a new token shuts out the old one, even on an open connection" {
   })
 }
 
+test "a worker who isn't trusted is shut out by TOKEN, DISMISS and OVERRIDE" {
+  with_server(() => {
+    holds_blocks = each(true, false)
+    set_up(if holds_blocks { "MOVE pool ann a1" } else { "MOVE pool bo c3" })
+    _ = token_in(send("sue", "TOKEN ann"))
+    expect send("sue", "DISMISS ann") == "OK"
+    expect_last_reply("ann", "VISIT a1 1", "ERR token")
+    expect send("sue", "OVERRIDE ann *") == if holds_blocks { "OK" } else { "ERR no_worker ann" }
+    shown = send("sue", "SHOW")
+    expect shown.contains("block a1 pool - 2 1-3 ") and not shown.contains("ann")
+  })
+}
+
 test "a worker who has left can't act for a new one with the same name" {
   with_server(() => {
     _ = hire("ann")
