@@ -17,6 +17,10 @@ None.
    once.
 9. A worker's earlier connections never keep them out, and their signing in never closes anyone
    else's.
+10. The open proposal can always be accepted, and changes no block until it is.
+11. With no blocks waiting, a plan leaves nobody with more work than the busiest had, or less than
+    the least busy had.
+12. A plan never leaves empty a worker who had a territory.
 
 ## Other rules that a user would notice
 - Any supervisor draws the map, and may change any territory.
@@ -28,11 +32,19 @@ None.
   may be empty, and the pool may be in pieces. Finished blocks still count toward it.
 - A move names each block once. Moving a block back to its holder cancels the handover, and passing
   it through the pool or another territory doesn't skip the release.
-- A proposal covers only blocks that a leaver vacated, and offers them only to bordering territories.
-  One that no territory can reach waits, and is proposed once one can. Ties go to the first name.
+- The server's own proposal covers only blocks that a leaver vacated, and offers them only to
+  bordering territories. One that no territory can reach waits, and is proposed once one can. Ties
+  go to the first name.
 - Neither a visit nor a new block changes the open proposal. Its balance is as of the last move,
-  departure, removal or decline.
-- To take part of a proposal, send that part as a MOVE. The rest is proposed again.
+  departure, removal, decline or BALANCE.
+- To take part of a proposal, send that part as a MOVE. The rest of the server's own is proposed
+  again, but the rest of a plan, which is what BALANCE proposes, is withdrawn.
+- In a plan, the shortest cut is the one that takes the fewest blocks from the front of the order.
+  The pieces that it cuts off don't count toward that.
+- A cut has to lower the giver's workload, so a worker with no work left gives nothing away.
+- A plan's transfers are sorted with `pool` as a name like any other, after `ann` and before `zed`.
+- A waiting block that a plan gives to nobody stays as it was. `BALANCE percent all` doesn't make
+  the rest of the pool wait for the server's own proposal.
 - Dismissal isn't an override. A dismissed worker can still sign in, report visits and release,
   until they hold nothing. A worker who resigns releases their blocks.
 - A worker who names a block that isn't on the map gets `ERR not_held`, as for someone else's.
