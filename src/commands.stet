@@ -4,10 +4,13 @@ part command_terms
 
 import ./access { Caller }
 import ./addresses { Address, Addresses }
+import ./balance { Plan }
 import ./block { TravelCost }
 import ./crew { Crew, TokenHash }
 import ./district { District, Transfer }
+import ./draft { Percent }
 import ./names { BlockName, WorkerName }
+import ./proposals { Scope }
 import ./rejection { Rejection }
 import ./state { State }
 
@@ -20,6 +23,7 @@ pub type SupervisorCommand =
   | add_block(name: BlockName, travel: TravelCost, unvisited: Addresses, neighbors: List<BlockName>)
   | remove_block(BlockName)
   | move(List<Transfer>)
+  | balance(Percent, Scope)
   | accept(proposal: Int)
   | decline(proposal: Int)
   | override(old_worker: WorkerName, blocks: List<BlockName>)
@@ -27,7 +31,17 @@ pub type SupervisorCommand =
 
 pub type WorkerCommand = release(List<BlockName>) | visit(BlockName, Address) | resign
 
-pub fn run(edit state: State, caller: Caller, command: Command) {
+// What the client is told of a command that was accepted.
+pub type Outcome = done | planned(number: Int, blocks: Int, largest: Int)
+
+pub fn Outcome.reply(self) -> Text {
+  match self {
+    :done => "OK"
+    :planned(number, blocks, largest) => "OK {number} {blocks} {largest}"
+  }
+}
+
+pub fn run(edit state: State, caller: Caller, command: Command) -> Outcome {
   // No accepted command splits a territory.
   claim if succeeds and (old state).district.has_no_split_territory() {
     state.district.has_no_split_territory()
@@ -127,16 +141,20 @@ pub fn run(edit state: State, caller: Caller, command: Command) {
   }
 
   caller.check_token(state.crew)
-  match (caller, command) {
+  outcome: Outcome = match (caller, command) {
     (:supervisor(_), :by_supervisor(action)) => run_for_supervisor(edit state, action)
-    (:worker(worker, _), :by_worker(action)) => run_for_worker(edit state, worker, action)
+    (:worker(worker, _), :by_worker(action)) => {
+      run_for_worker(edit state, worker, action)
+      :done
+    }
     else => fail Rejection(:forbidden)
   }
 
   state.revision += 1
+  outcome
 }
 
-fn run_for_supervisor(edit state: State, command: SupervisorCommand) {
+fn run_for_supervisor(edit state: State, command: SupervisorCommand) -> Outcome {
   claim if succeeds and (old state).district.has_no_split_territory() {
     state.district.has_no_split_territory()
   }
@@ -167,6 +185,7 @@ fn run_for_supervisor(edit state: State, command: SupervisorCommand) {
       state.proposals.refresh(state.district)
     }
     :move(transfers) => move(edit state, transfers)
+    :balance(percent, scope) => return propose_plan(edit state, percent, scope)
     :accept(number) => move(edit state, state.proposals.transfers(number))
     :decline(number) => {
       state.proposals.decline(number)
@@ -183,6 +202,8 @@ fn run_for_supervisor(edit state: State, command: SupervisorCommand) {
       remove_if_gone(edit state, worker)
     }
   }
+
+  :done
 }
 
 fn run_for_worker(edit state: State, worker: WorkerName, command: WorkerCommand) {
@@ -237,6 +258,15 @@ fn move(edit state: State, transfers: [Transfer]) {
 
   state.district.move(transfers)
   state.proposals.refresh(state.district)
+}
+
+fn propose_plan(edit state: State, percent: Percent, scope: Scope) -> Outcome {
+  waiting = state.proposals.waiting(state.district, scope)
+  Plan { transfers, largest } = balance.plan(state.district, state.crew.working(), waiting, percent)
+  if transfers.is_empty() { fail Rejection(:nothing) }
+
+  blocks = transfers.sum(transfer => transfer.blocks.size)
+  :planned(state.proposals.open_plan(transfers), blocks, largest)
 }
 
 fn hand_over(edit state: State, worker: WorkerName, blocks: [BlockName]) {

@@ -48,6 +48,11 @@ pub fn Crew.status(self, name: WorkerName) -> Status {
   @workers.get(name)?.status else fail Rejection(:no_worker, name)
 }
 
+// In order of name.
+pub fn Crew.working(self) -> List<WorkerName> {
+  @workers.all().keys().filter(name => @workers.get(name)?.status == :working)
+}
+
 pub fn Crew.check_is_working(self, name: WorkerName) {
   if @status(name) is :leaving { fail Rejection(:leaving, name) }
 }

@@ -26,7 +26,7 @@ pub fn keeps_rules(before: State, after: State) -> Bool {
 // `new_token` is the one that HIRE or TOKEN gives out, if that isn't the worker's name.
 pub fn send_by(edit state: State, caller: Caller, line: Str, new_token: Text? = none) -> Text {
   var draft = copy state
-  {
+  outcome = {
     command: commands.Command = match protocol.parse(line) {
       :command(parsed) => parsed
       :hire(worker) => :by_supervisor(:hire(worker, hash_token(new_token else worker)))
@@ -42,7 +42,7 @@ pub fn send_by(edit state: State, caller: Caller, line: Str, new_token: Text? = 
 
   expect keeps_rules(state, draft)
   state = draft
-  "OK"
+  outcome.reply()
 }
 
 pub fn send_as(edit state: State, sender: Str, line: Str) -> Text {
@@ -86,6 +86,28 @@ pub fn sample(lines: [Str] = []) -> State {
   var state = State.new()
   for line in sample_lines { expect supervise(edit state, line) == "OK" }
   for name in ["ann", "bo", "cy"] { expect supervise(edit state, "HIRE {name}") == "OK" }
+  for line in lines { expect supervise(edit state, line) == "OK" }
+  state
+}
+
+// Ann, Bo and a street of six blocks, a to f, that each have a workload of 10.
+pub const street_lines: List<Text> = [
+  "BLOCK a 2 1-8 -",
+  "BLOCK b 2 1-8 a",
+  "BLOCK c 2 1-8 b",
+  "BLOCK d 2 1-8 c",
+  "BLOCK e 2 1-8 d",
+  "BLOCK f 2 1-8 e",
+  "HIRE ann",
+  "HIRE bo",
+]
+
+pub const uneven_start = "MOVE pool ann a,b,c,d,e pool bo f"
+
+// The street, after a supervisor has sent these lines.
+pub fn street(lines: [Str] = []) -> State {
+  var state = State.new()
+  for line in street_lines { expect supervise(edit state, line) == "OK" }
   for line in lines { expect supervise(edit state, line) == "OK" }
   state
 }

@@ -1,5 +1,5 @@
-// The server's proposal for the blocks that workers have left behind. There's one at a time, which
-// covers all who have left, so that two proposals can never conflict.
+// The open proposal. It's either the server's own, which covers the blocks of all who have left, or
+// a plan that a supervisor asked for. There's one at a time, so that two can never conflict.
 import server/store
 import ./district { District, Transfer }
 import ./names { BlockName }
@@ -15,7 +15,13 @@ pub type Proposals {
 
   // This goes up whenever a different proposal is made, so a supervisor accepts only what they saw.
   number: Int = 0,
+
+  // Whether the open proposal is a plan.
+  is_plan: Bool = false,
 }
+
+// Which of the pool's blocks a plan shares out.
+pub type Scope = vacated | all
 
 pub Proposals is store.Tables
 
@@ -35,16 +41,43 @@ pub fn Proposals.add_vacated(edit self, blocks: [BlockName]) {
   for name in blocks { @vacated.put(name, ()) }
 }
 
-// The proposal's blocks become ordinary blocks of the pool.
+// In order of name.
+pub fn Proposals.waiting(self, district: District, scope: Scope) -> List<BlockName> {
+  names = match scope {
+    :vacated => @vacated.all().keys()
+    :all => district.blocks.all().keys()
+  }
+
+  names.filter(name => district.known_block(name).owner is none)
+}
+
+// Replaces any open proposal, even one that says the same, and returns the plan's number.
+pub fn Proposals.open_plan(edit self, take transfers: List<Transfer>) -> Int {
+  @open.remove(@number)
+  @number += 1
+  @open.insert(@number, transfers)
+  @is_plan = true
+  @number
+}
+
+// The blocks of the server's own proposal become ordinary blocks of the pool. A plan's go on
+// waiting.
 pub fn Proposals.decline(edit self, number: Int) {
-  for transfer in @transfers(number) {
+  transfers = @transfers(number)
+  if @is_plan { return }
+  for transfer in transfers {
     for name in transfer.blocks { @vacated.remove(name) }
   }
 }
 
 // Call this whenever a territory or the vacated blocks change, so that the open proposal is always
-// one that can be accepted.
+// one that can be accepted. It withdraws a plan.
 pub fn Proposals.refresh(edit self, district: District) {
+  if @is_plan {
+    @open.remove(@number)
+    @is_plan = false
+  }
+
   var waiting = List<BlockName>()
   for name in @vacated.all().keys() {
     is_in_pool = district.blocks.get(name) is some(block) and block.owner is none

@@ -3,6 +3,7 @@ import ./addresses
 import ./block { TravelCost }
 import ./commands { Command, SupervisorCommand, WorkerCommand }
 import ./district { Transfer }
+import ./draft { Percent }
 import ./names { BlockName, pool_label, WorkerName }
 import ./rejection { Rejection }
 
@@ -35,6 +36,8 @@ pub fn parse(line: [u8]) -> Request {
     )
     ["REMOVE", block] => for_supervisor(:remove_block(parse_block(block)))
     ["MOVE", _, ..] => for_supervisor(:move(words[1..].chunks(3).map(parse_transfer)))
+    ["BALANCE", percent] => for_supervisor(:balance(parse_percent(percent), :vacated))
+    ["BALANCE", percent, "all"] => for_supervisor(:balance(parse_percent(percent), :all))
     ["ACCEPT", number] => for_supervisor(:accept(parse_proposal(number)))
     ["DECLINE", number] => for_supervisor(:decline(parse_proposal(number)))
     ["OVERRIDE", worker, "*"] => for_supervisor(:override_all(parse_worker(worker)))
@@ -59,7 +62,7 @@ fn for_worker(take command: WorkerCommand) -> Request { :command(:by_worker(comm
 
 fn is_command(word: Str) -> Bool {
   word is "SHOW" | "WATCH" | "HIRE" | "TOKEN" | "BLOCK" | "REMOVE" | "MOVE" | "OVERRIDE" | "RELEASE"
-    | "VISIT" | "DISMISS" | "RESIGN" | "ACCEPT" | "DECLINE"
+    | "VISIT" | "DISMISS" | "RESIGN" | "ACCEPT" | "DECLINE" | "BALANCE"
 }
 
 fn parse_transfer(words: [Str]) -> Transfer {
@@ -83,6 +86,11 @@ fn parse_blocks(word: Str) -> List<BlockName> { word.split(',').list().map(parse
 fn parse_travel(word: Str) -> TravelCost {
   number = word.parse_digits(10) else fail Rejection(:usage, "travel")
   TravelCost.of(number) else fail Rejection(:usage, "travel")
+}
+
+fn parse_percent(word: Str) -> Percent {
+  number = word.parse_digits(10) else fail Rejection(:usage, "percent")
+  Percent.of(number) else fail Rejection(:usage, "percent")
 }
 
 fn parse_proposal(word: Str) -> Int {

@@ -18,6 +18,7 @@ pub type Reason =
   | not_held   // The worker isn't the one that the block is active for.
   | not_moved  // The block is still in the worker's territory, so there's nothing to hand over.
   | not_due    // The address isn't among the block's unvisited ones.
+  | nothing    // The plan would leave every block with its present owner.
 
 // `subject` is the block, the worker or the limit that's in the way.
 pub data Rejection { reason: Reason, subject: Text }

@@ -8,7 +8,7 @@ import server/listener
 import server/rules
 import server/saved_state
 import ./access { Caller }
-import ./commands { Command }
+import ./commands { Command, Outcome }
 import ./mirror { Mirror }
 import ./protocol
 import ./rejection { Rejection }
@@ -196,10 +196,7 @@ fn Session.respond(edit self, edit connection: listener.Connection, line: [u8]) 
       connection.idle_timeout = forever  // It may only listen. TCP keepalive drops a dead client.
       "OK"
     }
-    :command(command) => {
-      save(caller, command)
-      "OK"
-    }
+    :command(command) => save(caller, command).reply()
     :hire(worker) => {
       token = access.new_token()
       save(caller, :by_supervisor(:hire(worker, access.hash_token(token))))
@@ -223,7 +220,7 @@ fn send_line(edit connection: listener.Connection, edit output: Text, line: Str)
 }
 
 // Checks and carries out a command in one change, so that no other can come between the two.
-fn save(caller: Caller, command: Command) {
+fn save(caller: Caller, command: Command) -> ignorable Outcome {
   claim if succeeds { saved_state.Database.change returned _ }
   claim before commands.run(_, by, asked) { by == caller and asked == command }
 
