@@ -1,13 +1,17 @@
 import graph { Graph }
 
-// Evens out a street. Each digit of `owners` is a block's worker, and "-" is the pool.
-fn evened(work: [Size], owners: Str, workers: Size, percent: Percent = 5) -> Text {
+fn street(work: [Size]) -> Area {
   borders = Graph.filled_by(work.size, (street, block) => {
     if block > 0 { street.add(block - 1) }
     if block + 1 < work.size { street.add(block + 1) }
   })
 
-  var draft = Draft(Area(work, borders), workers)
+  Area(work, borders)
+}
+
+// Evens out a street. Each digit of `owners` is a block's worker, and "-" is the pool.
+fn evened(work: [Size], owners: Str, workers: Size, percent: Percent = 5) -> Text {
+  var draft = Draft(street(work), workers)
   for block, digit in owners.bytes {
     if digit.to_digit(10) is some(worker) { draft.give(worker, [block]) }
   }
@@ -45,4 +49,20 @@ test "only the least busy partner is tried, even if another could take more" {
 // The first round leaves 5, 3, 2 and 2. After the second, no two neighbors can do better.
 test "work spreads down a street, round after round" {
   expect evened(List.filled(12, 1), "000000000123", 4) == "000011122233"
+}
+
+// Neighbors differ by one block, apart from the last two. The busiest go first, so each round lets
+// just one more worker give a block, starting from that end.
+test "there are 20 rounds at most" {
+  sizes = List.filled_by(23, worker => 25 - worker) + [1]
+  var draft = Draft(street(List.filled(sizes.sum(), 1)), sizes.size)
+  for worker, size in sizes {
+    first = sizes[..worker].sum()
+    draft.give(worker, List.filled_by(size, at => first + at))
+  }
+
+  draft.even_out(1)
+  workloads = draft.territories.map(territory => territory.workload)
+  expect workloads[..4] == [25, 24, 23, 21]
+  expect workloads[4..] == List.filled_by(20, at => 21 - at)
 }
