@@ -2,6 +2,7 @@
 // the server, and keeps each border once, where the server lists it on both sides.
 import random
 import ./helpers { caller_with, line_about, sample, send_by, view }
+import ./plan_model { Expected, expected_plan, Relief }
 import ./state { State }
 
 pub type Member = ann | bo | cy
@@ -26,6 +27,7 @@ pub type Step =
   | resign(Member)
   | hire(Member)
   | replace_token(Member)
+  | balance(percent: Relief, is_for_all: Bool)
   | accept
   | decline
 
@@ -48,10 +50,11 @@ pub type Model {
   leaving: List<Member> = [],
   tokens: List<(Member, Text)> = [],  // every token that has been given out, oldest first
   proposal_numbers: Set<Text> = Set(),
+  has_plan: Bool = false,
 }
 
 // What a step sends, and whether the server should accept it. The sender is none for a supervisor.
-data Turn { sender: Member?, line: Text, is_accepted: Bool }
+data Turn { sender: Member?, line: Text, is_accepted: Bool, plan: Expected? = none }
 
 // What a step sent, and what the commands replied.
 pub data Exchange { sender: Text, line: Text, reply: Text }
@@ -114,13 +117,21 @@ fn Model.latest_token(self, member: Member) -> Text {
 // Takes a step in both the model and the state, and expects them to agree on whether it's accepted.
 pub fn Model.step(edit self, edit state: State, step: Step) -> Exchange {
   var next = copy self
-  Turn { sender, line, is_accepted } = next.attempt(step, line_about(state, "proposal"))
+  Turn { sender, line, is_accepted, plan } = next.attempt(step, state)
   name: Text = sender?.name else "sue"
   caller = caller_with(name, sender.map(member => @latest_token(member)) else "")
   reply = send_by(edit state, caller, line, next.tokens.last()?.1)
-  expect (reply == "OK") == is_accepted
+  if plan is some(Expected { transfers, totals }) {
+    number = number_of(line_about(state, "proposal"))
+    expect reply == "OK {number} {totals}"
+    expect line_about(state, "proposal") == "{number} {transfers}"
+  } else {
+    expect (reply == "OK") == is_accepted
+    if step is :balance(_, _) { expect reply == "ERR nothing" }
+  }
 
   if is_accepted {
+    if redraws_proposal(step) { next.has_plan = step is :balance(_, _) }
     gone = next.leaving.filter(member => next.cells(plot => plot.holder == member).is_empty())
     next.crew.retain(member => not gone.has(member))
     next.leaving.retain(member => not gone.has(member))
@@ -134,9 +145,14 @@ fn turn(sender: Member?, line: Str, is_accepted: Bool) -> Turn {
   Turn { sender, line, is_accepted }
 }
 
-// `proposal` is the rest of the server's line for it, since the model only judges proposals.
-fn Model.attempt(edit self, step: Step, proposal: Text?) -> Turn {
-  number = (proposal else "0").cut(' ').0.to_int() else panic("a proposal has a number")
+fn number_of(proposal: Text?) -> Int {
+  (proposal else "0").cut(' ').0.to_int() else panic("a proposal has a number")
+}
+
+// The open proposal comes from `state`, since the model only judges the server's own.
+fn Model.attempt(edit self, step: Step, state: State) -> Turn {
+  proposal = line_about(state, "proposal")
+  number = number_of(proposal)
   match step {
     :add(cell, travel, listed, neighbors) => {
       is_sensible = not @plot(cell).is_mapped
@@ -195,12 +211,21 @@ fn Model.attempt(edit self, step: Step, proposal: Text?) -> Turn {
       @tokens.push((member, "token-{@tokens.size}"))
       turn(none, "TOKEN {member.name}", @crew.has(member))
     }
+    :balance(percent, is_for_all) => {
+      waiting = @cells(plot => if is_for_all { plot.owner is none } else { plot.is_vacated })
+      plan = expected_plan(state, waiting.map(cell => copy cell.name), percent)
+      line = if is_for_all { "BALANCE {percent} all" } else { "BALANCE {percent}" }
+      Turn { sender: none, line, is_accepted: plan is not none, plan }
+    }
     :accept => {
       _ = @move(shifts_in(proposal))
       turn(none, "ACCEPT {number}", proposal is not none)
     }
     :decline => {
-      for shift in shifts_in(proposal) { @plots[Int(shift.cell)].is_vacated = false }
+      if not @has_plan {
+        for shift in shifts_in(proposal) { @plots[Int(shift.cell)].is_vacated = false }
+      }
+
       turn(none, "DECLINE {number}", proposal is not none)
     }
   }
@@ -293,13 +318,18 @@ fn Model.territory_line(self, owner: Member?, status: Str) -> Text {
   "territory {label(owner)} {status} {blocks} {doors} {travel} {doors + travel}"
 }
 
-// A proposal has to be a fair move of just those vacated blocks that some territory can reach.
+// A proposal has to be a fair move. The server's own is of just those vacated blocks that some
+// territory can reach.
 fn Model.expect_fair(self, proposal: Text?) {
   owned = @cells(plot => plot.owner is not none)
   reachable =
     @flood(owned, @cells(plot => plot.is_vacated))[owned.size..].sorted_by(cell => Int(cell))
   shifts = shifts_in(proposal)
-  expect shifts.map(shift => shift.cell).sorted_by(cell => Int(cell)) == reachable
+  if @has_plan {
+    expect not shifts.is_empty()
+  } else {
+    expect shifts.map(shift => shift.cell).sorted_by(cell => Int(cell)) == reachable
+  }
 
   var after = copy self
   expect after.move(shifts).is_accepted
@@ -328,16 +358,17 @@ fn Model.is_balanced(self, shifts: [Shift]) -> Bool {
 fn redraws_proposal(step: Step) -> Bool {
   match step {
     :remove(_) | :move(_, _) | :move_all(_, _, _) | :move_from(_, _, _) | :trade(_, _) => true
-    :dismiss(_) | :resign(_) | :accept | :decline => true
+    :dismiss(_) | :resign(_) | :balance(_, _) | :accept | :decline => true
     :add(_, _, _, _) | :visit(_, _, _) | :hire(_) | :replace_token(_) => false
     :release(_, _) | :override(_, _) | :override_all(_) => false
   }
 }
 
-// A proposal keeps its number for as long as it says the same, and no number is used again.
-fn Model.expect_numbered(edit self, before: Text?, after: Text?) {
+// A proposal keeps its number for as long as it says the same, unless a plan has come or gone. No
+// number is used again.
+fn Model.expect_numbered(edit self, before: Text?, after: Text?, has_swapped_plan: Bool) {
   text = after else return
-  if shifts_in(after) == shifts_in(before) {
+  if shifts_in(after) == shifts_in(before) and not has_swapped_plan {
     expect after == before
   } else {
     expect @proposal_numbers.add(text.cut(' ').0)
@@ -356,14 +387,15 @@ fn Model.expect_tokens(self, state: State) {
 
 fn Model.check_step(edit self, edit state: State, step: Step) {
   earlier = line_about(state, "proposal")
-  is_accepted = @step(edit state, step).reply == "OK"
+  had_plan = @has_plan
+  is_redrawn = @step(edit state, step).reply.starts_with("OK") and redraws_proposal(step)
   proposal = line_about(state, "proposal")
   @expect_fair(proposal)
-  @expect_numbered(earlier, proposal)
-  if is_accepted and redraws_proposal(step) {
-    expect @is_balanced(shifts_in(proposal))
-  } else {
+  @expect_numbered(earlier, proposal, is_redrawn and (had_plan or @has_plan))
+  if not is_redrawn {
     expect proposal == earlier
+  } else if not @has_plan {
+    expect @is_balanced(shifts_in(proposal))
   }
 
   @expect_tokens(state)
@@ -415,4 +447,17 @@ test "on any map, the least work takes the next vacated block" (seed: u64, leave
   var (state, model) = draw_district(seed)
   model.check_step(edit state, :dismiss(leaver))
   model.check_step(edit state, :accept)
+}
+
+test "whatever follows a plan, it's either withdrawn or can still be accepted" (
+  seed: u64,
+  leaver: Member,
+  is_for_all: Bool,
+  next: Step,
+) {
+  var (state, model) = draw_district(seed)
+  new_start: List<Step> = [:dismiss(leaver), :override_all(leaver), :hire(leaver)]
+  for step in new_start + [:balance(1, is_for_all), next, :accept] {
+    model.check_step(edit state, step)
+  }
 }
