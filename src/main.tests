@@ -4,7 +4,7 @@ import server/scenarios {
   checkpoint, close, power_loss, send_sigterm, set_disk_fault, start, wait, write_bytes,
 }
 
-import ./helpers { line_about, sample, sample_lines, send_as, view }
+import ./helpers { line_about, sample, sample_lines, send_as, street_lines, uneven_start, view }
 import ./limits { mirror_history }
 import ./model { Exchange, first_move, Model, Step }
 
@@ -864,6 +864,123 @@ test "every mirror keeps up with the district, through power failures" (events: 
   })
 }
 
+// ## Plans
+
+// Sets up the street and the uneven start, with Sue watching.
+fn set_up_street() {
+  for line in street_lines.filter(line => line.starts_with("BLOCK")) {
+    expect send("sue", line) == "OK"
+  }
+
+  for name in ["ann", "bo"] { _ = hire(name) }
+  expect send("sue", uneven_start) == "OK"
+  watch("sue")
+}
+
+fn last_line(connection: Str, request: Str) -> Text {
+  send(connection, request).lines().last() else panic("there was no reply")
+}
+
+fn proposals_shown(connection: Str) -> List<Text> {
+  send(connection, "SHOW")
+    .lines()
+    .filter_map(line => { line.strip_prefix("proposal ").map(rest => copy rest) })
+}
+
+test "a plan is hidden from workers, and its blocks are released as after any move" {
+  with_server(() => {
+    set_up_street()
+    watch("ann")
+    expect send("sue", "BALANCE 41") == "ERR nothing"
+    expect send("sue", "BALANCE 40") == "proposal 1 ann bo d,e\nsync 10\nOK 1 2 30"
+    expect receive("ann") == "sync 10"
+    expect proposals_shown("ann").is_empty()
+
+    expect send("sue", "ACCEPT 1") == """
+      territory ann working 3 24 6 30
+      territory bo working 3 24 6 30
+      block d bo ann 2 1-8 c,e
+      block e bo ann 2 1-8 d,f
+      drop proposal 1
+      sync 11
+      OK
+      """
+    expect send("sue", "BALANCE 1") == "ERR nothing"
+    expect send("bo", "VISIT d 1") == "ERR not_held d"
+    expect last_line("ann", "RELEASE d") == "OK"
+    expect send("bo", "VISIT d 1") == "OK"
+  })
+}
+
+fn restart_after_power_loss() {
+  power_loss()
+  start([])
+  close("sue")
+  sign_in_supervisor("sue")
+}
+
+test "a plan outlasts other commands and a crash, and is still a plan afterward" {
+  with_server(() => {
+    set_up_street()
+    expect last_line("sue", "BALANCE 5") == "OK 1 2 30"
+    expect send("ann", "VISIT a 1") == "OK"
+    expect last_line("sue", "BLOCK g 2 1-8 f") == "OK"
+    expect last_line("sue", "HIRE cy").starts_with("OK ")
+    expect send("sue", "MOVE ann bo c") == "ERR split ann"
+    restart_after_power_loss()
+    expect proposals_shown("sue") == ["1 ann bo d,e"]
+
+    expect send("sue", "DISMISS bo") == "OK"
+    expect proposals_shown("sue") == ["2 pool ann f"]
+    expect send("sue", "BALANCE 5") == "OK 3 3 30"
+    expect proposals_shown("sue") == ["3 ann cy d,e pool cy f"]
+    restart_after_power_loss()
+    expect send("sue", "DECLINE 3") == "OK"
+    expect proposals_shown("sue") == ["4 pool ann f"]
+  })
+}
+
+test "a BALANCE that's refused changes nothing, and leaves the connection open" {
+  with_server(() => {
+    set_up_street()
+    for percent in ["0", "51", "x", "-5", "5.0", "all", "0 all", "99999999999999999999"] {
+      expect send("sue", "BALANCE {percent}") == "ERR usage percent"
+    }
+
+    for line in ["BALANCE", "BALANCE 5 most", "BALANCE 5 all all"] {
+      expect send("sue", line) == "ERR usage"
+    }
+
+    expect send("ann", "BALANCE 5") == "ERR forbidden"
+    expect_can_show(["sue", "ann"], 9)
+  })
+}
+
+test "when two supervisors ask for plans at once, each is told of their own" {
+  with_server(() => {
+    set_up("MOVE pool ann a1,a2,a3 pool bo b1")
+    replies = send_at_once([("sue", "BALANCE 30"), ("sam", "BALANCE 50 all")])
+
+    // Sam's plan gives Cy the pool's five blocks, and no cut then saves anyone half.
+    expect replies == ["OK 1 1 10", "OK 2 5 25"] or replies == ["OK 2 1 10", "OK 1 5 25"]
+    expect send("sue", "ACCEPT 1") == "ERR stale proposal"
+    expect send("sue", "ACCEPT 2") == "OK"
+  })
+}
+
+test "a plan that crosses a resignation is either withdrawn by it or allows for it" {
+  with_server(() => {
+    set_up("MOVE pool ann a1,a2,a3 pool bo b1")
+    replies = send_at_once([("sue", "BALANCE 30"), ("cy", "RESIGN")])
+    expect replies[1] == "OK\nBYE token" and replies[0] == "OK 1 1 10"
+    match proposals_shown("sue")[..] {
+      [] => expect send("sue", "ACCEPT 1") == "ERR stale proposal"
+      [plan] => expect plan == "1 ann bo a1" and send("sue", "ACCEPT 1") == "OK"
+      else => panic("there's one proposal at a time")
+    }
+  })
+}
+
 // ## Connections and failures
 
 test "a line that isn't a command closes the connection, and the lines after it aren't run" {
@@ -916,13 +1033,17 @@ test "a move that's refused partway changes nothing" {
 test "whatever fails, a command happens whole or not at all, and a confirmed one is kept" {
   with_server(() => {
     set_up(first_move)
-    (sender, line) =
-      each(("sue", "MOVE ann bo a3 bo cy b1"), ("bo", "RESIGN"), ("cy", "VISIT c1 2"))
+    (sender, line, accepted) = each(
+      ("sue", "MOVE ann bo a3 bo cy b1", "OK"),
+      ("bo", "RESIGN", "OK"),
+      ("cy", "VISIT c1 2", "OK"),
+      ("sue", "BALANCE 5 all", "OK 1 1 15"),
+    )
     reply = simulate(() => send(sender, line))
 
     var state = sample([first_move])
     without = view(state, "sue")
-    expect send_as(edit state, sender, line) == "OK"
+    expect send_as(edit state, sender, line) == accepted
 
     sign_in_supervisor("after")
     shown = send("after", "SHOW").trim_suffix("\nOK")
