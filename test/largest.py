@@ -104,23 +104,27 @@ def row_of(row):
     return ",".join(block(row, column) for column in range(COLUMNS))
 
 
-def draw_map():
-    """Adds a chessboard's white squares and then its black ones, so that order doesn't matter."""
+def draw_map(white, black):
+    """Adds a chessboard's white squares and then its black ones, so that order doesn't matter.
+
+    Each argument is a function that returns a square's travel cost and addresses.
+    """
     cells = [(row, column) for row in range(ROWS) for column in range(COLUMNS)]
-    run_together([f"BLOCK {block(r, c)} 1000000 1-10000 -" for r, c in cells if (r + c) % 2 == 0])
+    run_together([f"BLOCK {block(r, c)} {white()} -" for r, c in cells if (r + c) % 2 == 0])
 
     def neighbors(row, column):
         around = [(row - 1, column), (row + 1, column), (row, column - 1), (row, column + 1)]
         return ",".join(block(r, c) for r, c in around if 0 <= r < ROWS and 0 <= c < COLUMNS)
 
-    run_together([f"BLOCK {block(r, c)} 5 1-40 {neighbors(r, c)}" for r, c in cells if (r + c) % 2])
+    black_cells = [(r, c) for r, c in cells if (r + c) % 2]
+    run_together([f"BLOCK {block(r, c)} {black()} {neighbors(r, c)}" for r, c in black_cells])
 
 
 def largest_district():
     stalled = Client()
     stalled.run("WATCH")  # This client reads nothing more until the map is drawn.
     with timed("add 50,000 blocks"):
-        draw_map()
+        draw_map(lambda: "1000000 1-10000", lambda: "5 1-40")
     sue = snapshot()
     stalled.catch_up(sue.revision)
     assert stalled.lines == sue.lines
@@ -200,6 +204,9 @@ def heavy_territory():
         (sue, "ACCEPT 1"),
         (sue, "OVERRIDE ann *"),
         (bo, "RESIGN"),
+        (sue, "HIRE cy"),
+        (sue, "HIRE di"),
+        (sue, "BALANCE 1"),
     ]:
         with timed(request[:20]):
             client.run(request)
@@ -207,19 +214,21 @@ def heavy_territory():
     final = snapshot()
     assert final.lines["territory", "pool"] == "unassigned 4001 20000000 0 20000000"
     assert final.lines["block", "b0"] == f"pool - 0 {MOST_RUNS} b1,edge"
+    assert ("proposal", "2") in final.lines
     return final
 
 
-with running_server():
-    before_kill = largest_district()
+if __name__ == "__main__":
+    with running_server():
+        before_kill = largest_district()
 
-with timed("restart after a kill, and shut down"), running_server() as restarted:
-    assert snapshot().lines == before_kill.lines
-    restarted.terminate()
-    assert restarted.wait(20) == 0
+    with timed("restart after a kill, and shut down"), running_server() as restarted:
+        assert snapshot().lines == before_kill.lines
+        restarted.terminate()
+        assert restarted.wait(20) == 0
 
-with running_server("heavy"):
-    before_kill = heavy_territory()
+    with running_server("heavy"):
+        before_kill = heavy_territory()
 
-with timed("restart after those changes"), running_server("heavy"):
-    assert snapshot().lines == before_kill.lines
+    with timed("restart after those changes"), running_server("heavy"):
+        assert snapshot().lines == before_kill.lines
