@@ -197,5 +197,6 @@ values, and that confirmed commands survive a crash.
 - src/main.tests runs the server with simulated races, crashes, mirrors that fall behind, and
   connections that come and go in any order.
 - test/faulty_phone.py has a worker sign in more often than the built server has room for.
-- test/largest.py runs the built server with the most blocks and workers, and with thousands of the
-  largest blocks in one command.
+- test/largest.py runs the built server with the most blocks and workers, and test/largest_plan.py
+  times a plan for them.
+- slow/heavy_territory.py, which is run by hand, has thousands of the largest blocks in one command.

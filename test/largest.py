@@ -58,9 +58,9 @@ class Client:
 
 
 @contextmanager
-def running_server(data="data"):
+def running_server():
     server = subprocess.Popen(
-        [os.environ["PROGRAM"], "--listen", f"127.0.0.1:{PORT}", "--data", data],
+        [os.environ["PROGRAM"], "--listen", f"127.0.0.1:{PORT}", "--data", "data"],
         env={**os.environ, "SUPERVISORS": f"sue:{TOKEN}"},
         stdout=subprocess.PIPE,
     )
@@ -181,43 +181,6 @@ def largest_district():
     return final
 
 
-def heavy_territory():
-    """Its blocks take more than the 64 MiB that a store lets one change write by default."""
-    names = [f"b{n}" for n in range(4_000)]
-    sue = Client()
-    with timed("add a row of 4,000 blocks with the most runs"):
-        for name, previous in zip(names, ["-", *names]):
-            sue.run(f"BLOCK {name} 0 {MOST_RUNS} {previous}")
-
-    ann, bo = Client(sue.run("HIRE ann")), Client(sue.run("HIRE bo"))
-    sue.run("BLOCK edge 0 - b0")
-    row = ",".join(names)
-
-    # Every command that can rewrite many blocks, each with the whole row.
-    for client, request in [
-        (sue, f"MOVE pool ann {row}"),
-        (sue, f"MOVE ann bo {row}"),
-        (ann, f"RELEASE {row}"),
-        (sue, f"MOVE bo ann {row} pool bo edge"),
-        (sue, f"OVERRIDE bo {row}"),
-        (sue, "DISMISS ann"),
-        (sue, "ACCEPT 1"),
-        (sue, "OVERRIDE ann *"),
-        (bo, "RESIGN"),
-        (sue, "HIRE cy"),
-        (sue, "HIRE di"),
-        (sue, "BALANCE 1"),
-    ]:
-        with timed(request[:20]):
-            client.run(request)
-
-    final = snapshot()
-    assert final.lines["territory", "pool"] == "unassigned 4001 20000000 0 20000000"
-    assert final.lines["block", "b0"] == f"pool - 0 {MOST_RUNS} b1,edge"
-    assert ("proposal", "2") in final.lines
-    return final
-
-
 if __name__ == "__main__":
     with running_server():
         before_kill = largest_district()
@@ -226,9 +189,3 @@ if __name__ == "__main__":
         assert snapshot().lines == before_kill.lines
         restarted.terminate()
         assert restarted.wait(20) == 0
-
-    with running_server("heavy"):
-        before_kill = heavy_territory()
-
-    with timed("restart after those changes"), running_server("heavy"):
-        assert snapshot().lines == before_kill.lines
