@@ -14,7 +14,17 @@ pub fn Area.new(take work: List<Size>, take borders: Graph) -> Area {
 
 pub fn Area.neighbors(self, block: Int) -> [u32] { @borders.successors(block) }
 
-pub fn Area.work_in(self, blocks: [Int]) -> Int { blocks.sum(block => @work[block]) }
+pub spec fn Area.exact_work(self, blocks: [Int]) -> Int {
+  claim result >= 0
+
+  blocks.sum(block => @work.get(block) else 0)
+}
+
+pub fn Area.work_in(self, blocks: [Int]) -> Int {
+  claim result == @exact_work(blocks)
+
+  blocks.sum(block => @work[block])
+}
 
 // Just these blocks, which have to be in order. Each one's new number is its place in the list.
 pub fn Area.part(self, blocks: [Int]) -> Area {

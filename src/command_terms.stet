@@ -53,12 +53,18 @@ spec fn can_leave(state: State, worker: WorkerName) -> Bool {
 
 spec fn has_made_moves(was: State, now: District, caller: Caller, command: Command) -> Bool {
   match (caller, command) {
-    (_, :by_supervisor(:move(transfers))) =>
-      district.has_made_transfers(was.district, now, transfers)
-    (_, :by_supervisor(:accept(number))) => was.proposals.proposed(number) is some(transfers)
-      and district.has_made_transfers(was.district, now, transfers)
-    (_, :by_supervisor(:dismiss(worker))) => district.has_vacated(was.district, now, worker)
+    (_, :by_supervisor(action)) => has_moved_as_asked(was, now, action)
     (:worker(worker, _), :by_worker(:resign)) => district.has_vacated(was.district, now, worker)
+    else => district.has_same_owners(was.district, now)
+  }
+}
+
+spec fn has_moved_as_asked(was: State, now: District, command: SupervisorCommand) -> Bool {
+  match command {
+    :move(transfers) => district.has_made_transfers(was.district, now, transfers)
+    :accept(number) => was.proposals.proposed(number) is some(transfers)
+      and district.has_made_transfers(was.district, now, transfers)
+    :dismiss(worker) => district.has_vacated(was.district, now, worker)
     else => district.has_same_owners(was.district, now)
   }
 }
@@ -69,6 +75,15 @@ spec fn has_drawn_borders(was: District, now: District, command: Command) -> Boo
       district.has_set_borders(was, now, name, neighbors)
     :by_supervisor(:remove_block(name)) => district.has_set_borders(was, now, name, [])
     else => true
+  }
+}
+
+spec fn has_updated_proposal(was: Proposals, now: Proposals, command: Command) -> Bool {
+  match command {
+    :by_supervisor(:balance(_, _)) => proposals.has_opened_plan(was, now)
+    :by_supervisor(:accept(_) | :decline(_) | :move(_) | :dismiss(_) | :remove_block(_))
+      | :by_worker(:resign) => proposals.has_withdrawn_plan(was, now)
+    else => identical(was, now)
   }
 }
 

@@ -10,7 +10,7 @@ import ./crew { Crew, TokenHash }
 import ./district { District, Transfer }
 import ./draft { Percent }
 import ./names { BlockName, WorkerName }
-import ./proposals { Scope }
+import ./proposals { Proposals, Scope }
 import ./rejection { Rejection }
 import ./state { State }
 
@@ -127,6 +127,12 @@ pub fn run(edit state: State, caller: Caller, command: Command) -> Outcome {
       and has_drawn_borders((old state).district, state.district, command)
   }
 
+  // BALANCE opens a plan under a new number. Answering it, a move, a departure or a removal
+  // withdraws it, and any other command leaves the open proposal as it is.
+  claim if succeeds {
+    has_updated_proposal((old state).proposals, state.proposals, command)
+  }
+
   // Only a supervisor gives a supervisor's command, and a worker's needs their current token.
   claim if succeeds { is_authorized((old state).crew, caller, command) }
 
@@ -173,6 +179,15 @@ fn run_for_supervisor(edit state: State, command: SupervisorCommand) -> Outcome 
 
   claim if succeeds and command is not :add_block(_, _, _, _) | :remove_block(_) {
     district.has_same_work((old state).district, state.district)
+  }
+
+  claim if succeeds {
+    district.activates_only_owners((old state).district, state.district)
+  }
+
+  claim if succeeds { has_moved_as_asked(old state, state.district, command) }
+  claim if succeeds {
+    has_updated_proposal((old state).proposals, state.proposals, :by_supervisor(command))
   }
 
   match command {
@@ -225,6 +240,18 @@ fn run_for_worker(edit state: State, worker: WorkerName, command: WorkerCommand)
     action_refusal((old state).district, worker, command) == rejection
   }
 
+  claim if succeeds {
+    if command is :resign {
+      district.has_vacated((old state).district, state.district, worker)
+    } else {
+      district.has_same_owners((old state).district, state.district)
+    }
+  }
+
+  claim if succeeds {
+    has_updated_proposal((old state).proposals, state.proposals, :by_worker(command))
+  }
+
   claim if command is :visit(_, _) { identical(state.crew, (old state).crew) }
   claim if succeeds and command is not :visit(_, _) {
     district.has_same_work((old state).district, state.district)
@@ -241,6 +268,15 @@ fn run_for_worker(edit state: State, worker: WorkerName, command: WorkerCommand)
 }
 
 fn move(edit state: State, transfers: [Transfer]) {
+  claim if succeeds {
+    proposals.has_withdrawn_plan((old state).proposals, state.proposals)
+  }
+
+  claim if succeeds {
+    district.has_made_transfers((old state).district, state.district, transfers)
+  }
+
+  claim district.has_same_work((old state).district, state.district)
   claim identical(state.crew, (old state).crew)
   claim district.keeps_workloads((old state).district, state.district)
   claim district.has_same_holds((old state).district, state.district)
@@ -261,6 +297,11 @@ fn move(edit state: State, transfers: [Transfer]) {
 }
 
 fn propose_plan(edit state: State, percent: Percent, scope: Scope) -> Outcome {
+  claim identical(state, State { ..old state, proposals: state.proposals })
+  claim if succeeds {
+    proposals.has_opened_plan((old state).proposals, state.proposals)
+  }
+
   waiting = state.proposals.waiting(state.district, scope)
   Plan { transfers, largest } = balance.plan(state.district, state.crew.working(), waiting, percent)
   if transfers.is_empty() { fail Rejection(:nothing) }
@@ -270,6 +311,8 @@ fn propose_plan(edit state: State, percent: Percent, scope: Scope) -> Outcome {
 }
 
 fn hand_over(edit state: State, worker: WorkerName, blocks: [BlockName]) {
+  claim identical(state.proposals, (old state).proposals)
+  claim stays_or_leaves((old state).crew, state.crew, worker)
   claim changes_only((old state).crew, state.crew, worker)
   claim district.has_same_territories((old state).district, state.district)
   claim district.has_same_work((old state).district, state.district)
@@ -299,6 +342,10 @@ fn hand_over(edit state: State, worker: WorkerName, blocks: [BlockName]) {
 }
 
 fn hand_over_all(edit state: State, worker: WorkerName) {
+  claim identical(state.proposals, (old state).proposals)
+  claim district.has_same_work((old state).district, state.district)
+  claim district.has_same_territories((old state).district, state.district)
+  claim stays_or_leaves((old state).crew, state.crew, worker)
   claim changes_only((old state).crew, state.crew, worker)
   claim district.keeps_workloads((old state).district, state.district)
   claim if succeeds {
@@ -316,6 +363,16 @@ fn hand_over_all(edit state: State, worker: WorkerName) {
 
 // Moves a worker's territory to the pool. That doesn't end their hold on its blocks.
 fn leave(edit state: State, worker: WorkerName) {
+  claim if succeeds {
+    proposals.has_withdrawn_plan((old state).proposals, state.proposals)
+  }
+
+  claim district.has_same_work((old state).district, state.district)
+  claim stays_or_leaves((old state).crew, state.crew, worker)
+  claim if succeeds {
+    district.has_vacated((old state).district, state.district, worker)
+  }
+
   claim changes_only((old state).crew, state.crew, worker)
   claim district.keeps_workloads((old state).district, state.district)
   claim district.has_same_holds((old state).district, state.district)
@@ -328,7 +385,9 @@ fn leave(edit state: State, worker: WorkerName) {
   state.crew.begin_leaving(worker)
   blocks = state.district.territory(worker)
   state.proposals.add_vacated(blocks)
-  move(edit state, [Transfer { from: worker, to: none, blocks }])
+  transfers = [Transfer { from: worker, to: none, blocks }]
+  move(edit state, transfers)
+  prove every name in transfers[0].blocks { state.district.owner(name) is none }
 }
 
 // A worker who is leaving stays on the crew until they hold no blocks.

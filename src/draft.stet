@@ -1,5 +1,7 @@
 // The territories as a plan redraws them, and the rounds in which workers even out their work.
 // Workers are numbered from 0 in order of name, as blocks are, so the lower number wins a tie.
+part draft_terms
+
 import ./area { Area }
 import ./cuts
 
@@ -16,6 +18,8 @@ pub type Draft {
   territories: List<Territory>,
   first_empty: Size = 0,  // Nobody becomes empty, so this only goes up.
 }
+  claim every territory in @territories { territory.workload == @map.exact_work(territory.blocks) }
+  claim @blocks_of(@first_empty).size == 0
 
 // Every block starts in the pool.
 pub fn Draft.new(take map: Area, workers: Size) -> Draft {
@@ -34,18 +38,35 @@ pub fn Draft.largest_workload(self) -> Int {
 
 // The blocks mustn't be in any territory.
 pub fn Draft.give(edit self, worker: Int, blocks: [Int]) {
+  claim identical(@map, old @map) and @territories.size == (old @territories).size
+  claim 0 <= worker < @territories.size
+  claim @territories[worker].blocks == (old @territories)[worker].blocks + blocks
+  claim every other in 0..@territories.size {
+    other == worker or @territories[other] == (old @territories)[other]
+  }
+
   for block in blocks { @owners[block] = worker }
   @territories[worker].blocks.extend(blocks)
   @territories[worker].workload += @map.work_in(blocks)
-  while @next_empty() is some(next) and not @territories[next].blocks.is_empty() {
+  while @territories.get(@first_empty) is some(next) and not next.blocks.is_empty() {
     @first_empty += 1
   }
 }
 
 pub fn Draft.even_out(edit self, percent: Percent) {
+  // Nobody ends with more work than the busiest had, or less than the least busy had.
+  claim widens_no_gap(old self, self)
+
+  // Nobody who had a territory ends without one.
+  claim empties_nobody(old self, self)
+
   for _ in 0..max_rounds {
+    invariant widens_no_gap(old self, self) and empties_nobody(old self, self)
+
     var has_changed = false
     for giver in @busiest_first() {
+      invariant widens_no_gap(old self, self) and empties_nobody(old self, self)
+
       if @take_turn(giver, percent) { has_changed = true }
     }
 
@@ -61,6 +82,15 @@ fn Draft.busiest_first(self) -> List<Int> {
 
 // Returns whether the giver gave anything away.
 fn Draft.take_turn(edit self, giver: Int, percent: Percent) -> Bool {
+  claim widens_no_gap(old self, self) and empties_nobody(old self, self)
+
+  // A cut is made only if it leaves both workers at least the percent below what the giver had.
+  claim if result {
+    has_relieved(old self, self, giver, percent)
+  } else {
+    identical(self, old self)
+  }
+
   if @territories[giver].blocks.size < 2 { return false }
   partner = @partner_of(giver) else return false
 
@@ -71,12 +101,14 @@ fn Draft.take_turn(edit self, giver: Int, percent: Percent) -> Bool {
   larger = max(workload - handed_over, @territories[partner].workload + handed_over)
   if not is_worth_it(workload, larger, percent) { return false }
 
-  @territories[giver] = Territory {
-    blocks: blocks.filter(block => kept.has(block)),
-    workload: workload - handed_over,
-  }
-
+  rest = blocks.filter(block => kept.has(block))
+  prove @map.exact_work(rest) == workload - handed_over
+  @territories[giver] = Territory { blocks: rest, workload: workload - handed_over }
   @give(partner, given)
+  prove @work_of(giver) == (old self).work_of(giver) - handed_over
+  prove @work_of(partner) == (old self).work_of(partner) + handed_over
+  prove (old self).work_of(partner) < @work_of(giver) < (old self).work_of(giver)
+  prove (old self).work_of(partner) <= @work_of(partner) < (old self).work_of(giver)
   true
 }
 
@@ -87,6 +119,8 @@ fn is_worth_it(present: Int, larger: Int, percent: Percent) -> Bool {
 
 // The least busy of the other workers who border the giver or are empty.
 fn Draft.partner_of(self, giver: Int) -> Int? {
+  claim result != giver or @blocks_of(giver).size == 0
+
   var partner = @next_empty()
   for block in @territories[giver].blocks {
     for neighbor in @map.neighbors(block) {

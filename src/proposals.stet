@@ -33,6 +33,23 @@ pub fn Proposals.open_number(self) -> Int? {
 
 pub spec fn Proposals.proposed(self, number: Int) -> List<Transfer>? { @open.row(number) }
 
+// Whether the only change is that a plan has replaced any open proposal, under the next number.
+pub spec fn has_opened_plan(was: Proposals, now: Proposals) -> Bool {
+  now.is_plan
+    and now.number == was.number + 1
+    and now.proposed(now.number) is not none
+    and now.proposed(was.number) is none
+    and identical(now.vacated, was.vacated)
+}
+
+// Whether any plan has gone, and a proposal that took its place has the next number.
+pub spec fn has_withdrawn_plan(was: Proposals, now: Proposals) -> Bool {
+  not now.is_plan
+    and if was.is_plan {
+      now.proposed(was.number) is none and was.number <= now.number <= was.number + 1
+    }
+}
+
 pub fn Proposals.transfers(self, number: Int) -> List<Transfer> {
   @open.get(number) else fail Rejection(:stale, "proposal")
 }
@@ -73,6 +90,8 @@ pub fn Proposals.decline(edit self, number: Int) {
 // Call this whenever a territory or the vacated blocks change, so that the open proposal is always
 // one that can be accepted. It withdraws a plan.
 pub fn Proposals.refresh(edit self, district: District) {
+  claim has_withdrawn_plan(old self, self)
+
   if @is_plan {
     @open.remove(@number)
     @is_plan = false
