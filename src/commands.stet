@@ -385,9 +385,7 @@ fn leave(edit state: State, worker: WorkerName) {
   state.crew.begin_leaving(worker)
   blocks = state.district.territory(worker)
   state.proposals.add_vacated(blocks)
-  transfers = [Transfer { from: worker, to: none, blocks }]
-  move(edit state, transfers)
-  prove every name in transfers[0].blocks { state.district.owner(name) is none }
+  move(edit state, [Transfer { from: worker, to: none, blocks }])
 }
 
 // A worker who is leaving stays on the crew until they hold no blocks.

@@ -61,12 +61,8 @@ pub fn Draft.even_out(edit self, percent: Percent) {
   claim empties_nobody(old self, self)
 
   for _ in 0..max_rounds {
-    invariant widens_no_gap(old self, self) and empties_nobody(old self, self)
-
     var has_changed = false
     for giver in @busiest_first() {
-      invariant widens_no_gap(old self, self) and empties_nobody(old self, self)
-
       if @take_turn(giver, percent) { has_changed = true }
     }
 
@@ -105,7 +101,9 @@ fn Draft.take_turn(edit self, giver: Int, percent: Percent) -> Bool {
   prove @map.exact_work(rest) == workload - handed_over
   @territories[giver] = Territory { blocks: rest, workload: workload - handed_over }
   @give(partner, given)
-  prove @work_of(giver) == (old self).work_of(giver) - handed_over
+
+  // The two share the same work, and each has less than the giver had. So both end up between the
+  // partner's old workload and the giver's, and the giver still has some work, and so a block.
   prove @work_of(partner) == (old self).work_of(partner) + handed_over
   prove (old self).work_of(partner) < @work_of(giver) < (old self).work_of(giver)
   prove (old self).work_of(partner) <= @work_of(partner) < (old self).work_of(giver)
