@@ -2,7 +2,7 @@
 
 A TCP server where field supervisors trade map blocks among temporary census workers. It keeps each
 territory connected, shows everyone the work that's left, and proposes who should take over when a
-worker leaves. Whatever it confirms is on disk.
+worker leaves, or how to even out the workloads. Whatever it confirms is on disk.
 
 ## Running it
 
@@ -48,6 +48,57 @@ bordering territory with the least work takes the next block, until none can rea
 one proposal at a time. The server works it out again as territories change, and gives it a new
 number if it differs, so the open one can always be accepted.
 
+### Evening out the workloads
+`BALANCE percent` asks for a *plan*, which is a proposal that also gives work to new hires and
+relieves the busiest. The percent, 1 to 50, is the least relief that's worth a handover.
+
+Here is a morning on a street of six blocks, a to f, that each have a workload of 10. Ann has five
+of them, and Bo had f until he resigned last night. Sue is watching, and only the replies and the
+lines about proposals are shown:
+
+    WATCH                               proposal 1 pool ann f
+                                        OK
+    HIRE cy                             OK (Cy's token)
+    HIRE di                             OK (Di's token)
+    BALANCE 10                          drop proposal 1
+                                        proposal 2 ann cy e ann di a,b pool cy f
+                                        OK 2 4 20
+    ACCEPT 2                            drop proposal 2
+                                        OK
+    BALANCE 10                          ERR nothing
+
+`OK 2 4 20` says that plan 2 moves four blocks, and that the largest workload would then be 20. Cy
+can start on f at once, and the other three change hands when Ann sends `RELEASE a,b,e`.
+`ERR nothing` means that every block would end with its present owner, and changes nothing.
+
+A plan goes by owners, whoever holds the blocks, and only working workers take part. One who owns no
+block is *empty*. The *waiting* blocks are those that leavers vacated and nobody has dealt with, or
+with `BALANCE percent all`, the whole pool. Ties go to the first name, and a group of blocks goes by
+its first.
+
+1. Each connected patch of waiting blocks that has work left, heaviest first, goes whole to the next
+   empty worker by name, while any remain.
+2. The other waiting blocks are shared out as in the server's own proposal.
+3. Then come rounds, until one changes nothing, and 20 at most. In each, every worker has a turn to
+   give, busiest first as the round began. Their partner is the least busy of those who border them
+   or are empty.
+
+In a turn, the giver's blocks are ordered by their distance from the partner, in borders crossed
+within the giver's territory. For an empty partner, that's measured from the giver's first block. A
+*cut* gives the partner the first one or more, but never all. If the rest is in pieces, the giver
+keeps just the heaviest. The best cut makes the larger of the two workloads smallest, and on a tie
+is the shortest. It's made only if that larger workload is below the giver's present one by at least
+the percent.
+
+A plan replaces any open proposal, always under a new number. `DECLINE` just withdraws it, and
+vacated blocks go on waiting. An accepted `MOVE`, `DISMISS`, `RESIGN` or `REMOVE` withdraws it too,
+and it outlasts any other command but `BALANCE`, and a crash. Once it has gone, the server works out
+its own proposal afresh, under a new number.
+
+A plan needn't end up even, since each worker only tries one partner. Sharing a whole grid of 50,000
+blocks among 5,000 empty workers left the busiest with 13 times the average, and more plans only
+brought that down to 7 times.
+
 ### Dismissing someone who isn't trusted
 A dismissed worker can still report visits in the blocks that they hold, and no command undoes a
 visit. So send these, in this order:
@@ -75,7 +126,8 @@ order, like `1-3,7`.
 | supervisor | `DISMISS worker` | Moves their territory to the pool. They're `leaving` until they hold no blocks |
 | supervisor | `MOVE from to blocks …` | Moves blocks between workers or `pool`. Repeat the three words to make several transfers as one trade |
 | supervisor | `OVERRIDE worker blocks` | Ends that worker's hold on blocks that were moved away from them. `*` is all such blocks |
-| supervisor | `ACCEPT number`, `DECLINE number` | Makes the proposed move, or leaves its blocks in the pool |
+| supervisor | `BALANCE percent`, `BALANCE percent all` | Proposes a plan to even out the workloads, and replies with its number, how many blocks it moves and the largest workload that it leaves |
+| supervisor | `ACCEPT number`, `DECLINE number` | Makes the proposed move, or leaves its blocks where they are |
 | worker | `VISIT block address` | Records a finished visit in a block that they hold |
 | worker | `RELEASE blocks` | Gives up blocks that were moved away from them |
 | worker | `RESIGN` | Moves their territory to the pool, and releases all that they hold |
@@ -128,6 +180,11 @@ Everyone waits while a large command runs. Dismissing a worker who has 50,000 or
 half a second. If every other address in them has been visited, and each had 10,000, it takes about
 25 s and 11 GB. Moving 8,000 blocks while 5,000 workers watch takes about 10 s.
 
+On a grid of 50,000 blocks that have 1 to 300 addresses each, with 5,000 empty workers,
+`BALANCE 1 all` takes about 1 s, and so does accepting it. The server stays under 100 MB. If every
+block has 256 neighbors, the plan takes 12 s and 1 GB. If each has 10,000 addresses and every other
+one has been visited, the plan takes 2.5 s, but accepting it takes 34 s and 10 GB.
+
 ## What's proved
 These are proved for all inputs, for a district that began empty, assuming that the store's tables
 work as documented. They don't rule out a panic.
@@ -152,6 +209,8 @@ A block has one field for its owner, so it can't be in two territories, or in no
   changes any addresses, travel costs or borders, or which blocks exist.
 - A command leaves every worker's token and status alone, apart from the one that it's by or about.
   A worker can't change their own token, or take back a dismissal.
+- BALANCE opens a plan under the next number, in place of any open proposal. ACCEPT, DECLINE, MOVE,
+  DISMISS, RESIGN and REMOVE each withdraw a plan. Any other command leaves the open proposal alone.
 - A MOVE that names each block once, where it is, and for the pool or someone who is working, is
   refused only if it would split a territory. Anyone on the crew can resign or be dismissed.
 - A visit is accepted exactly when the worker holds the block and the address is unvisited, and a
@@ -160,6 +219,13 @@ A block has one field for its owner, so it can't be in two territories, or in no
 
 Those last three leave out a command that's refused as it's saved, for lack of disk or memory or by
 one of the checks below. That every other fair command gets saved is only tested.
+
+**Of a plan's rounds** (src/draft.stet): they leave nobody with more work than the busiest had as
+the first began, or less than the least busy had, and nobody who had a territory is left empty. A
+cut is made only if it leaves both workers at least the percent below what the giver had. That's
+proved of the plan's working copy of the territories. Reading the district into that, sharing out
+the waiting blocks and turning the result into transfers are only tested, and so is that the best
+cut is found and made.
 
 **Of a worker's mirror or snapshot** (src/mirror.stet):
 - It has no proposal, and no line for a block that they neither own nor hold, except to drop one
@@ -190,10 +256,13 @@ is only checked: no block is left with a worker who has gone.
 
 The rest is only tested. That includes parsing, finding tokens, what a command does to the token and
 status of the worker that it's about, that a release leaves a working worker on the crew, who gets
-what in a proposal and that it can be accepted, that a mirror misses nothing and writes the right
+what in a proposal or a plan and that it can be accepted, the numbers in BALANCE's reply, that
+declining a plan leaves its blocks waiting, that a mirror misses nothing and writes the right
 values, and that confirmed commands survive a crash.
 - src/model.tests compares every command that writes with a plain model, on maps of unequal blocks
   with any borders, and checks each proposal's balance.
+- src/plan_model.tests compares plans with a slow model that tries every cut. It also accepts them,
+  and checks who is left with what.
 - src/main.tests runs the server with simulated races, crashes, mirrors that fall behind, and
   connections that come and go in any order.
 - test/faulty_phone.py has a worker sign in more often than the built server has room for.

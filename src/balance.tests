@@ -55,6 +55,17 @@ test "transfers are sorted with the pool as a name like any other" {
   expect_plan(edit state, "BALANCE 5 all", "OK 1 2 30", "1 pool bo b zed bo c")
 }
 
+test "the morning in README.md" {
+  var state = street([uneven_start])
+  expect send_as(edit state, "bo", "RESIGN") == "OK"
+  for name in ["cy", "di"] { expect_plan(edit state, "HIRE {name}", "OK", "1 pool ann f") }
+  expect_plan(edit state, "BALANCE 10", "OK 2 4 20", "2 ann cy e ann di a,b pool cy f")
+  expect supervise(edit state, "ACCEPT 2") == "OK"
+  expect supervise(edit state, "BALANCE 10") == "ERR nothing"
+  expect send_as(edit state, "cy", "VISIT f 1") == "OK"
+  expect send_as(edit state, "ann", "RELEASE a,b,e") == "OK"
+}
+
 test "there's nothing to plan without blocks, or without workers" {
   var state = if each(true, false) { State.new() } else { street(["DISMISS ann", "DISMISS bo"]) }
   expect supervise(edit state, "BALANCE 1 all") == "ERR nothing"
