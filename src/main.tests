@@ -1031,6 +1031,7 @@ test "a move that's refused partway changes nothing" {
 
 // This runs many times, with a crash, a power failure or a bad disk at each write and sync in turn.
 test "whatever fails, a command happens whole or not at all, and a confirmed one is kept" {
+  set_time_limit(120s)
   with_server(() => {
     set_up(first_move)
     (sender, line, accepted) = each(
