@@ -1,11 +1,17 @@
 # Notes
 
 ## Open questions about the spec
-None.
+The UNLINK ticket clashes with two of the rules below. In each case the rule is kept.
+- Is it right to refuse an UNLINK that would leave a territory in pieces? The ticket lists no such
+  refusal, but rule 2 needs one. It gets `ERR split worker`, after every other refusal, and the
+  supervisor has to move one side first. The server could instead choose a piece to send to the pool.
+- Is it right to withdraw a proposal that couldn't be accepted without the border? The ticket says
+  that UNLINK leaves the proposal as it is, but rule 10 forbids that here. The border goes, and the
+  server works out its own proposal afresh, under a new number. It could instead refuse the UNLINK.
 
 ## Rules that must always hold
 1. Every block is in exactly one territory, or in the unassigned pool.
-2. No accepted move leaves a territory in pieces, even when supervisors move blocks at once.
+2. No accepted move or UNLINK leaves a territory in pieces, even when supervisors act at once.
 3. A block becomes active for its new worker only after the old one releases it or a supervisor
    overrides, so two workers never knock on the same doors.
 4. A workload is exactly the work that is left. No visit is counted twice, and no move loses one.
@@ -21,6 +27,8 @@ None.
 11. With no blocks waiting, a plan leaves nobody with more work than the busiest had, or less than
     the least busy had.
 12. A plan never leaves empty a worker who had a territory.
+13. A border is listed by both of its blocks, or by neither.
+14. UNLINK removes just the border that it names, and changes no block's owner, holder or work.
 
 ## Other rules that a user would notice
 - Any supervisor draws the map, and may change any territory.
@@ -35,8 +43,9 @@ None.
 - The server's own proposal covers only blocks that a leaver vacated, and offers them only to
   bordering territories. One that no territory can reach waits, and is proposed once one can. Ties
   go to the first name.
-- Neither a visit nor a new block changes the open proposal. Its balance is as of the last move,
-  departure, removal, decline or BALANCE.
+- Neither a visit nor a new block changes the open proposal, and nor does an UNLINK after which it
+  can still be accepted. Its balance is as of the last move, departure, removal, decline or BALANCE,
+  or the last UNLINK that withdrew a proposal.
 - To take part of a proposal, send that part as a MOVE. The rest of the server's own is proposed
   again, but the rest of a plan, which is what BALANCE proposes, is withdrawn.
 - In a plan, the shortest cut is the one that takes the fewest blocks from the front of the order.
@@ -49,7 +58,8 @@ None.
   until they hold nothing. A worker who resigns releases their blocks.
 - A worker who names a block that isn't on the map gets `ERR not_held`, as for someone else's.
 - Once a worker has gone, their name can be hired again, with a new token. No worker is named `pool`.
-- A block's travel cost, neighbors and addresses are corrected by removing it and adding it again.
+- A block's travel cost, its addresses or a missing border is corrected by removing the block and
+  adding it again. That's also the only way to undo an UNLINK.
 - Addresses in a row are shown as one run, so a block that's added with `1,2,3` shows `1-3`.
 - A client has 30 seconds to begin signing in, and 30 to finish any line. Once signed in, it may be
   silent for 10 minutes, or indefinitely if it's watching. One that reads nothing for a minute while
