@@ -22,6 +22,7 @@ pub type SupervisorCommand =
   | dismiss(WorkerName)
   | add_block(name: BlockName, travel: TravelCost, unvisited: Addresses, neighbors: List<BlockName>)
   | remove_block(BlockName)
+  | unlink(BlockName, BlockName)
   | move(List<Transfer>)
   | balance(Percent, Scope)
   | accept(proposal: Int)
@@ -199,6 +200,7 @@ fn run_for_supervisor(edit state: State, command: SupervisorCommand) -> Outcome 
       state.district.remove_block(name)
       state.proposals.refresh(state.district)
     }
+    :unlink(first, second) => state.district.unlink(first, second)
     :move(transfers) => move(edit state, transfers)
     :balance(percent, scope) => return propose_plan(edit state, percent, scope)
     :accept(number) => move(edit state, state.proposals.transfers(number))

@@ -181,12 +181,29 @@ pub fn District.remove_block(edit self, name: BlockName) {
       }
     }
 
-    @borders.put(neighbor, @neighbors(neighbor).filter(other => other != name))
+    @drop_neighbor(neighbor, name)
   }
 
   @borders.remove(name)
   @set_block(name, none)
   proof pool_block_splits_nothing(old self, self, name)
+}
+
+// Removes the border between two blocks. If this fails, discard the district, since the border may
+// have gone.
+pub fn District.unlink(edit self, first: BlockName, second: BlockName) {
+  (first_owner, second_owner) = (@block(first).owner, @block(second).owner)
+  if first == second { fail Rejection(:twice, first) }
+  if not @neighbors(first).has(second) { fail Rejection(:no_border) }
+
+  @drop_neighbor(first, second)
+  @drop_neighbor(second, first)
+  if first_owner is some(worker) and second_owner == worker { @check_connected(worker) }
+}
+
+// Removes one side of a border.
+fn District.drop_neighbor(edit self, name: BlockName, neighbor: BlockName) {
+  @borders.put(name, @neighbors(name).filter(other => other != neighbor))
 }
 
 // ## Moving blocks

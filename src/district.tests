@@ -51,6 +51,46 @@ test "a block that a worker owns or still holds can't be removed" {
   expect supervise(edit state, "REMOVE a2") == "ERR in_use a2"
 }
 
+// ## Removing a border
+
+test "UNLINK takes the border from both of its blocks, and changes nothing else" {
+  var state = sample([
+    each(
+      "MOVE pool cy c3",
+      "MOVE pool ann a1",
+      "MOVE pool ann a1 pool bo a2",
+      "MOVE pool ann a1,a2,b1,b2",
+    ),
+  ])
+  expected = view(state, "sue").map(line => {
+    if line.starts_with("block a1 ") { return line.replace(" a2,b1", " b1") }
+    if line.starts_with("block a2 ") { return line.replace(" a1,a3,b2", " a3,b2") }
+    line.replace("sync 13", "sync 14")
+  })
+
+  expect supervise(edit state, each("UNLINK a1 a2", "UNLINK a2 a1")) == "OK"
+  expect view(state, "sue") == expected
+}
+
+test "a border that holds a territory together stays until one side has been moved" {
+  var state = sample(["MOVE pool ann a1,a2,b1,b2", "UNLINK a1 a2"])
+  expect supervise(edit state, each("UNLINK a1 b1", "UNLINK b2 b1")) == "ERR split ann"
+
+  // Ann still holds a1, but a territory goes by what it owns.
+  expect supervise(edit state, "MOVE ann {each("pool", "bo")} a1") == "OK"
+  expect supervise(edit state, "UNLINK a1 b1") == "OK"
+}
+
+test "a territory needs its borders even before its blocks are released" {
+  var state = sample(["MOVE pool ann a1 pool bo a2", "MOVE ann bo a1"])
+  expect supervise(edit state, "UNLINK a1 a2") == "ERR split bo"
+}
+
+test "a move can't rely on a border that has been removed" {
+  var state = sample(["MOVE pool ann a1", "UNLINK a1 a2"])
+  expect supervise(edit state, "MOVE pool ann a2") == "ERR split ann"
+}
+
 // ## Moving blocks
 
 test "a move can't split the territory that gives, or the one that takes" {

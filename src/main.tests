@@ -981,6 +981,131 @@ test "a plan that crosses a resignation is either withdrawn by it or allows for 
   })
 }
 
+// ## Removing a border
+
+// Sets up two rows of blocks, a b c above d e f, with Sue, Ann and Bo watching.
+fn set_up_two_rows() {
+  for (name, neighbors) in [
+    ("a", "-"),
+    ("b", "a"),
+    ("c", "b"),
+    ("d", "a"),
+    ("e", "b,d"),
+    ("f", "c,e"),
+  ] {
+    expect send("sue", "BLOCK {name} 2 1-8 {neighbors}") == "OK"
+  }
+
+  for name in ["ann", "bo"] { _ = hire(name) }
+  expect send("sue", "MOVE pool ann a,b,d,e pool bo c,f") == "OK"
+  for name in ["sue", "ann", "bo"] { watch(name) }
+}
+
+test "each mirror gets its own side of a removed border, and a later plan goes by the new map" {
+  with_server(() => {
+    set_up_two_rows()
+    (b, c) = ("block b ann ann 2 1-8 a,e", "block c bo bo 2 1-8 f")
+    expect send("sue", "UNLINK b c") == "{b}\n{c}\nsync 10\nOK"
+    expect receive("ann") == "{b}\nsync 10"
+    expect receive("bo") == "{c}\nsync 10"
+    expect send("sue", "BALANCE 5") == "proposal 1 ann bo e\nsync 11\nOK 1 1 30"
+  })
+}
+
+test "a removed border is still gone after a crash" {
+  with_server(() => {
+    set_up_two_rows()
+    expect last_line("sue", "UNLINK b a") == "OK"
+    expect last_line("ann", "VISIT a 1") == "OK"
+    restart_after_power_loss()
+    shown = send("sue", "SHOW").lines()
+    expect shown.has("block a ann ann 2 2-8 d") and shown.has("block b ann ann 2 1-8 c,e")
+    expect shown.has("territory ann working 4 31 8 39") and shown.has("sync 11")
+  })
+}
+
+test "a block in the pool can lose its last neighbor" {
+  with_server(() => {
+    set_up_two_rows()
+    expect last_line("sue", "BLOCK g 2 1-8 f") == "OK"
+    expect receive("ann").ends_with("sync 10")
+    expect send("sue", "UNLINK g f")
+      == "block f bo bo 2 1-8 c,e\nblock g pool - 2 1-8 -\nsync 11\nOK"
+    expect receive("ann") == "sync 11"
+    expect send("sue", "UNLINK f g") == "ERR no_border"
+  })
+}
+
+test "both workers see a block lose a border during its handover, which still needs a release" {
+  with_server(() => {
+    set_up_two_rows()
+    expect last_line("sue", "MOVE ann bo b") == "OK"
+    for name in ["ann", "bo"] { expect receive(name).ends_with("sync 10") }
+    expect last_line("sue", "UNLINK b e") == "OK"
+    expect receive("ann") == "block b bo ann 2 1-8 a,c\nblock e ann ann 2 1-8 d,f\nsync 11"
+    expect receive("bo") == "block b bo ann 2 1-8 a,c\nsync 11"
+    expect send("bo", "VISIT b 1") == "ERR not_held b"
+    expect last_line("ann", "RELEASE b") == "OK"
+    expect last_line("bo", "VISIT b 1") == "OK"
+  })
+}
+
+test "a plan that doesn't need a border outlasts it" {
+  with_server(() => {
+    set_up_two_rows()
+    expect send("sue", "BALANCE 5") == "proposal 1 ann bo b\nsync 10\nOK 1 1 30"
+    expect send("sue", "UNLINK e f")
+      == "block e ann ann 2 1-8 b,d\nblock f bo bo 2 1-8 c\nsync 11\nOK"
+    news = send("sue", "ACCEPT 1")
+    expect news.starts_with("territory ann working 3 24 6 30\nterritory bo working 3 24 6 30\n")
+    expect news.ends_with("\nOK")
+  })
+}
+
+test "the server's own proposal outlasts a border that it can do without" {
+  with_server(() => {
+    set_up_two_rows()
+    expect send("sue", "DISMISS bo").ends_with("\nproposal 1 pool ann c,f\nsync 10\nOK")
+    expect send("sue", "UNLINK b c")
+      == "block b ann ann 2 1-8 a,e\nblock c pool bo 2 1-8 f\nsync 11\nOK"
+    news = send("sue", "ACCEPT 1")
+    expect news.starts_with("territory ann working 6 48 12 60\n") and news.ends_with("\nOK")
+  })
+}
+
+test "an UNLINK that's refused changes nothing, and leaves the connection open" {
+  with_server(() => {
+    set_up_two_rows()
+    for (sender, line, reply) in [
+      ("sue", "UNLINK", "ERR usage"),
+      ("sue", "UNLINK a", "ERR usage"),
+      ("sue", "UNLINK a b c", "ERR usage"),
+      ("sue", "UNLINK a B", "ERR usage block"),
+      ("ann", "UNLINK a B", "ERR usage block"),
+      ("ann", "UNLINK a b", "ERR forbidden"),
+      ("ann", "UNLINK x y", "ERR forbidden"),
+      ("sue", "UNLINK y x", "ERR no_block y"),
+      ("sue", "UNLINK a y", "ERR no_block y"),
+      ("sue", "UNLINK y y", "ERR no_block y"),
+      ("sue", "UNLINK a a", "ERR twice a"),
+      ("sue", "UNLINK a f", "ERR no_border"),
+    ] {
+      expect send(sender, line) == reply
+    }
+
+    expect_can_show(["sue", "ann"], 9)
+  })
+}
+
+test "an UNLINK that would split a territory leaves the border where it was" {
+  with_server(() => {
+    set_up_two_rows()
+    before = send("sue", "SHOW")
+    expect send("sue", "UNLINK c f") == "ERR split bo"
+    expect receive("bo") == "" and send("sue", "SHOW") == before
+  })
+}
+
 // ## Connections and failures
 
 test "a line that isn't a command closes the connection, and the lines after it aren't run" {

@@ -35,6 +35,7 @@ pub fn parse(line: [u8]) -> Request {
       )
     )
     ["REMOVE", block] => for_supervisor(:remove_block(parse_block(block)))
+    ["UNLINK", first, second] => for_supervisor(:unlink(parse_block(first), parse_block(second)))
     ["MOVE", _, ..] => for_supervisor(:move(words[1..].chunks(3).map(parse_transfer)))
     ["BALANCE", percent] => for_supervisor(:balance(parse_percent(percent), :vacated))
     ["BALANCE", percent, "all"] => for_supervisor(:balance(parse_percent(percent), :all))
@@ -62,7 +63,7 @@ fn for_worker(take command: WorkerCommand) -> Request { :command(:by_worker(comm
 
 fn is_command(word: Str) -> Bool {
   word is "SHOW" | "WATCH" | "HIRE" | "TOKEN" | "BLOCK" | "REMOVE" | "MOVE" | "OVERRIDE" | "RELEASE"
-    | "VISIT" | "DISMISS" | "RESIGN" | "ACCEPT" | "DECLINE" | "BALANCE"
+    | "VISIT" | "DISMISS" | "RESIGN" | "ACCEPT" | "DECLINE" | "BALANCE" | "UNLINK"
 }
 
 fn parse_transfer(words: [Str]) -> Transfer {

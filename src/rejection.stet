@@ -11,10 +11,11 @@ pub type Reason =
   | leaving    // The worker has been dismissed.
   | no_block   // There's no such block.
   | twice      // The command names the block twice.
+  | no_border  // The two blocks don't border each other.
   | crowded    // The block would have too many neighbors.
   | in_use     // The block can't be removed, because it's someone's.
   | stale      // The command was based on something that has since changed.
-  | split      // The move would leave the worker's territory in pieces.
+  | split      // The command would leave the worker's territory in pieces.
   | not_held   // The worker isn't the one that the block is active for.
   | not_moved  // The block is still in the worker's territory, so there's nothing to hand over.
   | not_due    // The address isn't among the block's unvisited ones.
