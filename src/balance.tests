@@ -113,6 +113,28 @@ test "a move, a departure or a removal withdraws a plan, however little it has t
   expect supervise(edit state, "ACCEPT 1") == "ERR stale proposal"
 }
 
+test "a plan is withdrawn when its partner can no longer reach what they'd get" {
+  var state = street([uneven_start])
+  expect_plan(edit state, "BALANCE 5", "OK 1 2 30", "1 ann bo d,e")
+  expect_plan(edit state, "UNLINK c d", "ERR split ann", "1 ann bo d,e")
+  expect supervise(edit state, "UNLINK e f") == "OK"
+  expect line_about(state, "proposal") is none
+  expect supervise(edit state, "ACCEPT 1") == "ERR stale proposal"
+}
+
+test "a plan is withdrawn when its giver needed a border between blocks that it doesn't move" {
+  var state = street(["BLOCK g 0 - a,d", "MOVE pool ann a,b,c,d,e,g pool bo f"])
+  expect_plan(edit state, "BALANCE 5", "OK 1 2 30", "1 ann bo d,e")
+  expect supervise(edit state, "UNLINK a b") == "OK"
+  expect line_about(state, "proposal") is none
+}
+
+test "the server's own proposal comes back when an UNLINK withdraws a plan" {
+  var state = street(["MOVE pool ann a,b,c pool bo d,e,f", "DISMISS bo", "HIRE cy"])
+  expect_plan(edit state, "BALANCE 5", "OK 2 3 30", "2 pool cy d,e,f")
+  expect_plan(edit state, "UNLINK e f", "OK", "3 pool ann d,e")
+}
+
 test "the pool doesn't go on waiting after a plan for all of it" {
   var state = street(["MOVE pool ann a"])
   expect supervise(edit state, "BALANCE 5 all") == "OK 1 5 30"

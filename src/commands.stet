@@ -200,7 +200,10 @@ fn run_for_supervisor(edit state: State, command: SupervisorCommand) -> Outcome 
       state.district.remove_block(name)
       state.proposals.refresh(state.district)
     }
-    :unlink(first, second) => state.district.unlink(first, second)
+    :unlink(first, second) => {
+      state.district.unlink(first, second)
+      state.proposals.refresh_if_split(state.district, first, second)
+    }
     :move(transfers) => move(edit state, transfers)
     :balance(percent, scope) => return propose_plan(edit state, percent, scope)
     :accept(number) => move(edit state, state.proposals.transfers(number))

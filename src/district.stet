@@ -60,8 +60,12 @@ pub fn District.territory(self, worker: WorkerName) -> List<BlockName> {
 fn District.shape(self, worker: WorkerName) -> Shape {
   claim @is_shape_of(worker, result)
 
+  @shape_of(@territory(worker))
+}
+
+fn District.shape_of(self, blocks: [BlockName]) -> Shape {
   var shape = Shape()
-  for name in @territory(worker) { shape[name] = @neighbors(name) }
+  for name in blocks { shape[name] = @neighbors(name) }
   shape
 }
 
@@ -272,6 +276,39 @@ fn District.reassign(edit self, transfers: [Transfer]) -> Set<WorkerName> {
   }
 
   affected
+}
+
+// ## Looking ahead to a move
+
+// Whether the transfers would leave both blocks in one territory, and that territory in pieces.
+// Trying the move on a copy would also tell, but that rewrites every block that it lists.
+pub fn District.would_split_at(
+  self,
+  transfers: [Transfer],
+  first: BlockName,
+  second: BlockName,
+) -> Bool {
+  worker = @owner_after(transfers, first) else return false
+  if @owner_after(transfers, second) != worker { return false }
+  not connectivity.is_connected(@shape_of(@territory_after(transfers, worker)))
+}
+
+fn District.owner_after(self, transfers: [Transfer], name: BlockName) -> WorkerName? {
+  for transfer in transfers {
+    if transfer.blocks.has(name) { return transfer.to }
+  }
+
+  @known_block(name).owner
+}
+
+fn District.territory_after(self, transfers: [Transfer], worker: WorkerName) -> List<BlockName> {
+  var moved = Set<BlockName>(), gained = List<BlockName>()
+  for transfer in transfers {
+    moved.extend(transfer.blocks)
+    if transfer.to == worker { gained.extend(transfer.blocks) }
+  }
+
+  @territory(worker).filter(name => not moved.has(name)) + gained
 }
 
 // ## Handing blocks over

@@ -1073,6 +1073,21 @@ test "the server's own proposal outlasts a border that it can do without" {
   })
 }
 
+test "a supervisor's mirror drops a plan in the same update as the border that it needed" {
+  with_server(() => {
+    set_up_two_rows()
+    expect last_line("sue", "BALANCE 5") == "OK 1 1 30"
+    expect send("sue", "UNLINK b c") == """
+      block b ann ann 2 1-8 a,e
+      block c bo bo 2 1-8 f
+      drop proposal 1
+      sync 11
+      OK
+      """
+    expect receive("bo") == "sync 10\nblock c bo bo 2 1-8 f\nsync 11"
+  })
+}
+
 test "an UNLINK that's refused changes nothing, and leaves the connection open" {
   with_server(() => {
     set_up_two_rows()

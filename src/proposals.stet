@@ -112,3 +112,15 @@ pub fn Proposals.refresh(edit self, district: District) {
     @open.insert(@number, transfers)
   }
 }
+
+// Call this once the border between two blocks has gone. A supervisor may be reading the open
+// proposal, so it stays as it is unless it can no longer be accepted.
+pub fn Proposals.refresh_if_split(
+  edit self,
+  district: District,
+  first: BlockName,
+  second: BlockName,
+) {
+  transfers = @open.get(@number) else return
+  if district.would_split_at(transfers, first, second) { @refresh(district) }
+}

@@ -91,6 +91,36 @@ test "a visit doesn't change the proposal, and nor does a move that leaves it th
   expect line_about(state, "proposal") == "1 pool ann a2"
 }
 
+test "a proposal that needed a border is replaced when the border goes" {
+  var state = after_bo_leaves()
+  expect supervise(edit state, each("UNLINK b2 c2", "UNLINK c2 b2")) == "OK"
+  expect line_about(state, "proposal") == "2 pool ann b1,b2 pool cy b3"
+  expect supervise(edit state, "ACCEPT 1") == "ERR stale proposal"
+  expect supervise(edit state, "ACCEPT 2") == "OK"
+}
+
+test "a vacated block that's cut off leaves the proposal, and waits for a territory to reach it" {
+  var state = sample(["MOVE pool ann a1 pool bo a2,a3", "DISMISS bo", "UNLINK a2 a3"])
+  expect line_about(state, "proposal") == "2 pool ann a2"
+  expect supervise(edit state, "UNLINK a1 a2") == "OK"
+  expect line_about(state, "proposal") is none
+  expect supervise(edit state, "MOVE pool cy b3") == "OK"
+  expect line_about(state, "proposal") == "3 pool cy a3"
+}
+
+test "a proposal that can do without a border stays, even if a fresh one would differ" {
+  var state = sample(["MOVE pool ann a1,b1 pool bo a2,b2 pool cy a3,b3,c3,c2", "DISMISS bo"])
+  for block in ["a3", "b3", "c3"] {
+    for address in 1..=3 {
+      expect send_as(edit state, "cy", "VISIT {block} {address}") == "OK"
+    }
+  }
+
+  expect supervise(edit state, each("UNLINK a1 a2", "UNLINK a2 b2", "UNLINK a2 a3")) == "OK"
+  expect line_about(state, "proposal") == "1 pool ann a2,b2"
+  expect supervise(edit state, "ACCEPT 1") == "OK"
+}
+
 test "declined blocks stay in the pool, and aren't proposed again" {
   var state = after_bo_leaves()
   expect supervise(edit state, "DECLINE 1") == "OK"
