@@ -463,6 +463,24 @@ test "two moves that are each safe can't split a territory between them" {
   })
 }
 
+test "an UNLINK and another command that are each safe can't split a territory between them" {
+  with_server(() => {
+    set_up("MOVE pool ann a1,a2,b1,b2")
+    other = each("UNLINK b1 b2", "MOVE ann cy b1")
+    replies = send_at_once([("sue", "UNLINK a1 a2"), ("sam", other)])
+    expect replies.sorted() == ["ERR split ann", "OK"]
+  })
+}
+
+test "when an ACCEPT crosses the UNLINK of a border that it needs, only one succeeds" {
+  with_server(() => {
+    set_up("MOVE pool ann a1 pool bo a2")
+    expect send("sue", "DISMISS bo") == "OK"
+    replies = send_at_once([("sue", "ACCEPT 1"), ("sam", "UNLINK a1 a2")])
+    expect replies == ["OK", "ERR split ann"] or replies == ["ERR stale proposal", "OK"]
+  })
+}
+
 test "when a release and an override cross, the block is handed over once" {
   with_server(() => {
     set_up("MOVE pool ann a1")
@@ -1179,6 +1197,7 @@ test "whatever fails, a command happens whole or not at all, and a confirmed one
       ("bo", "RESIGN", "OK"),
       ("cy", "VISIT c1 2", "OK"),
       ("sue", "BALANCE 5 all", "OK 1 1 15"),
+      ("sue", "UNLINK a1 b1", "OK"),
     )
     reply = simulate(() => send(sender, line))
 

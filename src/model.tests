@@ -15,6 +15,8 @@ pub type Travel = Int where 0 <= it <= 1_000_000
 pub type Step =
   | add(cell: Cell, travel: Travel, doors: List<Door>, neighbors: List<Cell>)
   | remove(Cell)
+  | unlink(first: Cell, second: Cell)
+  | unlink_border(pick: u8)  // one of the borders that the map has
   | move(cell: Cell, to: Member?)
   | move_all(cells: List<Cell>, first: Cell, to: Member?)
   | move_from(from: Member, cell: Cell, to: Member?)
@@ -116,6 +118,7 @@ fn Model.latest_token(self, member: Member) -> Text {
 
 // Takes a step in both the model and the state, and expects them to agree on whether it's accepted.
 pub fn Model.step(edit self, edit state: State, step: Step) -> Exchange {
+  earlier = line_about(state, "proposal")
   var next = copy self
   Turn { sender, line, is_accepted, plan } = next.attempt(step, state)
   name: Text = sender?.name else "sue"
@@ -131,7 +134,7 @@ pub fn Model.step(edit self, edit state: State, step: Step) -> Exchange {
   }
 
   if is_accepted {
-    if redraws_proposal(step) { next.has_plan = step is :balance(_, _) }
+    if next.redraws_proposal(step, earlier) { next.has_plan = step is :balance(_, _) }
     gone = next.leaving.filter(member => next.cells(plot => plot.holder == member).is_empty())
     next.crew.retain(member => not gone.has(member))
     next.leaving.retain(member => not gone.has(member))
@@ -168,6 +171,12 @@ fn Model.attempt(edit self, step: Step, state: State) -> Turn {
       @plots[Int(cell)] = Plot {}
       @borders.retain(((a, b)) => a != cell and b != cell)
       turn(none, "REMOVE {cell.name}", is_unused)
+    }
+    :unlink(first, second) => @unlink(first, second)
+    :unlink_border(_) if @borders.is_empty() => @unlink(:a1, :a2)
+    :unlink_border(pick) => {
+      (first, second) = @borders[pick % @borders.size]
+      @unlink(first, second)
     }
     :move(cell, to) => @move([Shift { cell, from: @plot(cell).owner, to }])
     :move_all(cells, first, to) =>
@@ -233,6 +242,19 @@ fn Model.attempt(edit self, step: Step, state: State) -> Turn {
 
 fn is_once_in(cells: [Cell], cell: Cell) -> Bool { cells.count(other => other == cell) == 1 }
 
+fn Model.has_whole_territories(self) -> Bool {
+  Member.all.all(member => {
+    territory = @cells(plot => plot.owner == member)
+    @flood(territory.first_items(1), territory).size == territory.size
+  })
+}
+
+fn Model.unlink(edit self, first: Cell, second: Cell) -> Turn {
+  had_border = @touch(first, second)
+  @borders.retain(border => border != (first, second) and border != (second, first))
+  turn(none, "UNLINK {first.name} {second.name}", had_border and @has_whole_territories())
+}
+
 fn Model.move(edit self, shifts: [Shift]) -> Turn {
   is_sensible = shifts.all(shift => {
     can_take = shift.to.map(to => @crew.has(to) and not @leaving.has(to)) else true
@@ -248,13 +270,8 @@ fn Model.move(edit self, shifts: [Shift]) -> Turn {
     plot.is_vacated = false
   }
 
-  are_whole = Member.all.all(member => {
-    territory = @cells(plot => plot.owner == member)
-    @flood(territory.first_items(1), territory).size == territory.size
-  })
-
   parts = shifts.map(shift => "{label(shift.from)} {label(shift.to)} {shift.cell.name}")
-  turn(none, "MOVE {parts.join(" ")}", is_sensible and are_whole)
+  turn(none, "MOVE {parts.join(" ")}", is_sensible and @has_whole_territories())
 }
 
 fn Model.let_go(edit self, member: Member, cell: Cell) -> Bool {
@@ -331,8 +348,12 @@ fn Model.expect_fair(self, proposal: Text?) {
     expect shifts.map(shift => shift.cell).sorted_by(cell => Int(cell)) == reachable
   }
 
+  expect @can_move(shifts)
+}
+
+fn Model.can_move(self, shifts: [Shift]) -> Bool {
   var after = copy self
-  expect after.move(shifts).is_accepted
+  after.move(shifts).is_accepted
 }
 
 fn Model.can_take(self, member: Member, cell: Cell) -> Bool {
@@ -355,8 +376,10 @@ fn Model.is_balanced(self, shifts: [Shift]) -> Bool {
   })
 }
 
-fn redraws_proposal(step: Step) -> Bool {
+// The model has taken the step already, and `earlier` is the proposal from before it.
+fn Model.redraws_proposal(self, step: Step, earlier: Text?) -> Bool {
   match step {
+    :unlink(_, _) | :unlink_border(_) => not @can_move(shifts_in(earlier))
     :remove(_) | :move(_, _) | :move_all(_, _, _) | :move_from(_, _, _) | :trade(_, _) => true
     :dismiss(_) | :resign(_) | :balance(_, _) | :accept | :decline => true
     :add(_, _, _, _) | :visit(_, _, _) | :hire(_) | :replace_token(_) => false
@@ -388,7 +411,7 @@ fn Model.expect_tokens(self, state: State) {
 fn Model.check_step(edit self, edit state: State, step: Step) {
   earlier = line_about(state, "proposal")
   had_plan = @has_plan
-  is_redrawn = @step(edit state, step).reply.starts_with("OK") and redraws_proposal(step)
+  is_redrawn = @step(edit state, step).reply.starts_with("OK") and @redraws_proposal(step, earlier)
   proposal = line_about(state, "proposal")
   @expect_fair(proposal)
   @expect_numbered(earlier, proposal, is_redrawn and (had_plan or @has_plan))
@@ -460,4 +483,15 @@ test "whatever follows a plan, it's either withdrawn or can still be accepted" (
   for step in new_start + [:balance(1, is_for_all), next, :accept] {
     model.check_step(edit state, step)
   }
+}
+
+test "as a map loses its borders, a proposal stays for just as long as it can be accepted" (
+  seed: u64,
+  leaver: Member,
+  is_planned: Bool,
+) {
+  var (state, model) = draw_district(seed)
+  model.check_step(edit state, :dismiss(leaver))
+  if is_planned { model.check_step(edit state, :balance(1, true)) }
+  for (first, second) in copy model.borders { model.check_step(edit state, :unlink(first, second)) }
 }
