@@ -74,6 +74,7 @@ spec fn has_drawn_borders(was: District, now: District, command: Command) -> Boo
     :by_supervisor(:add_block(name, _, _, neighbors)) =>
       district.has_set_borders(was, now, name, neighbors)
     :by_supervisor(:remove_block(name)) => district.has_set_borders(was, now, name, [])
+    :by_supervisor(:unlink(first, second)) => district.has_removed_border(was, now, first, second)
     else => true
   }
 }
@@ -83,6 +84,7 @@ spec fn has_updated_proposal(was: Proposals, now: Proposals, command: Command) -
     :by_supervisor(:balance(_, _)) => proposals.has_opened_plan(was, now)
     :by_supervisor(:accept(_) | :decline(_) | :move(_) | :dismiss(_) | :remove_block(_))
       | :by_worker(:resign) => proposals.has_withdrawn_plan(was, now)
+    :by_supervisor(:unlink(_, _)) => identical(was, now) or proposals.has_withdrawn_plan(was, now)
     else => identical(was, now)
   }
 }

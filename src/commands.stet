@@ -60,6 +60,15 @@ pub fn run(edit state: State, caller: Caller, command: Command) -> Outcome {
     }
   }
 
+  // An UNLINK of a border is refused only if removing it leaves its territory in pieces.
+  claim if fails
+      and caller is :supervisor(_)
+      and command is :by_supervisor(:unlink(first, second)) {
+    if (old state).district.are_neighbors(first, second) {
+      district.shows_split_at((old state).district, state.district, first, second)
+    }
+  }
+
   // Whether a worker's command is refused, and why, depends only on their token and on the blocks
   // that they hold. So no refusal tells them of any other block.
   claim if caller is :worker(worker, token_hash) and (old state).district.has_two_way_borders() {
@@ -117,21 +126,30 @@ pub fn run(edit state: State, caller: Caller, command: Command) -> Outcome {
   // A command moves all the blocks that it asks to, and no others.
   claim if succeeds { has_made_moves(old state, state.district, caller, command) }
 
-  // Only adding or removing a block changes any border.
-  claim if succeeds and command is not :by_supervisor(:add_block(_, _, _, _) | :remove_block(_)) {
+  // Only BLOCK, REMOVE and UNLINK change any border.
+  claim if succeeds
+      and command is not :by_supervisor(:add_block(_, _, _, _) | :remove_block(_) | :unlink(_, _)) {
     identical(state.district.borders, (old state).district.borders)
   }
 
-  // Those two change just that block's borders, and on both sides.
+  // Those change just that block's borders, or just that border, and on both sides.
   claim if succeeds and (old state).district.has_two_way_borders() {
     state.district.has_two_way_borders()
       and has_drawn_borders((old state).district, state.district, command)
   }
 
   // BALANCE opens a plan under a new number. Answering it, a move, a departure or a removal
-  // withdraws it, and any other command leaves the open proposal as it is.
+  // withdraws it, an UNLINK may, and any other command leaves the open proposal as it is.
   claim if succeeds {
     has_updated_proposal((old state).proposals, state.proposals, command)
+  }
+
+  // An UNLINK leaves the open proposal too, unless accepting that would now split a territory.
+  claim if succeeds
+      and command is :by_supervisor(:unlink(_, _))
+      and (old state).district.has_two_way_borders() {
+    identical(state.proposals, (old state).proposals)
+      or (old state).proposals.would_split(state.district)
   }
 
   // Only a supervisor gives a supervisor's command, and a worker's needs their current token.

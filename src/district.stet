@@ -64,6 +64,11 @@ fn District.shape(self, worker: WorkerName) -> Shape {
 }
 
 fn District.shape_of(self, blocks: [BlockName]) -> Shape {
+  claim every name: BlockName {
+    result.has(name) == blocks.has(name)
+      and (if result.has(name) { result.get(name) == @borders.row(name) })
+  }
+
   var shape = Shape()
   for name in blocks { shape[name] = @neighbors(name) }
   shape
@@ -196,6 +201,15 @@ pub fn District.remove_block(edit self, name: BlockName) {
 // Removes the border between two blocks. If this fails, discard the district, since the border may
 // have gone.
 pub fn District.unlink(edit self, first: BlockName, second: BlockName) {
+  claim identical(self, District { ..old self, borders: @borders })
+  claim keeps_workloads(old self, self)
+  claim if succeeds { has_removed_border(old self, self, first, second) }
+  claim if succeeds and (old self).has_two_way_borders() { @has_two_way_borders() }
+  claim if succeeds and (old self).has_no_split_territory() { @has_no_split_territory() }
+  claim if fails and (old self).are_neighbors(first, second) {
+    shows_split_at(old self, self, first, second)
+  }
+
   (first_owner, second_owner) = (@block(first).owner, @block(second).owner)
   if first == second { fail Rejection(:twice, first) }
   if not @neighbors(first).has(second) { fail Rejection(:no_border) }
@@ -203,6 +217,11 @@ pub fn District.unlink(edit self, first: BlockName, second: BlockName) {
   @drop_neighbor(first, second)
   @drop_neighbor(second, first)
   if first_owner is some(worker) and second_owner == worker { @check_connected(worker) }
+
+  proof same_shape_stays_whole(old self, self)
+  prove every worker: WorkerName {
+    (first_owner == worker and second_owner == worker) or has_same_shape(old self, self, worker)
+  }
 }
 
 // Removes one side of a border.
@@ -288,9 +307,16 @@ pub fn District.would_split_at(
   first: BlockName,
   second: BlockName,
 ) -> Bool {
+  claim if result and @has_two_way_borders() { @would_split(transfers) }
+
   worker = @owner_after(transfers, first) else return false
-  if @owner_after(transfers, second) != worker { return false }
-  not connectivity.is_connected(@shape_of(@territory_after(transfers, worker)))
+  @owner_after(transfers, second) == worker and not @is_connected_after(transfers, worker)
+}
+
+fn District.is_connected_after(self, transfers: [Transfer], worker: WorkerName) -> Bool {
+  claim if @has_two_way_borders() { result == @would_be_whole(transfers, worker) }
+
+  connectivity.is_connected(@shape_of(@territory_after(transfers, worker)))
 }
 
 fn District.owner_after(self, transfers: [Transfer], name: BlockName) -> WorkerName? {
@@ -302,8 +328,15 @@ fn District.owner_after(self, transfers: [Transfer], name: BlockName) -> WorkerN
 }
 
 fn District.territory_after(self, transfers: [Transfer], worker: WorkerName) -> List<BlockName> {
+  claim every name: BlockName { result.has(name) == @would_own(transfers, worker, name) }
+
   var moved = Set<BlockName>(), gained = List<BlockName>()
-  for transfer in transfers {
+  for done, transfer in transfers {
+    invariant every name: BlockName { moved.has(name) == is_listed(transfers[..done], name) }
+    invariant every name: BlockName {
+      gained.has(name) == is_given(transfers[..done], worker, name)
+    }
+
     moved.extend(transfer.blocks)
     if transfer.to == worker { gained.extend(transfer.blocks) }
   }

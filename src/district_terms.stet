@@ -287,6 +287,86 @@ pub spec fn has_set_borders(
   }) and has_same_borders_apart_from(was, now, changed)
 }
 
+// Whether these are two blocks that border each other, on a map whose borders all run both ways.
+pub spec fn District.are_neighbors(self, first: BlockName, second: BlockName) -> Bool {
+  @has_two_way_borders() and first != second and @has_border(first, second)
+}
+
+// Whether the only change in the borders is that this one has gone, from both of its sides.
+pub spec fn has_removed_border(
+  was: District,
+  now: District,
+  first: BlockName,
+  second: BlockName,
+) -> Bool {
+  was.has_border(first, second) and every name: BlockName {
+    every other: BlockName {
+      if (name == first and other == second) or (name == second and other == first) {
+        not now.has_border(name, other)
+      } else {
+        now.has_border(name, other) == was.has_border(name, other)
+      }
+    }
+  }
+}
+
+// Whether `now` is `was` without this border, and the territory that it was in is in pieces.
+pub spec fn shows_split_at(
+  was: District,
+  now: District,
+  first: BlockName,
+  second: BlockName,
+) -> Bool {
+  has_removed_border(was, now, first, second)
+    and has_same_owners(was, now)
+    and was.owner(first) is some(worker)
+    and not now.is_in_one_piece(worker)
+}
+
+// ## Looking ahead to a move
+
+spec fn District.would_own(
+  self,
+  transfers: [Transfer],
+  worker: WorkerName,
+  name: BlockName,
+) -> Bool {
+  (@owner(name) == worker and not is_listed(transfers, name)) or is_given(transfers, worker, name)
+}
+
+spec fn is_given(transfers: [Transfer], worker: WorkerName, name: BlockName) -> Bool {
+  any transfer in transfers { transfer.to == worker and transfer.blocks.has(name) }
+}
+
+// As `is_clean_cut`, of the territory that the worker would have after the transfers.
+spec fn District.would_be_clean_cut(
+  self,
+  transfers: [Transfer],
+  worker: WorkerName,
+  side: Set<BlockName>,
+) -> Bool {
+  (any name: BlockName { @would_own(transfers, worker, name) and side.has(name) })
+    and (any name: BlockName { @would_own(transfers, worker, name) and not side.has(name) })
+    and (every name: BlockName {
+      every other: BlockName {
+        if @would_own(transfers, worker, name)
+            and @would_own(transfers, worker, other)
+            and @has_border(name, other) {
+          side.has(name) == side.has(other)
+        }
+      }
+    })
+}
+
+spec fn District.would_be_whole(self, transfers: [Transfer], worker: WorkerName) -> Bool {
+  every side: Set<BlockName> { not @would_be_clean_cut(transfers, worker, side) }
+}
+
+// Whether the transfers would leave some territory in pieces.
+pub spec fn District.would_split(self, transfers: [Transfer]) -> Bool {
+  any worker: WorkerName { not @would_be_whole(transfers, worker) }
+}
+
 // ## What a worker is refused
 
 // These read nothing of a block that the worker doesn't hold, not even whether it's on the map.

@@ -50,6 +50,11 @@ pub spec fn has_withdrawn_plan(was: Proposals, now: Proposals) -> Bool {
     }
 }
 
+// Whether accepting the open proposal would leave a territory in pieces.
+pub spec fn Proposals.would_split(self, district: District) -> Bool {
+  @proposed(@number) is some(transfers) and district.would_split(transfers)
+}
+
 pub fn Proposals.transfers(self, number: Int) -> List<Transfer> {
   @open.get(number) else fail Rejection(:stale, "proposal")
 }
@@ -121,6 +126,11 @@ pub fn Proposals.refresh_if_split(
   first: BlockName,
   second: BlockName,
 ) {
+  claim identical(self, old self) or has_withdrawn_plan(old self, self)
+  claim if district.has_two_way_borders() and not (old self).would_split(district) {
+    identical(self, old self)
+  }
+
   transfers = @open.get(@number) else return
   if district.would_split_at(transfers, first, second) { @refresh(district) }
 }
