@@ -218,6 +218,7 @@ pub fn District.unlink(edit self, first: BlockName, second: BlockName) {
   @drop_neighbor(second, first)
   if first_owner is some(worker) and second_owner == worker { @check_connected(worker) }
 
+  // Only a territory that has both blocks can have changed shape, and it has just been checked.
   proof same_shape_stays_whole(old self, self)
   prove every worker: WorkerName {
     (first_owner == worker and second_owner == worker) or has_same_shape(old self, self, worker)
