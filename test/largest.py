@@ -143,6 +143,10 @@ def largest_district():
             sue.run("MOVE pool ann " + ",".join(row_of(row) for row in rows))
     with timed("refuse to cut it in two"):
         assert sue.ask(f"MOVE ann bo {row_of(100)}") == "ERR split ann"
+    corner = block(ROWS - 1, 0)
+    with timed("remove one of a corner's borders, and refuse to remove the other"):
+        sue.run(f"UNLINK {corner} {block(ROWS - 1, 1)}")
+        assert sue.ask(f"UNLINK {corner} {block(ROWS - 2, 0)}") == "ERR split ann"
     sue.run(f"MOVE ann bo {row_of(0)}")
 
     ann, bo = Client(ann_token), Client(bo_token)
@@ -153,6 +157,8 @@ def largest_district():
     assert ann.lines["territory", "ann"].startswith("working 49750 ")
     with timed("dismiss that worker"):
         sue.run("DISMISS ann")
+    with timed("remove a border that the proposal can do without"):
+        sue.run(f"UNLINK {block(100, 0)} {block(100, 1)}")
     with timed("accept the proposal"):
         sue.run("ACCEPT 1")
     with timed("override the handover"):
