@@ -92,12 +92,21 @@ the percent.
 
 A plan replaces any open proposal, always under a new number. `DECLINE` just withdraws it, and
 vacated blocks go on waiting. An accepted `MOVE`, `DISMISS`, `RESIGN` or `REMOVE` withdraws it too,
-and it outlasts any other command but `BALANCE`, and a crash. Once it has gone, the server works out
-its own proposal afresh, under a new number.
+and so does an `UNLINK` of a border that it needs. It outlasts any other command but `BALANCE`, and a
+crash. Once it has gone, the server works out its own proposal afresh, under a new number.
 
 A plan needn't end up even, since each worker only tries one partner. Sharing a whole grid of 50,000
 blocks among 5,000 empty workers left the busiest with 13 times the average, and more plans only
 brought that down to 7 times.
+
+### Removing a border that can't be walked
+If a river or a railway runs between elm and oak, send `UNLINK elm oak`. The blocks can be anywhere,
+even in a handover, and keep their owners, holders and work.
+
+- If a territory would be in pieces without that border, the reply is `ERR split ann`, and the
+  border stays. `MOVE` the blocks on one side to another worker or the pool, and send it again.
+- The open proposal stays as it is, under the same number, as long as it can still be accepted. If
+  accepting it would now split a territory, it's withdrawn, and the server works out its own afresh.
 
 ### Dismissing someone who isn't trusted
 A dismissed worker can still report visits in the blocks that they hold, and no command undoes a
@@ -121,6 +130,7 @@ order, like `1-3,7`.
 | anyone | `WATCH` | Sends a snapshot, and from then on whatever changes |
 | supervisor | `BLOCK name travel addresses neighbors` | Adds a block to the pool. List just the neighbors that are already on the map, or `-` for none, and each gets the border too |
 | supervisor | `REMOVE block` | Removes a block that nobody holds, as when it was entered wrongly |
+| supervisor | `UNLINK block block` | Removes the border between two blocks, named in either order |
 | supervisor | `HIRE worker` | Adds a worker, and replies with their token |
 | supervisor | `TOKEN worker` | Replaces a worker's token, and replies with the new one |
 | supervisor | `DISMISS worker` | Moves their territory to the pool. They're `leaving` until they hold no blocks |
@@ -185,6 +195,9 @@ On a grid of 50,000 blocks that have 1 to 300 addresses each, with 5,000 empty w
 block has 256 neighbors, the plan takes 12 s and 1 GB. If each has 10,000 addresses and every other
 one has been visited, the plan takes 2.5 s, but accepting it takes 34 s and 10 GB.
 
+An `UNLINK` in a territory or a proposal of 50,000 blocks takes under 0.1 s, or 0.3 s if the proposal
+has to be worked out again. If every block has 256 neighbors, those are about 1 s and 5 s.
+
 ## What's proved
 These are proved for all inputs, for a district that began empty, assuming that the store's tables
 work as documented. They don't rule out a panic.
@@ -205,19 +218,22 @@ A block has one field for its owner, so it can't be in two territories, or in no
 - A worker holds a block until they release it or resign, or a supervisor overrides their hold. Each
   of those hands it to its owner.
 - A visit removes just its address. BLOCK adds just its block, with the work and the borders that it
-  was given, and REMOVE takes away just a block that nobody holds, with its borders. Nothing else
-  changes any addresses, travel costs or borders, or which blocks exist.
+  was given, and REMOVE takes away just a block that nobody holds, with its borders. UNLINK takes
+  away just its border, from both sides. Nothing else changes any addresses, travel costs or
+  borders, or which blocks exist.
 - A command leaves every worker's token and status alone, apart from the one that it's by or about.
   A worker can't change their own token, or take back a dismissal.
 - BALANCE opens a plan under the next number, in place of any open proposal. ACCEPT, DECLINE, MOVE,
-  DISMISS, RESIGN and REMOVE each withdraw a plan. Any other command leaves the open proposal alone.
+  DISMISS, RESIGN and REMOVE each withdraw a plan. UNLINK leaves the open proposal alone unless
+  accepting it would now split a territory, and any other command always does.
+- An UNLINK of two blocks that border each other is refused only if it would split their territory.
 - A MOVE that names each block once, where it is, and for the pool or someone who is working, is
   refused only if it would split a territory. Anyone on the crew can resign or be dismissed.
 - A visit is accepted exactly when the worker holds the block and the address is unvisited, and a
   release when they hold each block, no longer own it and name it once.
 - Whether a worker's command is refused, and why, depends on no block but those that they hold.
 
-Those last three leave out a command that's refused as it's saved, for lack of disk or memory or by
+Those last four leave out a command that's refused as it's saved, for lack of disk or memory or by
 one of the checks below. That every other fair command gets saved is only tested.
 
 **Of a plan's rounds** (src/draft.stet): they leave nobody with more work than the busiest had as
@@ -256,9 +272,10 @@ is only checked: no block is left with a worker who has gone.
 
 The rest is only tested. That includes parsing, finding tokens, what a command does to the token and
 status of the worker that it's about, that a release leaves a working worker on the crew, who gets
-what in a proposal or a plan and that it can be accepted, the numbers in BALANCE's reply, that
-declining a plan leaves its blocks waiting, that a mirror misses nothing and writes the right
-values, and that confirmed commands survive a crash.
+what in a proposal or a plan and that it can be accepted, that UNLINK withdraws one that needed the
+border, which reason a refused UNLINK gets, the numbers in BALANCE's reply, that declining a plan
+leaves its blocks waiting, that a mirror misses nothing and writes the right values, and that
+confirmed commands survive a crash.
 - src/model.tests compares every command that writes with a plain model, on maps of unequal blocks
   with any borders, and checks each proposal's balance.
 - src/plan_model.tests compares plans with a slow model that tries every cut. It also accepts them,
@@ -268,4 +285,5 @@ values, and that confirmed commands survive a crash.
 - test/faulty_phone.py has a worker sign in more often than the built server has room for.
 - test/largest.py runs the built server with the most blocks and workers, and test/largest_plan.py
   times a plan for them.
-- slow/heavy_territory.py, which is run by hand, has thousands of the largest blocks in one command.
+- test/heavy_dismissal.py dismisses a worker who has thousands of the largest blocks.
+  slow/heavy_territory.py, which is run by hand, tries the other commands that rewrite them all.
