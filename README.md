@@ -211,10 +211,11 @@ work as documented. They don't rule out a panic.
 
 A block has one field for its owner, so it can't be in two territories, or in none and not the pool.
 
-**Of every command,** once it's parsed and its caller is known (src/commands.stet):
+**Of every accepted command,** once it's parsed and its sender is known (src/commands.stet):
 - Only a supervisor gives a supervisor's command, and a worker's needs their current token.
-- MOVE and ACCEPT move just the blocks that they list, from and to where they say. DISMISS and
-  RESIGN send just that worker's territory to the pool. Nothing else changes a block's owner.
+- MOVE moves just the blocks that it lists, from and to where it says, and ACCEPT does the same for
+  the proposal that now has its number. DISMISS and RESIGN send just that worker's territory to the
+  pool. Nothing else changes a block's owner.
 - A worker holds a block until they release it or resign, or a supervisor overrides their hold. Each
   of those hands it to its owner.
 - A visit removes just its address. BLOCK adds just its block, with the work and the borders that it
@@ -225,7 +226,11 @@ A block has one field for its owner, so it can't be in two territories, or in no
   A worker can't change their own token, or take back a dismissal.
 - BALANCE opens a plan under the next number, in place of any open proposal. ACCEPT, DECLINE, MOVE,
   DISMISS, RESIGN and REMOVE each withdraw a plan. UNLINK leaves the open proposal alone unless
-  accepting it would now split a territory, and any other command always does.
+  accepting it would now split a territory, and any other command always does. That the server's own
+  proposal gets a new number whenever it changes, so that you accept only what you read, is only
+  tested.
+
+**Of refusals** (src/commands.stet), when the sender is allowed to give the command:
 - An UNLINK of two blocks that border each other is refused only if it would split their territory.
 - A MOVE that names each block once, where it is, and for the pool or someone who is working, is
   refused only if it would split a territory. Anyone on the crew can resign or be dismissed.
@@ -233,15 +238,17 @@ A block has one field for its owner, so it can't be in two territories, or in no
   release when they hold each block, no longer own it and name it once.
 - Whether a worker's command is refused, and why, depends on no block but those that they hold.
 
-Those last four leave out a command that's refused as it's saved, for lack of disk or memory or by
-one of the checks below. That every other fair command gets saved is only tested.
+Even a fair command can fail for lack of disk or memory, or by one of the checks below. That it's
+saved otherwise is only tested, and so is that a refused command changes nothing.
 
-**Of a plan's rounds** (src/draft.stet): they leave nobody with more work than the busiest had as
-the first began, or less than the least busy had, and nobody who had a territory is left empty. A
-cut is made only if it leaves both workers at least the percent below what the giver had. That's
-proved of the plan's working copy of the territories. Reading the district into that, sharing out
-the waiting blocks and turning the result into transfers are only tested, and so is that the best
-cut is found and made.
+**Of a plan's rounds,** which are step 3 of BALANCE (src/draft.stet):
+- Nobody ends with more work than the busiest had before the rounds, or less than the least busy
+  had.
+- Nobody who had a territory is left empty.
+- A cut is made only if it leaves both workers at least the percent below what the giver had.
+
+The rest of a plan is only tested: reading the territories, sharing out the waiting blocks, finding
+and making the best cut, and that the proposed transfers match what the rounds worked out.
 
 **Of a worker's mirror or snapshot** (src/mirror.stet):
 - It has no proposal, and no line for a block that they neither own nor hold, except to drop one
@@ -250,32 +257,42 @@ cut is found and made.
   their own blocks' neighbors. That the order and number of lines give nothing more away is only
   tested. A `reset` does show that much has changed, and nothing checks their timing.
 
-**Of whose view a connection gets** (src/main.stet, src/access.stet): it signs in once, and every
-snapshot and update that's made for it is for whoever that was. A token that's found among the
-workers' signs in that worker, and only one that passes the check of the supervisors' tokens signs
-in a supervisor. Reading and looking up the token are only tested, and so is that no other code
-writes about blocks to a connection.
+**Of signing in** (src/main.stet, src/access.stet):
+- A connection signs in once, and every snapshot and update that's made for it is for that person.
+- A token that's found to be a worker's signs in that worker, and only one that's found to be a
+  supervisor's signs in a supervisor.
 
-**Of the list of who is connected** (src/seats.stet): no token has more than four places on it. A
-sign-in always gets one, and takes away only that token's oldest, and only if it had four. Leaving
-frees just that place. That each worker's connection takes a place, gives it up when it ends, and
-stops and closes when it loses it, is only tested.
+Reading and looking up the token are only tested. So is that updates stop once a worker has gone or
+their token is replaced, and that no other code tells a client about blocks.
 
-**Of a connection** (src/talk.stet): there's just one way to write, and a write gets no `OK` if the
-store failed to confirm it. Apart from HIRE and TOKEN, which are only tested for this, `OK` also
-means that the command that was parsed was handed to the store for that caller.
+**Of a worker's four connections** (src/seats.stet): the server's list of connections never has more
+than four for one token. A new sign-in always gets on the list. It pushes off only that token's
+oldest, and only if there were four. A connection that leaves frees just its own place. That the
+real connections follow the list, so that one that's pushed off stops and closes, is only tested.
+
+**Of saving** (src/main.stet, src/talk.stet):
+- Only a command changes what's saved.
+- A command succeeds only once the store has confirmed it. That one that fails gets `ERR`, and never
+  `OK`, is only tested.
+- A request succeeds only if the command that it asked for was carried out in its sender's name. For
+  HIRE and TOKEN that's only tested, and so is that a worker who sends either is refused.
 
 ## What's checked or only tested
 Three rules are checked on every change, and nothing is saved if one is broken. Two of them are also
 proved above: the workloads add up, and a block keeps its travel cost and gains no address. The third
 is only checked: no block is left with a worker who has gone.
 
-The rest is only tested. That includes parsing, finding tokens, what a command does to the token and
-status of the worker that it's about, that a release leaves a working worker on the crew, who gets
-what in a proposal or a plan and that it can be accepted, that UNLINK withdraws one that needed the
-border, which reason a refused UNLINK gets, the numbers in BALANCE's reply, that declining a plan
-leaves its blocks waiting, that a mirror misses nothing and writes the right values, and that
-confirmed commands survive a crash.
+The rest is only tested. Besides what's named above, that includes:
+- that confirmed commands survive a crash
+- that a mirror misses nothing, and shows the right values
+- who gets what in a proposal or a plan, and the numbers in BALANCE's reply
+- that the open proposal can always be accepted, and that UNLINK withdraws one that needed the border
+- that declining a plan leaves its blocks waiting
+- what a command does to the token and status of the worker that it's about, and that a release
+  leaves a working worker on the crew
+- parsing, and which reason a refused UNLINK gets
+
+These are the main tests:
 - src/model.tests compares every command that writes with a plain model, on maps of unequal blocks
   with any borders, and checks each proposal's balance.
 - src/plan_model.tests compares plans with a slow model that tries every cut. It also accepts them,
