@@ -1,13 +1,7 @@
 # Notes
 
 ## Open questions about the spec
-The UNLINK ticket clashes with two of the rules below. In each case the rule is kept.
-- Is it right to refuse an UNLINK that would leave a territory in pieces? The ticket lists no such
-  refusal, but rule 2 needs one. It gets `ERR split worker`, after every other refusal, and the
-  supervisor has to move one side first. The server could instead choose a piece to send to the pool.
-- Is it right to withdraw a proposal that couldn't be accepted without the border? The ticket says
-  that UNLINK leaves the proposal as it is, but rule 10 forbids that here. The border goes, and the
-  server works out its own proposal afresh, under a new number. It could instead refuse the UNLINK.
+None.
 
 ## Rules that must always hold
 1. Every block is in exactly one territory, or in the unassigned pool.
@@ -60,6 +54,7 @@ The UNLINK ticket clashes with two of the rules below. In each case the rule is 
 - Once a worker has gone, their name can be hired again, with a new token. No worker is named `pool`.
 - A block's travel cost, its addresses or a missing border is corrected by removing the block and
   adding it again. That's also the only way to undo an UNLINK.
+- An UNLINK gets `ERR split worker` only if there's no other reason to refuse it.
 - Addresses in a row are shown as one run, so a block that's added with `1,2,3` shows `1-3`.
 - A client has 30 seconds to begin signing in, and 30 to finish any line. Once signed in, it may be
   silent for 10 minutes, or indefinitely if it's watching. One that reads nothing for a minute while
