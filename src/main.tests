@@ -1139,6 +1139,58 @@ test "an UNLINK that would split a territory leaves the border where it was" {
   })
 }
 
+// ## Correcting a leaver's block
+
+// Bo has left c and f, and Sue has removed f to correct it.
+fn begin_correction() {
+  set_up_two_rows()
+  for line in ["DISMISS bo", "OVERRIDE bo *"] { expect last_line("sue", line) == "OK" }
+  expect proposal_news("REMOVE f") == ["drop proposal 1", "proposal 2 pool ann c", "OK"]
+}
+
+// What Sue is told of proposals when she sends this, and then her reply.
+fn proposal_news(request: Str) -> List<Text> {
+  send("sue", request)
+    .lines()
+    .filter(line => line.contains("proposal") or line[0] is 'A'..='Z')
+    .map(line => copy line)
+}
+
+test "a leaver's block is proposed again once it's corrected" {
+  with_server(() => {
+    begin_correction()
+    expect proposal_news("BLOCK f 2 1-9 c,e")
+      == ["drop proposal 2", "proposal 3 pool ann c,f", "OK"]
+    news = send("sue", "ACCEPT 3")
+    expect news.starts_with("territory ann working 6 49 12 61\n") and news.ends_with("\nOK")
+  })
+}
+
+test "a removed block waits through a decline and a crash, but not once it's declined itself" {
+  with_server(() => {
+    begin_correction()
+    expect last_line("sue", "DECLINE 2") == "OK"
+    restart_after_power_loss()
+    watch("sue")
+    expect proposal_news("BLOCK f 2 1-9 c,e") == ["proposal 3 pool ann f", "OK"]
+    expect proposal_news("DECLINE 3") == ["drop proposal 3", "OK"]
+    for line in ["REMOVE f", "BLOCK f 2 1-9 c,e"] { expect proposal_news(line) == ["OK"] }
+  })
+}
+
+test "only the BLOCK that brings a waiting block back withdraws a plan" {
+  with_server(() => {
+    begin_correction()
+    expect last_line("sue", "HIRE cy").starts_with("OK ")
+    expect proposal_news("BALANCE 50") == ["drop proposal 2", "proposal 3 pool cy c", "OK 3 1 40"]
+    expect proposal_news("BLOCK g 2 1-8 c") == ["OK"]
+    expect proposal_news("BLOCK f 2 1-9 c,x") == ["ERR no_block x"]
+    expect proposal_news("BLOCK f 2 1-9 c,e")
+      == ["drop proposal 3", "proposal 4 pool ann c,f", "OK"]
+    expect proposal_news("BALANCE 50") == ["drop proposal 4", "proposal 5 pool cy c,f", "OK 5 2 40"]
+  })
+}
+
 // ## Connections and failures
 
 test "a line that isn't a command closes the connection, and the lines after it aren't run" {
