@@ -40,7 +40,6 @@ data Plot {
   holder: Member? = none,
   travel: Int = 0,
   doors: List<Door> = [],
-  is_vacated: Bool = false,
 }
 
 data Shift { cell: Cell, from: Member?, to: Member? }
@@ -53,6 +52,9 @@ pub type Model {
   tokens: List<(Member, Text)> = [],  // every token that has been given out, oldest first
   proposal_numbers: Set<Text> = Set(),
   has_plan: Bool = false,
+
+  // A leaver's cell waits until it's given to a worker or declined, even while it's off the map.
+  waiting: List<Cell> = [],
 }
 
 // What a step sends, and whether the server should accept it. The sender is none for a supervisor.
@@ -104,6 +106,12 @@ fn Model.plot(self, cell: Cell) -> Plot { @plots[Int(cell)] }
 
 fn Model.cells(self, test: fn(Plot) -> Bool) -> List<Cell> {
   Cell.all.filter(cell => @plot(cell).is_mapped and test(@plot(cell)))
+}
+
+fn Model.waiting_on_map(self) -> List<Cell> { @cells(_ => true).filter(cell => @waiting.has(cell)) }
+
+fn Model.stop_waiting(edit self, shifts: [Shift]) {
+  @waiting.retain(cell => not shifts.any(shift => shift.cell == cell))
 }
 
 fn Model.holder(self, given: Member?, cell: Cell) -> Member {
@@ -221,7 +229,7 @@ fn Model.attempt(edit self, step: Step, state: State) -> Turn {
       turn(none, "TOKEN {member.name}", @crew.has(member))
     }
     :balance(percent, is_for_all) => {
-      waiting = @cells(plot => if is_for_all { plot.owner is none } else { plot.is_vacated })
+      waiting = if is_for_all { @cells(plot => plot.owner is none) } else { @waiting_on_map() }
       plan = expected_plan(state, waiting.map(cell => copy cell.name), percent)
       line = if is_for_all { "BALANCE {percent} all" } else { "BALANCE {percent}" }
       Turn { sender: none, line, is_accepted: plan is not none, plan }
@@ -231,10 +239,7 @@ fn Model.attempt(edit self, step: Step, state: State) -> Turn {
       turn(none, "ACCEPT {number}", proposal is not none)
     }
     :decline => {
-      if not @has_plan {
-        for shift in shifts_in(proposal) { @plots[Int(shift.cell)].is_vacated = false }
-      }
-
+      if not @has_plan { @stop_waiting(shifts_in(proposal)) }
       turn(none, "DECLINE {number}", proposal is not none)
     }
   }
@@ -267,9 +272,9 @@ fn Model.move(edit self, shifts: [Shift]) -> Turn {
     edit plot = @plots[Int(shift.cell)]
     plot.owner = shift.to
     plot.holder = plot.holder else shift.to
-    plot.is_vacated = false
   }
 
+  @stop_waiting(shifts)
   parts = shifts.map(shift => "{label(shift.from)} {label(shift.to)} {shift.cell.name}")
   turn(none, "MOVE {parts.join(" ")}", is_sensible and @has_whole_territories())
 }
@@ -282,8 +287,9 @@ fn Model.let_go(edit self, member: Member, cell: Cell) -> Bool {
 }
 
 fn Model.leave(edit self, member: Member) -> Bool {
-  for edit plot in @plots {
-    if plot.owner == member { plot = Plot { ..plot, owner: none, is_vacated: true } }
+  for cell in @cells(plot => plot.owner == member) {
+    @plots[Int(cell)].owner = none
+    @waiting.push(cell)
   }
 
   @leaving.push_unique(member)
@@ -339,8 +345,7 @@ fn Model.territory_line(self, owner: Member?, status: Str) -> Text {
 // territory can reach.
 fn Model.expect_fair(self, proposal: Text?) {
   owned = @cells(plot => plot.owner is not none)
-  reachable =
-    @flood(owned, @cells(plot => plot.is_vacated))[owned.size..].sorted_by(cell => Int(cell))
+  reachable = @flood(owned, @waiting_on_map())[owned.size..].sorted_by(cell => Int(cell))
   shifts = shifts_in(proposal)
   if @has_plan {
     expect not shifts.is_empty()
@@ -357,7 +362,7 @@ fn Model.can_move(self, shifts: [Shift]) -> Bool {
 }
 
 fn Model.can_take(self, member: Member, cell: Cell) -> Bool {
-  @plot(cell).is_vacated and @cells(plot => plot.owner == member).any(other => @touch(cell, other))
+  @waiting.has(cell) and @cells(plot => plot.owner == member).any(other => @touch(cell, other))
 }
 
 // Whether the shifts could have been made one at a time, each by the bordering territory with the
@@ -371,7 +376,8 @@ fn Model.is_balanced(self, shifts: [Shift]) -> Bool {
   shifts.any(shift => {
     if shift.to != lightest or not @can_take(lightest, shift.cell) { return false }
     var next = copy self
-    next.plots[Int(shift.cell)] = Plot { ..@plot(shift.cell), owner: lightest, is_vacated: false }
+    next.plots[Int(shift.cell)].owner = lightest
+    next.stop_waiting([shift])
     next.is_balanced(shifts.filter(other => other != shift))
   })
 }
@@ -422,6 +428,10 @@ fn Model.check_step(edit self, edit state: State, step: Step) {
   }
 
   @expect_tokens(state)
+
+  // A proposal only shows the waiting blocks that some territory can reach.
+  expect state.proposals.waiting(state.district, :vacated).join(",")
+    == @waiting_on_map().map(cell => cell.name).join(",")
 
   viewers: List<Member?> = [none, :ann, :bo, :cy]
   for viewer in viewers {
@@ -494,4 +504,19 @@ test "as a map loses its borders, a proposal stays for just as long as it can be
   model.check_step(edit state, :dismiss(leaver))
   if is_planned { model.check_step(edit state, :balance(1, true)) }
   for (first, second) in copy model.borders { model.check_step(edit state, :unlink(first, second)) }
+}
+
+test "a leaver's blocks go on waiting, whatever happens while they're being corrected" (
+  seed: u64,
+  leaver: Member,
+  meanwhile: List<Step>,
+) {
+  var (state, model) = draw_district(seed)
+  model.check_step(edit state, :resign(leaver))
+  pool = model.cells(plot => plot.owner is none)
+  for cell in pool { model.check_step(edit state, :remove(cell)) }
+  for step in meanwhile { model.check_step(edit state, step) }
+  for cell in pool {
+    model.check_step(edit state, :add(cell, 1, Door.all, model.cells(_ => true)))
+  }
 }
