@@ -23,6 +23,8 @@ None.
 12. A plan never leaves empty a worker who had a territory.
 13. A border is listed by both of its blocks, or by neither.
 14. UNLINK removes just the border that it names, and changes no block's owner, holder or work.
+15. A leaver's block goes on waiting until it's given to a worker or declined, even if it's
+    corrected meanwhile.
 
 ## Other rules that a user would notice
 - Any supervisor draws the map, and may change any territory.
@@ -37,9 +39,9 @@ None.
 - The server's own proposal covers only blocks that a leaver vacated, and offers them only to
   bordering territories. One that no territory can reach waits, and is proposed once one can. Ties
   go to the first name.
-- Neither a visit nor a new block changes the open proposal, and nor does an UNLINK after which it
-  can still be accepted. Its balance is as of the last move, departure, removal, decline or BALANCE,
-  or the last UNLINK that withdrew a proposal.
+- Neither a visit nor adding a block that wasn't waiting changes the open proposal, and nor does an
+  UNLINK after which it can still be accepted. Its balance is as of the last move, departure, removal,
+  return of a waiting block, decline or BALANCE, or the last UNLINK that withdrew a proposal.
 - To take part of a proposal, send that part as a MOVE. The rest of the server's own is proposed
   again, but the rest of a plan, which is what BALANCE proposes, is withdrawn.
 - In a plan, the shortest cut is the one that takes the fewest blocks from the front of the order.

@@ -92,12 +92,21 @@ the percent.
 
 A plan replaces any open proposal, always under a new number. `DECLINE` just withdraws it, and
 vacated blocks go on waiting. An accepted `MOVE`, `DISMISS`, `RESIGN` or `REMOVE` withdraws it too,
-and so does an `UNLINK` of a border that it needs. It outlasts any other command but `BALANCE`, and a
-crash. Once it has gone, the server works out its own proposal afresh, under a new number.
+and so does an `UNLINK` of a border that it needs, or a `BLOCK` that brings a waiting block back. It
+outlasts any other command but `BALANCE`, and a crash. Once it has gone, the server works out its own
+proposal afresh, under a new number.
 
 A plan needn't end up even, since each worker only tries one partner. Sharing a whole grid of 50,000
 blocks among 5,000 empty workers left the busiest with 13 times the average, and more plans only
 brought that down to 7 times.
+
+### Correcting a leaver's block
+To correct a block, `REMOVE` it and add it again. If it was waiting, it's waiting again as soon as its
+name is next added, whatever came between, even a restart. That `BLOCK` withdraws a plan, as `REMOVE`
+does, and the server works out its own proposal afresh.
+
+A corrected block that's given a different name is a new block of the pool, and isn't waiting. The
+server won't propose it, so `MOVE` it to a worker, or send `BALANCE percent all`.
 
 ### Removing a border that can't be walked
 If a river or a railway runs between elm and oak, send `UNLINK elm oak`. The blocks can be anywhere,
@@ -225,10 +234,10 @@ A block has one field for its owner, so it can't be in two territories, or in no
 - A command leaves every worker's token and status alone, apart from the one that it's by or about.
   A worker can't change their own token, or take back a dismissal.
 - BALANCE opens a plan under the next number, in place of any open proposal. ACCEPT, DECLINE, MOVE,
-  DISMISS, RESIGN and REMOVE each withdraw a plan. UNLINK leaves the open proposal alone unless
-  accepting it would now split a territory, and any other command always does. That the server's own
-  proposal gets a new number whenever it changes, so that you accept only what you read, is only
-  tested.
+  DISMISS, RESIGN, REMOVE and a BLOCK that brings a waiting block back each withdraw a plan. UNLINK
+  leaves the open proposal alone unless accepting it would now split a territory, and any other
+  command always does. That the server's own proposal gets a new number whenever it changes, so that
+  you accept only what you read, is only tested.
 
 **Of refusals** (src/commands.stet), when the sender is allowed to give the command:
 - An UNLINK of two blocks that border each other is refused only if it would split their territory.

@@ -84,6 +84,8 @@ spec fn has_updated_proposal(was: Proposals, now: Proposals, command: Command) -
     :by_supervisor(:balance(_, _)) => proposals.has_opened_plan(was, now)
     :by_supervisor(:accept(_) | :decline(_) | :move(_) | :dismiss(_) | :remove_block(_))
       | :by_worker(:resign) => proposals.has_withdrawn_plan(was, now)
+    :by_supervisor(:add_block(name, _, _, _)) if was.awaits_return(name) =>
+      proposals.has_withdrawn_plan(was, now)
     :by_supervisor(:unlink(_, _)) => identical(was, now) or proposals.has_withdrawn_plan(was, now)
     else => identical(was, now)
   }

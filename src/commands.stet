@@ -138,8 +138,9 @@ pub fn run(edit state: State, caller: Caller, command: Command) -> Outcome {
       and has_drawn_borders((old state).district, state.district, command)
   }
 
-  // BALANCE opens a plan under a new number. Answering it, a move, a departure or a removal
-  // withdraws it, an UNLINK may, and any other command leaves the open proposal as it is.
+  // BALANCE opens a plan under a new number. Answering it, a move, a departure, a removal or a
+  // waiting block's return withdraws it, an UNLINK may, and any other command leaves the open
+  // proposal as it is.
   claim if succeeds {
     has_updated_proposal((old state).proposals, state.proposals, command)
   }
@@ -212,11 +213,13 @@ fn run_for_supervisor(edit state: State, command: SupervisorCommand) -> Outcome 
   match command {
     :hire(worker, token_hash) => state.crew.hire(worker, token_hash)
     :replace_token(worker, token_hash) => state.crew.replace_token(worker, token_hash)
-    :add_block(name, travel, unvisited, neighbors) =>
+    :add_block(name, travel, unvisited, neighbors) => {
       state.district.add_block(name, travel, unvisited, neighbors)
+      state.proposals.note_added(state.district, name)
+    }
     :remove_block(name) => {
       state.district.remove_block(name)
-      state.proposals.refresh(state.district)
+      state.proposals.note_removed(state.district, name)
     }
     :unlink(first, second) => {
       state.district.unlink(first, second)

@@ -388,7 +388,8 @@ fn Model.redraws_proposal(self, step: Step, earlier: Text?) -> Bool {
     :unlink(_, _) | :unlink_border(_) => not @can_move(shifts_in(earlier))
     :remove(_) | :move(_, _) | :move_all(_, _, _) | :move_from(_, _, _) | :trade(_, _) => true
     :dismiss(_) | :resign(_) | :balance(_, _) | :accept | :decline => true
-    :add(_, _, _, _) | :visit(_, _, _) | :hire(_) | :replace_token(_) => false
+    :add(cell, _, _, _) => @waiting.has(cell)
+    :visit(_, _, _) | :hire(_) | :replace_token(_) => false
     :release(_, _) | :override(_, _) | :override_all(_) => false
   }
 }

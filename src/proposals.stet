@@ -10,6 +10,9 @@ pub type Proposals {
   // The blocks that went to the pool because their worker left, and that nobody has dealt with.
   vacated: store.Table<BlockName, ()> = store.Table(),
 
+  // The blocks that were removed while they were vacated. Each is vacated again once it's added.
+  removed: store.Table<BlockName, ()> = store.Table(),
+
   // The open proposal, if there is one, under `number`. A table isn't copied by every change.
   open: store.Table<Int, List<Transfer>> = store.Table(),
 
@@ -61,6 +64,25 @@ pub fn Proposals.transfers(self, number: Int) -> List<Transfer> {
 
 pub fn Proposals.add_vacated(edit self, blocks: [BlockName]) {
   for name in blocks { @vacated.put(name, ()) }
+}
+
+pub spec fn Proposals.awaits_return(self, name: BlockName) -> Bool {
+  @removed.row(name) is not none
+}
+
+// Call this once a block has been removed.
+pub fn Proposals.note_removed(edit self, district: District, name: BlockName) {
+  if @vacated.has(name) { @removed.put(name, ()) }
+  @refresh(district)
+}
+
+// Call this once a block has been added.
+pub fn Proposals.note_added(edit self, district: District, name: BlockName) {
+  if not @removed.has(name) { return }
+
+  @removed.remove(name)
+  @vacated.put(name, ())
+  @refresh(district)
 }
 
 // In order of name.
