@@ -1,7 +1,10 @@
 // A slow, plain model of a small district, written from the spec's words. It shares no code with
 // the server, and keeps each border once, where the server lists it on both sides.
 import random
-import ./helpers { caller_with, line_about, sample, send_by, view }
+import ./addresses
+import ./district { Transfer }
+import ./helpers { caller_with, line_about, sample, send_by, supervise, view }
+import ./names { BlockName }
 import ./plan_model { Expected, expected_plan, Relief }
 import ./state { State }
 
@@ -520,4 +523,69 @@ test "a leaver's blocks go on waiting, whatever happens while they're being corr
   for cell in pool {
     model.check_step(edit state, :add(cell, 1, Door.all, model.cells(_ => true)))
   }
+}
+
+// ## With many blocks waiting
+
+// A copy of a district with a row of waiting blocks that have no work and border no territory. They
+// can't change what's proposed, but they make each departure one that leaves many waiting.
+data Twin { state: State, meanings: Map<Int, List<Transfer>> = Map() }
+
+fn Twin.of(take state: State, extra: Size) -> Twin {
+  row: List<BlockName> = List.filled_by(extra, n => BlockName.of("z{n}") else panic("it's a name"))
+  finished = addresses.parse("-") else panic("it's well formed")
+  for at, name in row {
+    state.district.add_block(name, 0, finished, row[..at].last_items(1))
+  }
+
+  expect supervise(edit state, "HIRE zed") == "OK"
+  expect supervise(edit state, "MOVE pool zed {row.join(",")}") == "OK"
+  expect supervise(edit state, "DISMISS zed") == "OK"
+  Twin { state }
+}
+
+fn open_proposal(state: State) -> (Int, List<Transfer>) {
+  number = state.proposals.open_number() else return (0, [])
+  (number, state.proposals.transfers(number))
+}
+
+// Takes the step in all three. The twin has to propose the same, and give no number two meanings.
+fn Twin.check_step(edit self, edit model: Model, edit state: State, step: Step) {
+  Exchange { sender, line, reply } = model.step(edit state, step)
+  caller = caller_with(sender, Member.from_name(sender).map(it => model.latest_token(it)) else "")
+  request: Text = if step is :accept | :decline {
+    "{line.cut(' ').0} {open_proposal(@state).0}"
+  } else {
+    line
+  }
+
+  twins_reply = send_by(edit @state, caller, request, model.tokens.last()?.1)
+
+  (number, transfers) = open_proposal(@state)
+  expect twins_reply == reply.replace("OK {open_proposal(state).0} ", "OK {number} ")
+  expect transfers == open_proposal(state).1
+  expect @meanings.get_or_insert(number, transfers) == transfers
+}
+
+type FewSteps = List<Step> where it.size <= 6
+
+test "however many blocks wait, the same is proposed, and a number has just one meaning" (
+  seed: u64,
+  leaver: Member,
+  steps: FewSteps,
+) {
+  set_time_limit(120s)
+  var (state, model) = draw_district(seed)
+  var rng = random.new(seed)
+  var twin = Twin.of(copy state, 998 + rng.below(4))
+  twin.check_step(edit model, edit state, :dismiss(leaver))
+
+  // These often finish blocks, and tip the balance that a fresh proposal would find.
+  for cell in model.cells(plot => plot.holder is not none and rng.below(3) == 0) {
+    for door in model.plot(cell).doors {
+      twin.check_step(edit model, edit state, :visit(none, cell, door))
+    }
+  }
+
+  for step in steps + [:accept] { twin.check_step(edit model, edit state, step) }
 }
