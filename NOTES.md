@@ -25,6 +25,8 @@ None.
 14. UNLINK removes just the border that it names, and changes no block's owner, holder or work.
 15. A leaver's block goes on waiting until it's given to a worker or declined, even if it's
     corrected meanwhile.
+16. A proposal's number never stands for two different proposals, so a supervisor accepts only what
+    they read.
 
 ## Other rules that a user would notice
 - Any supervisor draws the map, and may change any territory.

@@ -46,7 +46,8 @@ holder. A block that nobody holds is active for its new owner right away.
 When a worker leaves, their territory goes to the pool, and supervisors get a *proposal*. In it, the
 bordering territory with the least work takes the next block, until none can reach another. There's
 one proposal at a time. The server works it out again as territories change, and gives it a new
-number if it differs, so the open one can always be accepted.
+number if it differs, so the open one can always be accepted. A departure that leaves more than 1,000
+blocks waiting always uses up a number, even if the proposal says the same or there is none.
 
 ### Evening out the workloads
 `BALANCE percent` asks for a *plan*, which is a proposal that also gives work to new hires and

@@ -215,23 +215,22 @@ fn run_for_supervisor(edit state: State, command: SupervisorCommand) -> Outcome 
     :replace_token(worker, token_hash) => state.crew.replace_token(worker, token_hash)
     :add_block(name, travel, unvisited, neighbors) => {
       state.district.add_block(name, travel, unvisited, neighbors)
-      state.proposals.note_added(state.district, name)
+      state.proposals.after_addition(state.district, name)
     }
     :remove_block(name) => {
+      was = copy state.district
       state.district.remove_block(name)
-      state.proposals.note_removed(state.district, name)
+      state.proposals.after_removal(was, state.district, name)
     }
     :unlink(first, second) => {
+      was = copy state.district
       state.district.unlink(first, second)
-      state.proposals.refresh_if_split(state.district, first, second)
+      state.proposals.after_unlink(was, state.district, first, second)
     }
     :move(transfers) => move(edit state, transfers)
     :balance(percent, scope) => return propose_plan(edit state, percent, scope)
-    :accept(number) => move(edit state, state.proposals.transfers(number))
-    :decline(number) => {
-      state.proposals.decline(number)
-      state.proposals.refresh(state.district)
-    }
+    :accept(number) => move(edit state, state.proposals.transfers(state.district, number))
+    :decline(number) => state.proposals.decline(state.district, number)
     :override(worker, blocks) => {
       // A supervisor is told of a wrong name.
       for name in blocks { _ = state.district.block(name) }
@@ -285,7 +284,10 @@ fn run_for_worker(edit state: State, worker: WorkerName, command: WorkerCommand)
 
   match command {
     :release(blocks) => hand_over(edit state, worker, blocks)
-    :visit(name, address) => state.district.visit(worker, name, address)
+    :visit(name, address) => {
+      state.proposals.before_visit(state.district, name)
+      state.district.visit(worker, name, address)
+    }
     :resign => {
       leave(edit state, worker)
       hand_over_all(edit state, worker)
@@ -318,8 +320,9 @@ fn move(edit state: State, transfers: [Transfer]) {
     if transfer.to is some(worker) { state.crew.check_is_working(worker) }
   }
 
+  was = copy state.district
   state.district.move(transfers)
-  state.proposals.refresh(state.district)
+  state.proposals.after_move(was, state.district)
 }
 
 fn propose_plan(edit state: State, percent: Percent, scope: Scope) -> Outcome {
@@ -410,8 +413,9 @@ fn leave(edit state: State, worker: WorkerName) {
 
   state.crew.begin_leaving(worker)
   blocks = state.district.territory(worker)
-  state.proposals.add_vacated(blocks)
-  move(edit state, [Transfer { from: worker, to: none, blocks }])
+  was = copy state.district
+  state.district.move([Transfer { from: worker, to: none, blocks }])
+  state.proposals.after_departure(was, state.district, blocks)
 }
 
 // A worker who is leaving stays on the crew until they hold no blocks.

@@ -53,7 +53,8 @@ pub fn supervise(edit state: State, line: Str) -> Text { send_as(edit state, "su
 
 pub fn view(state: State, viewer: Str) -> List<Text> {
   var lines = List<Text>()
-  mirror.snapshot(state, caller_named(viewer), line => lines.push(line))
+  proposal = Frozen.of(state.proposals.current(state.district))
+  mirror.snapshot(state, proposal, caller_named(viewer), line => lines.push(line))
   lines
 }
 

@@ -3,6 +3,7 @@
 // A server where supervisors trade map blocks among census workers. README.md has the protocol.
 import cli
 import net
+import semaphore { Semaphore }
 import system
 import tasks
 import server/config
@@ -10,6 +11,7 @@ import server/listener
 import server/saved_state
 import ./access
 import ./mirror
+import ./proposal_cache { LastProposal, Planning, ProposalCache }
 import ./seats { Seating, Seats }
 import ./state { database }
 import ./talk
@@ -22,11 +24,11 @@ claim before access.identify(_, _, _, _) inside talk.handle_connection {
   not access.identify called
 }
 
-claim before mirror.snapshot(_, viewer, _) inside talk.handle_connection {
+claim before mirror.snapshot(_, _, viewer, _) inside talk.handle_connection {
   any access.identify returned outcome { outcome == :valid(viewer) }
 }
 
-claim before mirror.Mirror.catch_up(watched, _, _) inside talk.handle_connection {
+claim before mirror.Mirror.catch_up(watched, _, _, _) inside talk.handle_connection {
   any access.identify returned outcome { outcome == :valid(watched.viewer) }
 }
 
@@ -57,7 +59,10 @@ fn main() {
   options = cli.read<Options>("census")
   supervisors = config.tokens_from_env("SUPERVISORS")
   data: Path = options.data?.path() else "data"
-  with saved_state.Store = database.open_in(data, store_options), Seats = Seating() {
+  with saved_state.Store = database.open_in(data, store_options),
+      Seats = Seating(),
+      LastProposal = ProposalCache(),
+      Planning = Semaphore(1) {
     database.upkeep().run(() => run_listener(options.listen, supervisors))
   }
 }

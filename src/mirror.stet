@@ -7,6 +7,7 @@ part mirror_terms
 import ./access { Caller }
 import ./block { Block }
 import ./names { BlockName, territory_label, WorkerName }
+import ./proposals { Proposal }
 import ./state { State }
 
 // The state that a mirror was last sent, and how far that is in each table's history of edits.
@@ -24,7 +25,7 @@ type Line =
   | territory(WorkerName?)
   | block(BlockName)
   | drop_block(BlockName)
-  | proposal(Int)
+  | proposal(Frozen<Proposal>)
   | drop_proposal(Int)
 
 pub type Mirror {
@@ -46,7 +47,13 @@ pub fn Mirror.new(viewer: Caller) -> Mirror {
 pub fn Mirror.revision(self) -> Int? { @position?.state.revision }
 
 // Passes `emit` the lines that bring the client up to `state`, which has to come from the store.
-pub fn Mirror.catch_up<E>(edit self, state: Frozen<State>, emit: fn(Str) fails E) {
+// `open` is that state's proposal.
+pub fn Mirror.catch_up<E>(
+  edit self,
+  state: Frozen<State>,
+  open: Frozen<Proposal>?,
+  emit: fn(Str) fails E,
+) {
   // A worker is sent no proposal, and no block but their own. They're only told to drop a block
   // that has been theirs.
   claim before Line.text(line, _) {
@@ -59,13 +66,18 @@ pub fn Mirror.catch_up<E>(edit self, state: Frozen<State>, emit: fn(Str) fails E
     (old @own_blocks).has(name) or is_shown_to(state, @viewer, name)
   }
 
-  @each_new_line(state, line => emit(line.text(state)))
+  @each_new_line(state, open, line => emit(line.text(state)))
 }
 
-fn Mirror.each_new_line<E>(edit self, state: Frozen<State>, send: fn(Line) fails E) {
+fn Mirror.each_new_line<E>(
+  edit self,
+  state: Frozen<State>,
+  open: Frozen<Proposal>?,
+  send: fn(Line) fails E,
+) {
   if @revision() == state.revision { return }
 
-  proposal = visible_proposal(state, @viewer)
+  proposal = visible_proposal(open, @viewer)
   if @position is some(position) and changes_since(state, position) is some(changes) {
     for owner in changed_territories(position.state, state, changes) { send(:territory(owner)) }
     for name in changes.blocks {
@@ -76,19 +88,19 @@ fn Mirror.each_new_line<E>(edit self, state: Frozen<State>, send: fn(Line) fails
       if @update_block(state, name) is some(line) { send(line) }
     }
 
-    if proposal != @proposal {
+    if proposal?.number != @proposal {
       if @proposal is some(number) { send(:drop_proposal(number)) }
-      if proposal is some(number) { send(:proposal(number)) }
+      if proposal is some(shown) { send(:proposal(shown)) }
     }
 
     send(:sync)
   } else {
-    each_line(state, @viewer, send)
+    each_line(state, open, @viewer, send)
     if @viewer is :worker(_, _) { @own_blocks = Set.of(visible_blocks(state, @viewer)) }
   }
 
   @position = position_of(state)
-  @proposal = proposal
+  @proposal = proposal?.number
 }
 
 // Returns the line about a block that has changed, or none if it's nothing to do with the viewer.
@@ -149,19 +161,19 @@ fn changes_since(state: State, since: Position) -> Changes? {
 }
 
 // Passes each line of all that the viewer may see to `emit`.
-pub fn snapshot<E>(state: State, viewer: Caller, emit: fn(Str) fails E) {
+pub fn snapshot<E>(state: State, open: Frozen<Proposal>?, viewer: Caller, emit: fn(Str) fails E) {
   // A worker is sent no proposal, and no block but their own.
   claim before Line.text(line, _) { may_be_sent(state, viewer, line) }
 
-  each_line(state, viewer, line => emit(line.text(state)))
+  each_line(state, open, viewer, line => emit(line.text(state)))
 }
 
-fn each_line<E>(state: State, viewer: Caller, send: fn(Line) fails E) {
+fn each_line<E>(state: State, open: Frozen<Proposal>?, viewer: Caller, send: fn(Line) fails E) {
   send(:reset)
   send(:territory(none))
   for row in state.crew.workers.all() { send(:territory(row.key())) }
   for name in visible_blocks(state, viewer) { send(:block(name)) }
-  if visible_proposal(state, viewer) is some(number) { send(:proposal(number)) }
+  if visible_proposal(open, viewer) is some(shown) { send(:proposal(shown)) }
   send(:sync)
 }
 
@@ -182,8 +194,9 @@ fn visible_blocks(state: State, viewer: Caller) -> List<BlockName> {
   }
 }
 
-fn visible_proposal(state: State, viewer: Caller) -> Int? {
-  if viewer is :supervisor(_) { state.proposals.open_number() } else { none }
+fn visible_proposal(open: Frozen<Proposal>?, viewer: Caller) -> Frozen<Proposal>? {
+  proposal = try open
+  if viewer is :supervisor(_) and not proposal.transfers.is_empty() { proposal } else { none }
 }
 
 fn Line.text(self, state: State) -> Text {
@@ -193,19 +206,18 @@ fn Line.text(self, state: State) -> Text {
     :territory(owner) => territory_line(state, owner)
     :block(name) => block_line(state, name)
     :drop_block(name) => "drop block {name}"
-    :proposal(number) => proposal_line(state, number)
+    :proposal(proposal) => proposal_line(proposal)
     :drop_proposal(number) => "drop proposal {number}"
   }
 }
 
 // The transfers are written as MOVE takes them, so a supervisor can send back just some of them.
-fn proposal_line(state: State, number: Int) -> Text {
-  transfers = state.proposals.transfers(number) catch _ { panic("the proposal is open") }
-  parts = transfers.map(transfer => {
+fn proposal_line(proposal: Proposal) -> Text {
+  parts = proposal.transfers.map(transfer => {
     "{territory_label(transfer.from)} {territory_label(transfer.to)} {list_text(transfer.blocks)}"
   })
 
-  "proposal {number} {parts.join(" ")}"
+  "proposal {proposal.number} {parts.join(" ")}"
 }
 
 fn territory_line(state: State, owner: WorkerName?) -> Text {

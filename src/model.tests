@@ -546,7 +546,7 @@ fn Twin.of(take state: State, extra: Size) -> Twin {
 
 fn open_proposal(state: State) -> (Int, List<Transfer>) {
   number = state.proposals.open_number() else return (0, [])
-  (number, state.proposals.transfers(number))
+  (number, state.proposals.current(state.district).transfers)
 }
 
 // Takes the step in all three. The twin has to propose the same, and give no number two meanings.
@@ -567,6 +567,9 @@ fn Twin.check_step(edit self, edit model: Model, edit state: State, step: Step) 
   expect @meanings.get_or_insert(number, transfers) == transfers
 }
 
+// Finishing a cell can tip the balance that a fresh proposal would find.
+fn visits_to(cell: Cell) -> List<Step> { Door.all.map(door => Step.visit(none, cell, door)) }
+
 type FewSteps = List<Step> where it.size <= 6
 
 test "however many blocks wait, the same is proposed, and a number has just one meaning" (
@@ -580,12 +583,23 @@ test "however many blocks wait, the same is proposed, and a number has just one 
   var twin = Twin.of(copy state, 998 + rng.below(4))
   twin.check_step(edit model, edit state, :dismiss(leaver))
 
-  // These often finish blocks, and tip the balance that a fresh proposal would find.
-  for cell in model.cells(plot => plot.holder is not none and rng.below(3) == 0) {
-    for door in model.plot(cell).doors {
-      twin.check_step(edit model, edit state, :visit(none, cell, door))
-    }
+  finished = model.cells(plot => plot.holder is not none and rng.below(3) == 0)
+  for step in finished.flat_map(visits_to) + steps + [:accept] {
+    twin.check_step(edit model, edit state, step)
   }
+}
 
-  for step in steps + [:accept] { twin.check_step(edit model, edit state, step) }
+test "however many blocks wait, a proposal goes by the work that there was at the last departure" {
+  var state = sample([first_move]), model = Model.of_sample()
+  var twin = Twin.of(copy state, 1_000)
+  next: Step = each(:dismiss(:bo), :unlink(:b1, :b2))
+  for step in [Step.dismiss(:bo)] + visits_to(each(:a1, :b1, :c1)) + [next, :accept] {
+    twin.check_step(edit model, edit state, step)
+  }
+}
+
+test "with 1,000 blocks waiting, a departure that changes nothing keeps the proposal's number" {
+  var state = Twin.of(sample([first_move, "DISMISS bo"]), 997).state
+  expect supervise(edit state, "DISMISS bo") == "OK"
+  expect open_proposal(state).0 == 1
 }

@@ -1,4 +1,5 @@
 // Shares out vacated blocks among the territories that border them.
+import ./baseline { Baseline }
 import ./district { District, Transfer }
 import ./names { BlockName, WorkerName }
 
@@ -13,12 +14,16 @@ data Growth {
 
 // The territory with the least work takes the next block on its border, until none can take more.
 // So each stays connected, and only a block that no territory can reach is left out.
-pub fn plan(district: District, vacated: [BlockName]) -> List<Transfer> {
+pub fn plan(
+  district: District,
+  vacated: [BlockName],
+  baseline: Baseline = Baseline(),
+) -> List<Transfer> {
   var unclaimed = Set.of(vacated), transfers = List<Transfer>()
-  var growing = Heap.of(bordering_territories(district, vacated), is_lighter)
+  var growing = Heap.of(bordering_territories(district, baseline, unclaimed), is_lighter)
   while growing.pop(is_lighter) is some(lightest) {
     var growth = lightest
-    if growth.take_next(district, edit unclaimed) {
+    if growth.take_next(district, baseline, edit unclaimed) {
       growing.push(growth, is_lighter)
     } else if not growth.taken.is_empty() {
       transfers.push(Transfer { from: none, to: growth.worker, blocks: growth.taken.sorted() })
@@ -32,13 +37,18 @@ fn is_lighter(a: Growth, b: Growth) -> Bool {
   a.workload < b.workload or (a.workload == b.workload and a.worker < b.worker)
 }
 
-fn bordering_territories(district: District, vacated: [BlockName]) -> List<Growth> {
+fn bordering_territories(
+  district: District,
+  baseline: Baseline,
+  vacated: Set<BlockName>,
+) -> List<Growth> {
   var found = Map<WorkerName, Growth>()
   for name in vacated {
     for neighbor in district.neighbors(name) {
+      if vacated.has(neighbor) { continue }  // It has no owner, so it needn't be read.
       worker = district.known_block(neighbor).owner else continue
       edit growth = found.get_or_insert_by(worker, () => {
-        Growth { worker, workload: district.workload(worker).total() }
+        Growth { worker, workload: baseline.territory_work(district, worker) }
       })
 
       growth.frontier.push_back(name)
@@ -49,11 +59,16 @@ fn bordering_territories(district: District, vacated: [BlockName]) -> List<Growt
 }
 
 // Returns false if the territory touches no unclaimed block.
-fn Growth.take_next(edit self, district: District, edit unclaimed: Set<BlockName>) -> Bool {
+fn Growth.take_next(
+  edit self,
+  district: District,
+  baseline: Baseline,
+  edit unclaimed: Set<BlockName>,
+) -> Bool {
   while @frontier.pop_front() is some(name) {
     if not unclaimed.swap_remove(name) { continue }
 
-    @workload += district.known_block(name).workload().total()
+    @workload += baseline.block_work(district, name)
     for neighbor in district.neighbors(name) {
       if unclaimed.has(neighbor) { @frontier.push_back(neighbor) }
     }

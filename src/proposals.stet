@@ -1,10 +1,21 @@
 // The open proposal. It's either the server's own, which covers the blocks of all who have left, or
 // a plan that a supervisor asked for. There's one at a time, so that two can never conflict.
+//
+// Working out the server's own takes longer the more blocks are waiting, which is too slow to do
+// for each of a large crew. So a departure that leaves many waiting *defers* it: the proposal gets
+// its number at once, and is worked out when it's needed, just as it would have been then.
 import server/store
+import ./baseline { Baseline }
 import ./district { District, Transfer }
 import ./names { BlockName }
 import ./planner
 import ./rejection { Rejection }
+
+// With up to this many blocks waiting, a proposal that says the same has to keep its number.
+const max_waiting_without_deferring = 1_000
+
+// A deferred proposal may turn out to have no transfers. Then nobody is told of it.
+pub data Proposal { number: Int, transfers: List<Transfer> }
 
 pub type Proposals {
   // The blocks that went to the pool because their worker left, and that nobody has dealt with.
@@ -21,6 +32,12 @@ pub type Proposals {
 
   // Whether the open proposal is a plan.
   is_plan: Bool = false,
+
+  // Whether `number` is that of a deferred proposal, which isn't in `open`.
+  is_deferred: Bool = false,
+
+  // The work as it was when the proposal was deferred. Otherwise it's empty.
+  baseline: Baseline = Baseline(),
 }
 
 // Which of the pool's blocks a plan shares out.
@@ -31,7 +48,7 @@ pub Proposals is store.Tables
 pub fn Proposals.new() -> Proposals { Proposals {} }
 
 pub fn Proposals.open_number(self) -> Int? {
-  if @open.has(@number) { @number } else { none }
+  if @is_deferred or @open.has(@number) { @number } else { none }
 }
 
 pub spec fn Proposals.proposed(self, number: Int) -> List<Transfer>? { @open.row(number) }
@@ -58,31 +75,24 @@ pub spec fn Proposals.would_split(self, district: District) -> Bool {
   @proposed(@number) is some(transfers) and district.would_split(transfers)
 }
 
-pub fn Proposals.transfers(self, number: Int) -> List<Transfer> {
-  @open.get(number) else fail Rejection(:stale, "proposal")
+// This has no transfers if no proposal is open, and is slow if it's a deferred one.
+pub fn Proposals.current(self, district: District) -> Proposal {
+  transfers = if @is_deferred { @work_out(district) } else { @open.get(@number) else [] }
+  Proposal { number: @number, transfers }
 }
 
-pub fn Proposals.add_vacated(edit self, blocks: [BlockName]) {
-  for name in blocks { @vacated.put(name, ()) }
+fn Proposals.work_out(self, district: District) -> List<Transfer> {
+  planner.plan(district, @vacated.all().keys(), @baseline)
+}
+
+pub fn Proposals.transfers(self, district: District, number: Int) -> List<Transfer> {
+  transfers: List<Transfer> = if number == @number { @current(district).transfers } else { [] }
+  if transfers.is_empty() { fail Rejection(:stale, "proposal") }
+  transfers
 }
 
 pub spec fn Proposals.awaits_return(self, name: BlockName) -> Bool {
   @removed.row(name) is not none
-}
-
-// Call this once a block has been removed.
-pub fn Proposals.note_removed(edit self, district: District, name: BlockName) {
-  if @vacated.has(name) { @removed.put(name, ()) }
-  @refresh(district)
-}
-
-// Call this once a block has been added.
-pub fn Proposals.note_added(edit self, district: District, name: BlockName) {
-  if not @removed.has(name) { return }
-
-  @removed.remove(name)
-  @vacated.put(name, ())
-  @refresh(district)
 }
 
 // In order of name.
@@ -97,7 +107,7 @@ pub fn Proposals.waiting(self, district: District, scope: Scope) -> List<BlockNa
 
 // Replaces any open proposal, even one that says the same, and returns the plan's number.
 pub fn Proposals.open_plan(edit self, take transfers: List<Transfer>) -> Int {
-  @open.remove(@number)
+  @withdraw()
   @number += 1
   @open.insert(@number, transfers)
   @is_plan = true
@@ -106,53 +116,112 @@ pub fn Proposals.open_plan(edit self, take transfers: List<Transfer>) -> Int {
 
 // The blocks of the server's own proposal become ordinary blocks of the pool. A plan's go on
 // waiting.
-pub fn Proposals.decline(edit self, number: Int) {
-  transfers = @transfers(number)
-  if @is_plan { return }
-  for transfer in transfers {
-    for name in transfer.blocks { @vacated.remove(name) }
+pub fn Proposals.decline(edit self, district: District, number: Int) {
+  transfers = @transfers(district, number)
+  if not @is_plan {
+    for transfer in transfers {
+      for name in transfer.blocks { @vacated.remove(name) }
+    }
   }
+
+  @withdraw()
+  @refresh(district)
 }
 
-// Call this whenever a territory or the vacated blocks change, so that the open proposal is always
-// one that can be accepted. It withdraws a plan.
-pub fn Proposals.refresh(edit self, district: District) {
+fn Proposals.withdraw(edit self) {
+  @open.remove(@number)
+  @is_plan = false
+  @is_deferred = false
+  @baseline.clear()
+}
+
+// Stores a deferred proposal, so that it no longer depends on the map or on the vacated blocks.
+fn Proposals.settle(edit self, district: District) {
+  if not @is_deferred { return }
+
+  transfers = @work_out(district)
+  @withdraw()
+  if not transfers.is_empty() { @open.insert(@number, transfers) }
+}
+
+// Works out the server's own proposal afresh, in place of any plan.
+fn Proposals.refresh(edit self, district: District) {
+  // Otherwise there would be nothing to compare the new one with.
+  proved require not @is_deferred
+
   claim has_withdrawn_plan(old self, self)
 
-  if @is_plan {
-    @open.remove(@number)
-    @is_plan = false
-  }
-
-  var waiting = List<BlockName>()
+  if @is_plan { @withdraw() }
   for name in @vacated.all().keys() {
     is_in_pool = district.blocks.get(name) is some(block) and block.owner is none
-    if is_in_pool { waiting.push(name) } else { @vacated.remove(name) }
+    if not is_in_pool { @vacated.remove(name) }
   }
 
-  transfers = planner.plan(district, waiting)
+  transfers = @work_out(district)
   if transfers == (@open.get(@number) else []) { return }
 
-  @open.remove(@number)
+  @withdraw()
   if not transfers.is_empty() {
     @number += 1
     @open.insert(@number, transfers)
   }
 }
 
-// Call this once the border between two blocks has gone. A supervisor may be reading the open
-// proposal, so it stays as it is unless it can no longer be accepted.
-pub fn Proposals.refresh_if_split(
+// ## Following the district
+//
+// These keep the open proposal one that can be accepted, and a deferred one as it would have been.
+// `was` is the district before the command, and `now` is the district after it.
+
+pub fn Proposals.before_visit(edit self, was: District, name: BlockName) {
+  if @is_deferred { @baseline.remember(was, name) }
+}
+
+pub fn Proposals.after_departure(edit self, was: District, now: District, blocks: [BlockName]) {
+  leaves_many = @vacated.size() + blocks.size > max_waiting_without_deferring
+  if leaves_many { @withdraw() } else { @settle(was) }
+  for name in blocks { @vacated.put(name, ()) }
+  if not leaves_many { return @refresh(now) }
+
+  @number += 1
+  @is_deferred = true
+}
+
+pub fn Proposals.after_move(edit self, was: District, now: District) {
+  @settle(was)
+  @refresh(now)
+}
+
+pub fn Proposals.after_removal(edit self, was: District, now: District, name: BlockName) {
+  @settle(was)
+  if @vacated.has(name) { @removed.put(name, ()) }
+  @refresh(now)
+}
+
+// A block that's neither vacated nor owned makes no difference to the planner.
+pub fn Proposals.after_addition(edit self, now: District, name: BlockName) {
+  if not @removed.has(name) { return }
+
+  @settle(now)
+  @removed.remove(name)
+  @vacated.put(name, ())
+  @refresh(now)
+}
+
+// A supervisor may be reading the open proposal, so it stays as it is unless it can no longer be
+// accepted.
+pub fn Proposals.after_unlink(
   edit self,
-  district: District,
+  was: District,
+  now: District,
   first: BlockName,
   second: BlockName,
 ) {
   claim identical(self, old self) or has_withdrawn_plan(old self, self)
-  claim if district.has_two_way_borders() and not (old self).would_split(district) {
+  claim if now.has_two_way_borders() and not (old self).would_split(now) {
     identical(self, old self)
   }
 
+  @settle(was)
   transfers = @open.get(@number) else return
-  if district.would_split_at(transfers, first, second) { @refresh(district) }
+  if now.would_split_at(transfers, first, second) { @refresh(now) }
 }

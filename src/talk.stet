@@ -10,10 +10,12 @@ import server/saved_state
 import ./access { Caller }
 import ./commands { Command, Outcome }
 import ./mirror { Mirror }
+import ./proposal_cache
+import ./proposals { Proposal }
 import ./protocol
 import ./rejection { Rejection }
 import ./seats { Seat }
-import ./state { database }
+import ./state { State, database }
 
 const max_sign_in_size = 17 << 10  // SUPERVISORS takes a token of up to 16 KB.
 const max_line_size = 64 << 10
@@ -166,9 +168,16 @@ fn Session.update_mirror(edit self, edit connection: listener.Connection) {
   state = database.state()
   if not @caller.has_valid_token(state.crew) { return }
 
+  proposal = proposal_for(@caller, state)
   var output = ""
-  watched.catch_up(state, line => send_line(edit connection, edit output, line))
+  watched.catch_up(state, proposal, line => send_line(edit connection, edit output, line))
   connection.send(output)
+}
+
+// A worker isn't shown the proposal, so they don't wait for it.
+fn proposal_for(caller: Caller, state: Frozen<State>) -> Frozen<Proposal>? {
+  if caller is :worker(_, _) { return none }
+  proposal_cache.open_proposal(state) catch _ { fail listener.EndReason.aborted }
 }
 
 fn Session.respond(edit self, edit connection: listener.Connection, line: [u8]) -> Text {
@@ -184,8 +193,14 @@ fn Session.respond(edit self, edit connection: listener.Connection, line: [u8]) 
     :show if @mirror is none => {
       state = database.state()
       caller.check_token(state.crew)
+      proposal = proposal_for(caller, state)
       var output = ""
-      mirror.snapshot(state, caller, each => send_line(edit connection, edit output, each))
+      mirror.snapshot(
+        state,
+        proposal,
+        caller,
+        each => send_line(edit connection, edit output, each),
+      )
       connection.send(output)
       "OK"
     }
