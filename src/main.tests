@@ -882,6 +882,45 @@ test "every mirror keeps up with the district, through power failures" (events: 
   })
 }
 
+// Sixty commands of one kind, which are all accepted after `first_move`, and who sends them.
+fn each_burst() -> (Text, List<Text>) {
+  each(
+    ("ann", List.filled_by(60, n => "VISIT elm {n + 1}")),
+    ("sue", List.filled_by(60, n => "MOVE {["ann bo", "bo ann"][n % 2]} a3")),
+    ("sue", List.filled_by(60, n => "BLOCK d{n} 1 1 -")),
+    ("sue", List.filled_by(60, n => "{["HIRE", "DISMISS"][n % 2]} di")),
+  )
+}
+
+test "a burst costs each of a crowd of watchers a few updates, and they catch up within a second" {
+  set_time_limit(120s)
+  with_server(() => {
+    set_up(first_move)
+    expect send("sue", "BLOCK elm 0 1-60 a1\nMOVE pool ann elm") == "OK\nOK"
+    var crowd = List.filled_by(200, n => Client { name: "desk {n}" })
+    for edit client in crowd {
+      _ = client.apply(send(client.name, "AUTH token-of-supervisor-sam\nWATCH"))
+    }
+
+    // Part of a line doesn't get a client any more updates, or any fewer.
+    expect write_bytes("desk 1", "SH", 10ms).bytes().is_empty()
+    (sender, burst) = each_burst()
+    watch(sender)
+    replies = send(sender, burst.join("\n"))
+    for done in 1..=60 { expect replies.contains("sync {15 + done}\nOK") }
+
+    wait(700ms)  // Each read takes 100 ms more.
+    names = crowd.map(client => client.name)
+    news = tasks.map(names, name => write_bytes(name, "", 10ms).bytes().utf8_lossy())
+    expected = open_client("sam", "token-of-supervisor-sam").lines
+    for at, received in news {
+      expect received.count("sync ") <= 12
+      _ = crowd[at].apply(received)
+      expect crowd[at].lines == expected
+    }
+  })
+}
+
 // ## Plans
 
 // Sets up the street and the uneven start, with Sue watching.
