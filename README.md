@@ -188,7 +188,10 @@ that began with the same two words.
 
 Supervisors get every line. A worker gets every territory, but only the blocks that they own or
 hold, and a block that they hold but don't own is one to release. A client that's watching gets its
-own command's changes before the reply. One that falls behind skips ahead, and may get a `reset`.
+own command's changes before the reply. When other people's commands come close together, it gets
+them in one update, which waits up to 1 ms for every ten watchers, and 0.75 s at most. One that falls
+behind skips ahead, and may get a `reset`.
+
 A worker who has gone, or whose token is replaced, gets `BYE token` in place of that last change, so
 their client should then forget its copy.
 

@@ -11,6 +11,7 @@ import server/listener
 import server/saved_state
 import ./access
 import ./mirror
+import ./news { Audience, News }
 import ./proposal_cache { LastProposal, Planning, ProposalCache }
 import ./seats { Seating, Seats }
 import ./state { database }
@@ -48,6 +49,7 @@ fn run_listener(address: net.Address, supervisors: config.Tokens) {
     port => Console.line("listening on {address.line_with_port(port)}"),
     connection => talk.handle_connection(edit connection, supervisors),
     talk.send_goodbye,
+    background: news.announce_changes,
   )
   if not has_listened { tasks.quit(1) }
 }
@@ -61,6 +63,7 @@ fn main() {
   data: Path = options.data?.path() else "data"
   with saved_state.Store = database.open_in(data, store_options),
       Seats = Seating(),
+      News = Audience(),
       LastProposal = ProposalCache(),
       Planning = Semaphore(1) {
     database.upkeep().run(() => run_listener(options.listen, supervisors))

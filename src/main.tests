@@ -906,15 +906,18 @@ test "a burst costs each of a crowd of watchers a few updates, and they catch up
     expect write_bytes("desk 1", "SH", 10ms).bytes().is_empty()
     (sender, burst) = each_burst()
     watch(sender)
+    since = checkpoint()
     replies = send(sender, burst.join("\n"))
+    burst_ms = checkpoint().at - since.at - 100  // A read ends after 100 ms of silence.
     for done in 1..=60 { expect replies.contains("sync {15 + done}\nOK") }
 
-    wait(700ms)  // Each read takes 100 ms more.
+    wait(700ms)
     names = crowd.map(client => client.name)
     news = tasks.map(names, name => write_bytes(name, "", 10ms).bytes().utf8_lossy())
     expected = open_client("sam", "token-of-supervisor-sam").lines
     for at, received in news {
-      expect received.count("sync ") <= 12
+      // Between their first and last, the whole crowd gets at most ten updates a millisecond.
+      expect (received.count("sync ") - 2) * crowd.size <= 10 * burst_ms
       _ = crowd[at].apply(received)
       expect crowd[at].lines == expected
     }

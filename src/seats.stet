@@ -10,15 +10,12 @@ const seats_per_worker = 4
 const hang_up_timeout = 1s
 const seat_lost = tasks.Notify.new()
 
-pub shared port Seats = Seating { admit, leave, is_seated, rivals, wake_when_lost }
-
-// `waits_on` is woken if a newer connection takes the seat.
-data Occupant { socket: net.ConnId, waits_on: tasks.Notify? = none }
+pub shared port Seats = Seating { admit, leave, is_seated, rivals }
 
 pub type Seating {
   seated: Map<TokenHash, List<Int>> = Map(),  // the numbers of a token's seats, oldest first
   next_number: Int = 0,
-  occupants: Map<Int, Occupant> = Map(),  // of every connection that has yet to leave
+  sockets: Map<Int, net.ConnId> = Map(),  // of every connection that has yet to leave
 }
   // No worker ever has more than four.
   claim every token: TokenHash { seats_of(self, token).size <= 4 }
@@ -45,13 +42,12 @@ fn Seating.admit(edit self, token: TokenHash, socket: net.ConnId) -> Int {
 
   number = @next_number
   @next_number += 1
-  @occupants[number] = Occupant { socket }
+  @sockets[number] = socket
   edit numbers = @seated.get_or_insert(token, [])
   numbers.push(number)
   if numbers.size > seats_per_worker {
     oldest = numbers.remove(0)
     seat_lost.derive(oldest).wake_all()
-    if @occupants.get(oldest)?.waits_on is some(key) { key.wake_all() }
   }
 
   number
@@ -64,7 +60,7 @@ fn Seating.leave(edit self, token: TokenHash, number: Int) {
     other == token or seats_of(self, other) == seats_of(old self, other)
   }
 
-  @occupants.swap_remove(number)
+  @sockets.swap_remove(number)
   seat_lost.derive(number).wake_all()
   edit numbers = @seated.get(token) else return
   numbers.retain(each => each != number)
@@ -81,11 +77,7 @@ fn Seating.is_seated(self, token: TokenHash, number: Int) -> Bool {
 fn Seating.rivals(self, token: TokenHash) -> List<(Int, net.ConnId)> {
   numbers = @seated.get(token) else return []
   if numbers.size < seats_per_worker { return [] }
-  numbers.filter_map(number => (number, (try @occupants.get(number)).socket))
-}
-
-fn Seating.wake_when_lost(edit self, number: Int, key: tasks.Notify) {
-  if edit @occupants.get(number) is some(occupant) { occupant.waits_on = key }
+  numbers.filter_map(number => (number, try @sockets.get(number)))
 }
 
 // However its connection ends, even in a panic, a Seat is dropped, and that frees it.
@@ -117,6 +109,3 @@ pub fn Seat.is_lost(self) -> Bool { not Seats.is_seated(@token, @number) }
 
 // This is woken when the seat is lost.
 pub fn Seat.key(self) -> tasks.Notify { seat_lost.derive(@number) }
-
-// Has `key` woken too, for a wait that's already on that one. It replaces any earlier such key.
-pub fn Seat.wake_when_lost(self, key: tasks.Notify) { Seats.wake_when_lost(@number, key) }

@@ -10,6 +10,7 @@ import server/saved_state
 import ./access { Caller }
 import ./commands { Command, Outcome }
 import ./mirror { Mirror }
+import ./news { News, Subscription }
 import ./proposal_cache
 import ./proposals { Proposal }
 import ./protocol
@@ -38,8 +39,12 @@ pub const options: listener.Options = listener.Options {
 
 type Session {
   caller: Caller,
+  key: tasks.Notify,        // This is woken when there's news, or the seat is lost.
   seat: read Seat? = none,  // A supervisor needs none.
-  mirror: Mirror? = none,   // none until the client sends WATCH
+
+  // These are none until the client sends WATCH.
+  mirror: Mirror? = none,
+  subscription: Subscription? = none,
 }
   claim if @mirror is some(watched) { watched.viewer == @caller }
 
@@ -47,7 +52,7 @@ pub fn handle_connection(edit connection: listener.Connection, supervisors: conf
   caller = sign_in(edit connection, supervisors) else return
   match caller {
     :supervisor(_) => {
-      var session = Session { caller }
+      var session = Session { caller, key: tasks.Notify.new() }
       session.serve(edit connection)
     }
     :worker(_, token_hash) => {
@@ -58,7 +63,7 @@ pub fn handle_connection(edit connection: listener.Connection, supervisors: conf
 }
 
 fn serve_until_replaced(edit connection: listener.Connection, caller: Caller, seat: Seat) {
-  var session = Session { caller, seat }
+  var session = Session { caller, key: seat.key(), seat }
   socket = connection.socket
   tasks.cancel_when(
     () => {
@@ -98,6 +103,10 @@ fn Session.serve(edit self, edit connection: listener.Connection) {
 
     request = @read_request(edit connection)
     if @was_replaced() { return }  // A line may have arrived just as the seat was lost.
+
+    // A watcher whose token has gone gets its BYE, even if it spoke before the news reached it.
+    if @mirror is not none and not @caller.has_valid_token(database.state().crew) { continue }
+
     line = request else {
       @update_mirror(edit connection)
       continue
@@ -149,18 +158,11 @@ fn sign_in(edit connection: listener.Connection, supervisors: config.Tokens) -> 
 // Returns none if the mirror falls behind, or the seat is lost, before a whole line has arrived.
 fn Session.read_request(self, edit connection: listener.Connection) -> List<u8>? {
   connection.mark_idle()  // A shutdown doesn't wait for a connection that is between requests.
-  watched = @mirror else {
-    seat = @seat else return connection.read_line(max_line_size)
-    return connection.read_line_or(max_line_size, seat.key(), () => seat.is_lost())
-  }
+  connection.read_line_or(max_line_size, @key, () => @has_news() or @was_replaced())
+}
 
-  revision = watched.revision()
-  news = database.watch(state => state.revision != revision) catch _ {
-    fail listener.EndReason.aborted
-  }
-
-  if @seat is some(seat) { seat.wake_when_lost(news.key) }
-  connection.read_line_or(max_line_size, news.key, () => news.is_due() or @was_replaced())
+fn Session.has_news(self) -> Bool {
+  @mirror is some(watched) and watched.revision() is some(revision) and revision < News.revision()
 }
 
 fn Session.update_mirror(edit self, edit connection: listener.Connection) {
@@ -208,6 +210,7 @@ fn Session.respond(edit self, edit connection: listener.Connection, line: [u8]) 
     :show | :watch => {
       caller.check_token(database.state().crew)
       @mirror = Mirror(caller)
+      @subscription = Subscription(@key)
       connection.idle_timeout = forever  // It may only listen. TCP keepalive drops a dead client.
       "OK"
     }
