@@ -4,8 +4,12 @@ import shutil
 import time
 from concurrent.futures import ThreadPoolExecutor
 
-from grid import allow_a_socket_for_each_worker, blocks_of, proposals, set_up_grid, within
+from grid import allow_a_socket_for_each_worker, blocks_of, set_up_grid, sign_in_all, within
 from largest import WORKERS, Client, running_server, snapshot
+
+
+def proposals(client):
+    return {number: rest for (kind, number), rest in client.lines.items() if kind == "proposal"}
 
 
 def dismiss_everyone():
@@ -26,7 +30,7 @@ def resign_at_once():
         tokens = set_up_grid()
         sue, visitor = Client(), Client(tokens[1])
         sue.run("WATCH")
-        leavers = {n: Client(tokens[n]) for n in range(0, 4_500, 3)}
+        leavers = dict(zip(range(0, 4_500, 3), sign_in_all(tokens[:4_500:3])))
         reading = background.submit(sue.catch_up, 61_501)
         for leaver in leavers.values():
             leaver.socket.sendall(b"RESIGN\n")

@@ -2,7 +2,7 @@
 """No small command gets slow as blocks pile up, whichever come between the departures."""
 import random
 
-from grid import allow_a_socket_for_each_worker, blocks_of, set_up_grid, within
+from grid import allow_a_socket_for_each_worker, blocks_of, set_up_grid, sign_in_all, within
 from largest import WORKERS, Client, running_server
 
 
@@ -31,7 +31,7 @@ def leave(sue, phone, n, rng):
 
 allow_a_socket_for_each_worker()
 with running_server():
-    phones = [Client(token) for token in set_up_grid()]
+    phones = sign_in_all(set_up_grid())
     supervisor, draws = Client(), random.Random(1)
 
     # This has over three times the commands of 5,000 plain dismissals, which may take 30 s.

@@ -5,7 +5,7 @@ slow/whole_crew_watching.py has all 5,000, whose snapshots take too long for the
 """
 import selectors
 
-from grid import allow_a_socket_for_each_worker, blocks_of, within
+from grid import allow_a_socket_for_each_worker, blocks_of, sign_in_all, within
 from largest import Client, running_server
 
 
@@ -14,8 +14,8 @@ class Crew:
 
     def __init__(self, tokens, revision):
         self.selector, self.received, self.start = selectors.DefaultSelector(), {}, revision
-        for token in tokens:
-            phone = Client(token).socket
+        for client in sign_in_all(tokens):
+            phone = client.socket
             phone.sendall(b"WATCH\n")
             self.selector.register(phone, selectors.EVENT_READ)
             self.received[phone] = bytearray()

@@ -1,6 +1,7 @@
 """The largest crew at work: 5,000 workers, each with ten blocks of a grid's row."""
 import resource
 import signal
+from concurrent.futures import ThreadPoolExecutor
 from contextlib import contextmanager
 
 from largest import COLUMNS, ROWS, WORKERS, Client, run_together, timed
@@ -28,14 +29,15 @@ def set_up_grid():
     return tokens
 
 
+def sign_in_all(tokens):
+    with ThreadPoolExecutor(50) as pool:
+        return list(pool.map(Client, tokens))
+
+
 def allow_a_socket_for_each_worker():
     """Call this before starting the server, which inherits the limit."""
     soft, hard = resource.getrlimit(resource.RLIMIT_NOFILE)
     resource.setrlimit(resource.RLIMIT_NOFILE, (max(soft, 2 * WORKERS), hard))
-
-
-def proposals(client):
-    return {number: rest for (kind, number), rest in client.lines.items() if kind == "proposal"}
 
 
 @contextmanager
