@@ -58,10 +58,10 @@ class Client:
 
 
 @contextmanager
-def running_server():
+def running_server(**settings):
     server = subprocess.Popen(
         [os.environ["PROGRAM"], "--listen", f"127.0.0.1:{PORT}", "--data", "data"],
-        env={**os.environ, "SUPERVISORS": f"sue:{TOKEN}"},
+        env={**os.environ, "SUPERVISORS": f"sue:{TOKEN}", **settings},
         stdout=subprocess.PIPE,
     )
     try:
