@@ -1,13 +1,13 @@
 #!/usr/bin/env python3
 """Has the built server run out of memory in a command, with a very heavy territory and 1 GB."""
-from largest import MOST_RUNS, Client, running_server
+from largest import MOST_RUNS, Client, running_server, snapshot
 
 ROW = [f"b{n}" for n in range(4_000)]
 
 
-def in_parts(client, request, blocks=ROW):
-    for start in range(0, len(blocks), 50):
-        client.run(f"{request} {','.join(blocks[start:start + 50])}")
+def in_parts(client, request):
+    for start in range(0, len(ROW), 50):
+        client.run(f"{request} {','.join(ROW[start:start + 50])}")
 
 
 def short_of_memory():
@@ -26,7 +26,37 @@ def short_of_memory():
 
     in_parts(sue, "MOVE ann pool")
     assert sue.ask("DISMISS ann") == "OK"
+    return sue, ann
+
+
+def every_large_command(sue, ann):
+    """Ann holds the row, which is in the pool. Returns Bo's token, and what he last saw."""
+    token = sue.run("HIRE bo")
+    plan = sue.run("BALANCE 1 all").split()[0]
+    bo = Client(token)
+    bo.run("WATCH")
+    before = dict(bo.lines), bo.revision
+    row = ",".join(ROW)
+    for client, request in [
+        (sue, f"ACCEPT {plan}"),
+        (sue, f"MOVE pool bo {row}"),
+        (sue, f"OVERRIDE ann {row}"),
+        (sue, "OVERRIDE ann *"),
+        (ann, f"RELEASE {row}"),
+    ]:
+        assert client.ask(request) == "ERR unavailable", request[:20]
+        bo.run("SHOW")
+        assert (bo.lines, bo.revision) == before
+
+    in_parts(sue, "OVERRIDE ann")
+    bo.run("SHOW")
+    assert ("territory", "ann") not in bo.lines
+    return token, bo
 
 
 with running_server(STET_MEMORY="1G"):
-    short_of_memory()
+    bos_token, before_kill = every_large_command(*short_of_memory())
+
+with running_server():
+    after = snapshot(bos_token)
+    assert (after.lines, after.revision) == (before_kill.lines, before_kill.revision)
