@@ -27,6 +27,7 @@ None.
     corrected meanwhile.
 16. A proposal's number never stands for two different proposals, so a supervisor accepts only what
     they read.
+17. A command that gets `ERR unavailable` has changed nothing.
 
 ## Other rules that a user would notice
 - Any supervisor draws the map, and may change any territory.

@@ -211,6 +211,19 @@ one has been visited, the plan takes 2.5 s, but accepting it takes 34 s and 10 G
 An `UNLINK` in a territory or a proposal of 50,000 blocks takes under 0.1 s, or 0.3 s if the proposal
 has to be worked out again. If every block has 256 neighbors, those are about 1 s and 5 s.
 
+### When memory is short
+A command that runs out of memory gets `ERR unavailable`, or `ERR unsure` if it may have been saved.
+The connection stays open, and the server's log gives the reason. With `STET_MEMORY=1G`, that happens
+to a `DISMISS`, `RESIGN` or `MOVE` of 4,000 blocks that each have 5,000 separate addresses. Then either:
+
+- Give the server more memory, by starting it again with a higher `STET_MEMORY` or on a larger machine.
+- Move the territory to the pool in parts first, such as 50 blocks at a time, and then `DISMISS` the
+  worker. `OVERRIDE` their hold in parts too. Blocks that were moved like this aren't waiting, so the
+  server won't propose them, and you have to give them out yourself.
+
+The server keeps the last 10,000 versions of blocks for its mirrors, so moving that many addresses can
+itself fill its memory. A command that adds data then gets `ERR unavailable`, and a restart clears it.
+
 ## What's proved
 These are proved for all inputs, for a district that began empty, assuming that the store's tables
 work as documented. They don't rule out a panic.

@@ -126,6 +126,10 @@ fn Session.serve(edit self, edit connection: listener.Connection) {
           Log.line("can't save a change: {failure}")
           if failure.had_no_effect() { "ERR unavailable" } else { "ERR unsure" }
         }
+        tasks.StopReport(report) => {
+          Log.line("can't finish a change: {report}")
+          if report.had_side_effect { "ERR unsure" } else { "ERR unavailable" }
+        }
         listener.EndReason(reason) => fail reason
       }
     }
@@ -242,7 +246,10 @@ fn save(caller: Caller, command: Command) -> ignorable Outcome {
   claim if succeeds { saved_state.Database.change returned _ }
   claim before commands.run(_, by, asked) { by == caller and asked == command }
 
-  database.change(rules.no_caller(), (state, _) => commands.run(edit state, caller, command))
+  // Running out of memory then stops just the command, and not its connection.
+  tasks.isolated(() => {
+    database.change(rules.no_caller(), (state, _) => commands.run(edit state, caller, command))
+  })
 }
 
 pub fn send_goodbye(socket: net.Conn, reason: listener.EndReason) {

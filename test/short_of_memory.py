@@ -1,5 +1,5 @@
 #!/usr/bin/env python3
-"""Has the built server run out of memory in a command, with a very heavy territory and 1 GB."""
+"""Has the built server run out of memory in a command, with a very heavy territory."""
 from largest import MOST_RUNS, Client, running_server, snapshot
 
 ROW = [f"b{n}" for n in range(4_000)]
@@ -10,11 +10,13 @@ def in_parts(client, request):
         client.run(f"{request} {','.join(ROW[start:start + 50])}")
 
 
-def short_of_memory():
+def dismiss_in_parts():
+    """Returns Ann's token."""
     sue = Client()
     for name, previous in zip(ROW, ["-", *ROW]):
         sue.run(f"BLOCK {name} 0 {MOST_RUNS} {previous}")
-    ann = Client(sue.run("HIRE ann"))
+    token = sue.run("HIRE ann")
+    ann = Client(token)
     in_parts(sue, "MOVE pool ann")
 
     assert sue.ask("DISMISS ann") == "ERR unavailable"
@@ -26,7 +28,7 @@ def short_of_memory():
 
     in_parts(sue, "MOVE ann pool")
     assert sue.ask("DISMISS ann") == "OK"
-    return sue, ann
+    return token
 
 
 def every_large_command(sue, ann):
@@ -55,7 +57,11 @@ def every_large_command(sue, ann):
 
 
 with running_server(STET_MEMORY="1G"):
-    bos_token, before_kill = every_large_command(*short_of_memory())
+    anns_token = dismiss_in_parts()
+
+# A restart frees the old rows that were kept for mirrors, so it takes a lower limit to run out.
+with running_server(STET_MEMORY="600M"):
+    bos_token, before_kill = every_large_command(Client(), Client(anns_token))
 
 with running_server():
     after = snapshot(bos_token)
