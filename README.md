@@ -253,8 +253,12 @@ A block has one field for its owner, so it can't be in two territories, or in no
 - BALANCE opens a plan under the next number, in place of any open proposal. ACCEPT, DECLINE, MOVE,
   DISMISS, RESIGN, REMOVE and a BLOCK that brings a waiting block back each withdraw a plan. UNLINK
   leaves the open proposal alone unless accepting it would now split a territory, and any other
-  command always does. That the server's own proposal gets a new number whenever it changes, so that
-  you accept only what you read, is only tested.
+  command always does.
+- A proposal's number never goes down, and a different proposal always has a higher one.
+
+Those last two have a gap. When a departure leaves over 1,000 blocks waiting, its proposal is
+*deferred*: it's worked out when it's needed, from the map and the work that there was at the
+departure. That it comes out the same after visits, handovers and new blocks is only tested.
 
 **Of refusals** (src/commands.stet), when the sender is allowed to give the command:
 - An UNLINK of two blocks that border each other is refused only if it would split their territory.
@@ -310,10 +314,11 @@ is only checked: no block is left with a worker who has gone.
 
 The rest is only tested. Besides what's named above, that includes:
 - that confirmed commands survive a crash
-- that a mirror misses nothing, and shows the right values
+- that a mirror misses nothing, and shows the right values and the right proposal
 - who gets what in a proposal or a plan, and the numbers in BALANCE's reply
 - that the open proposal can always be accepted, and that UNLINK withdraws one that needed the border
-- that declining a plan leaves its blocks waiting
+- that a leaver's block goes on waiting when it's corrected, or a plan is declined
+- how long commands and updates take, and the reply when memory runs out
 - what a command does to the token and status of the worker that it's about, and that a release
   leaves a working worker on the crew
 - parsing, and which reason a refused UNLINK gets

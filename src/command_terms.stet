@@ -62,7 +62,7 @@ spec fn has_made_moves(was: State, now: District, caller: Caller, command: Comma
 spec fn has_moved_as_asked(was: State, now: District, command: SupervisorCommand) -> Bool {
   match command {
     :move(transfers) => district.has_made_transfers(was.district, now, transfers)
-    :accept(number) => was.proposals.proposed(number) is some(transfers)
+    :accept(number) => was.proposals.proposed(was.district, number) is some(transfers)
       and district.has_made_transfers(was.district, now, transfers)
     :dismiss(worker) => district.has_vacated(was.district, now, worker)
     else => district.has_same_owners(was.district, now)
@@ -79,16 +79,23 @@ spec fn has_drawn_borders(was: District, now: District, command: Command) -> Boo
   }
 }
 
-spec fn has_updated_proposal(was: Proposals, now: Proposals, command: Command) -> Bool {
+spec fn has_updated_proposal(before: State, now: Proposals, command: Command) -> Bool {
+  was = before.proposals
   match command {
     :by_supervisor(:balance(_, _)) => proposals.has_opened_plan(was, now)
     :by_supervisor(:accept(_) | :decline(_) | :move(_) | :dismiss(_) | :remove_block(_))
       | :by_worker(:resign) => proposals.has_withdrawn_plan(was, now)
     :by_supervisor(:add_block(name, _, _, _)) if was.awaits_return(name) =>
       proposals.has_withdrawn_plan(was, now)
-    :by_supervisor(:unlink(_, _)) => identical(was, now) or proposals.has_withdrawn_plan(was, now)
+    :by_supervisor(:unlink(_, _)) => proposals.has_kept_proposal(was, now, before.district)
+      or proposals.has_withdrawn_plan(was, now)
+    :by_worker(:visit(_, _)) => proposals.differs_only_in_baseline(was, now)
     else => identical(was, now)
   }
+}
+
+spec fn reuses_no_number(was: State, now: State) -> Bool {
+  proposals.reuses_no_number(was.proposals, now.proposals, was.district)
 }
 
 spec fn is_authorized(crew: Crew, caller: Caller, command: Command) -> Bool {

@@ -141,17 +141,18 @@ pub fn run(edit state: State, caller: Caller, command: Command) -> Outcome {
   // BALANCE opens a plan under a new number. Answering it, a move, a departure, a removal or a
   // waiting block's return withdraws it, an UNLINK may, and any other command leaves the open
   // proposal as it is.
-  claim if succeeds {
-    has_updated_proposal((old state).proposals, state.proposals, command)
-  }
+  claim if succeeds { has_updated_proposal(old state, state.proposals, command) }
 
   // An UNLINK leaves the open proposal too, unless accepting that would now split a territory.
   claim if succeeds
       and command is :by_supervisor(:unlink(_, _))
       and (old state).district.has_two_way_borders() {
-    identical(state.proposals, (old state).proposals)
-      or (old state).proposals.would_split(state.district)
+    proposals.has_kept_proposal((old state).proposals, state.proposals, (old state).district)
+      or (old state).proposals.would_split((old state).district, state.district)
   }
+
+  // A number never stands for two different proposals.
+  claim if succeeds { reuses_no_number(old state, state) }
 
   // Only a supervisor gives a supervisor's command, and a worker's needs their current token.
   claim if succeeds { is_authorized((old state).crew, caller, command) }
@@ -181,6 +182,7 @@ pub fn run(edit state: State, caller: Caller, command: Command) -> Outcome {
 }
 
 fn run_for_supervisor(edit state: State, command: SupervisorCommand) -> Outcome {
+  claim if succeeds { reuses_no_number(old state, state) }
   claim if succeeds and (old state).district.has_no_split_territory() {
     state.district.has_no_split_territory()
   }
@@ -207,15 +209,16 @@ fn run_for_supervisor(edit state: State, command: SupervisorCommand) -> Outcome 
 
   claim if succeeds { has_moved_as_asked(old state, state.district, command) }
   claim if succeeds {
-    has_updated_proposal((old state).proposals, state.proposals, :by_supervisor(command))
+    has_updated_proposal(old state, state.proposals, :by_supervisor(command))
   }
 
   match command {
     :hire(worker, token_hash) => state.crew.hire(worker, token_hash)
     :replace_token(worker, token_hash) => state.crew.replace_token(worker, token_hash)
     :add_block(name, travel, unvisited, neighbors) => {
+      was = copy state.district
       state.district.add_block(name, travel, unvisited, neighbors)
-      state.proposals.after_addition(state.district, name)
+      state.proposals.after_addition(was, state.district, name)
     }
     :remove_block(name) => {
       was = copy state.district
@@ -247,6 +250,7 @@ fn run_for_supervisor(edit state: State, command: SupervisorCommand) -> Outcome 
 }
 
 fn run_for_worker(edit state: State, worker: WorkerName, command: WorkerCommand) {
+  claim if succeeds { reuses_no_number(old state, state) }
   claim if succeeds and (old state).district.has_no_split_territory() {
     state.district.has_no_split_territory()
   }
@@ -274,7 +278,7 @@ fn run_for_worker(edit state: State, worker: WorkerName, command: WorkerCommand)
   }
 
   claim if succeeds {
-    has_updated_proposal((old state).proposals, state.proposals, :by_worker(command))
+    has_updated_proposal(old state, state.proposals, :by_worker(command))
   }
 
   claim if command is :visit(_, _) { identical(state.crew, (old state).crew) }
@@ -296,6 +300,7 @@ fn run_for_worker(edit state: State, worker: WorkerName, command: WorkerCommand)
 }
 
 fn move(edit state: State, transfers: [Transfer]) {
+  claim if succeeds { reuses_no_number(old state, state) }
   claim if succeeds {
     proposals.has_withdrawn_plan((old state).proposals, state.proposals)
   }
@@ -392,6 +397,7 @@ fn hand_over_all(edit state: State, worker: WorkerName) {
 
 // Moves a worker's territory to the pool. That doesn't end their hold on its blocks.
 fn leave(edit state: State, worker: WorkerName) {
+  claim if succeeds { reuses_no_number(old state, state) }
   claim if succeeds {
     proposals.has_withdrawn_plan((old state).proposals, state.proposals)
   }

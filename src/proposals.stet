@@ -4,6 +4,8 @@
 // Working out the server's own takes longer the more blocks are waiting, which is too slow to do
 // for each of a large crew. So a departure that leaves many waiting *defers* it: the proposal gets
 // its number at once, and is worked out when it's needed, just as it would have been then.
+part proposal_terms
+
 import server/store
 import ./baseline { Baseline }
 import ./district { District, Transfer }
@@ -51,30 +53,6 @@ pub fn Proposals.open_number(self) -> Int? {
   if @is_deferred or @open.has(@number) { @number } else { none }
 }
 
-pub spec fn Proposals.proposed(self, number: Int) -> List<Transfer>? { @open.row(number) }
-
-// Whether the only change is that a plan has replaced any open proposal, under the next number.
-pub spec fn has_opened_plan(was: Proposals, now: Proposals) -> Bool {
-  now.is_plan
-    and now.number == was.number + 1
-    and now.proposed(now.number) is not none
-    and now.proposed(was.number) is none
-    and identical(now.vacated, was.vacated)
-}
-
-// Whether any plan has gone, and a proposal that took its place has the next number.
-pub spec fn has_withdrawn_plan(was: Proposals, now: Proposals) -> Bool {
-  not now.is_plan
-    and if was.is_plan {
-      now.proposed(was.number) is none and was.number <= now.number <= was.number + 1
-    }
-}
-
-// Whether accepting the open proposal would leave a territory in pieces.
-pub spec fn Proposals.would_split(self, district: District) -> Bool {
-  @proposed(@number) is some(transfers) and district.would_split(transfers)
-}
-
 // This has no transfers if no proposal is open, and is slow if it's a deferred one.
 pub fn Proposals.current(self, district: District) -> Proposal {
   transfers = if @is_deferred { @work_out(district) } else { @open.get(@number) else [] }
@@ -89,10 +67,6 @@ pub fn Proposals.transfers(self, district: District, number: Int) -> List<Transf
   transfers: List<Transfer> = if number == @number { @current(district).transfers } else { [] }
   if transfers.is_empty() { fail Rejection(:stale, "proposal") }
   transfers
-}
-
-pub spec fn Proposals.awaits_return(self, name: BlockName) -> Bool {
-  @removed.row(name) is not none
 }
 
 // In order of name.
@@ -117,6 +91,10 @@ pub fn Proposals.open_plan(edit self, take transfers: List<Transfer>) -> Int {
 // The blocks of the server's own proposal become ordinary blocks of the pool. A plan's go on
 // waiting.
 pub fn Proposals.decline(edit self, district: District, number: Int) {
+  claim if succeeds {
+    has_withdrawn_plan(old self, self) and reuses_no_number(old self, self, district)
+  }
+
   transfers = @transfers(district, number)
   if not @is_plan {
     for transfer in transfers {
@@ -140,8 +118,9 @@ fn Proposals.settle(edit self, district: District) {
   if not @is_deferred { return }
 
   transfers = @work_out(district)
-  @withdraw()
-  if not transfers.is_empty() { @open.insert(@number, transfers) }
+  if transfers.is_empty() { @open.remove(@number) } else { @open.put(@number, transfers) }
+  @is_deferred = false
+  @baseline.clear()
 }
 
 // Works out the server's own proposal afresh, in place of any plan.
@@ -149,7 +128,11 @@ fn Proposals.refresh(edit self, district: District) {
   // Otherwise there would be nothing to compare the new one with.
   proved require not @is_deferred
 
-  claim has_withdrawn_plan(old self, self)
+  claim has_withdrawn_plan(old self, self) and reuses_no_number(old self, self, district)
+  claim not @is_deferred
+  claim if @number != old @number {
+    @number == old @number + 1 and @open.row(old @number) is none
+  }
 
   if @is_plan { @withdraw() }
   for name in @vacated.all().keys() {
@@ -177,6 +160,8 @@ pub fn Proposals.before_visit(edit self, was: District, name: BlockName) {
 }
 
 pub fn Proposals.after_departure(edit self, was: District, now: District, blocks: [BlockName]) {
+  claim has_withdrawn_plan(old self, self) and reuses_no_number(old self, self, was)
+
   leaves_many = @vacated.size() + blocks.size > max_waiting_without_deferring
   if leaves_many { @withdraw() } else { @settle(was) }
   for name in blocks { @vacated.put(name, ()) }
@@ -187,21 +172,31 @@ pub fn Proposals.after_departure(edit self, was: District, now: District, blocks
 }
 
 pub fn Proposals.after_move(edit self, was: District, now: District) {
+  claim has_withdrawn_plan(old self, self) and reuses_no_number(old self, self, was)
+
   @settle(was)
   @refresh(now)
 }
 
 pub fn Proposals.after_removal(edit self, was: District, now: District, name: BlockName) {
+  claim has_withdrawn_plan(old self, self) and reuses_no_number(old self, self, was)
+
   @settle(was)
   if @vacated.has(name) { @removed.put(name, ()) }
   @refresh(now)
 }
 
 // A block that's neither vacated nor owned makes no difference to the planner.
-pub fn Proposals.after_addition(edit self, now: District, name: BlockName) {
+pub fn Proposals.after_addition(edit self, was: District, now: District, name: BlockName) {
+  claim if (old self).awaits_return(name) {
+    has_withdrawn_plan(old self, self) and reuses_no_number(old self, self, was)
+  } else {
+    identical(self, old self)
+  }
+
   if not @removed.has(name) { return }
 
-  @settle(now)
+  @settle(was)
   @removed.remove(name)
   @vacated.put(name, ())
   @refresh(now)
@@ -216,9 +211,10 @@ pub fn Proposals.after_unlink(
   first: BlockName,
   second: BlockName,
 ) {
-  claim identical(self, old self) or has_withdrawn_plan(old self, self)
-  claim if now.has_two_way_borders() and not (old self).would_split(now) {
-    identical(self, old self)
+  claim reuses_no_number(old self, self, was)
+  claim has_kept_proposal(old self, self, was) or has_withdrawn_plan(old self, self)
+  claim if now.has_two_way_borders() and not (old self).would_split(was, now) {
+    has_kept_proposal(old self, self, was)
   }
 
   @settle(was)
