@@ -882,6 +882,16 @@ test "every mirror keeps up with the district, through power failures" (events: 
   })
 }
 
+// With this many watching, the server pauses for 20 ms between updates.
+fn open_crowd() -> List<Client> {
+  var crowd = List.filled_by(200, n => Client { name: "desk {n}" })
+  for edit client in crowd {
+    _ = client.apply(send(client.name, "AUTH token-of-supervisor-sam\nWATCH"))
+  }
+
+  crowd
+}
+
 // Sixty commands of one kind, which are all accepted after `first_move`, and who sends them.
 fn each_burst() -> (Text, List<Text>) {
   each(
@@ -897,10 +907,7 @@ test "a burst costs each of a crowd of watchers a few updates, and they catch up
   with_server(() => {
     set_up(first_move)
     expect send("sue", "BLOCK elm 0 1-60 a1\nMOVE pool ann elm") == "OK\nOK"
-    var crowd = List.filled_by(200, n => Client { name: "desk {n}" })
-    for edit client in crowd {
-      _ = client.apply(send(client.name, "AUTH token-of-supervisor-sam\nWATCH"))
-    }
+    var crowd = open_crowd()
 
     // Part of a line doesn't get a client any more updates, or any fewer.
     expect write_bytes("desk 1", "SH", 10ms).bytes().is_empty()
@@ -921,6 +928,17 @@ test "a burst costs each of a crowd of watchers a few updates, and they catch up
       _ = crowd[at].apply(received)
       expect crowd[at].lines == expected
     }
+  })
+}
+
+test "a watcher whose token is replaced gets its BYE, even if it speaks during a pause" {
+  with_server(() => {
+    _ = hire("ann")
+    watch("ann")
+    _ = open_crowd()
+    expect write_bytes("sue", "BLOCK a 0 1 -\nTOKEN ann\n", 1ms).bytes().is_empty()
+    wait(15ms)
+    expect_last_reply("ann", "SHOW", "territory pool unassigned 1 1 0 1\nsync 2\nBYE token")
   })
 }
 
