@@ -44,7 +44,7 @@ def heavy_territory():
     final = snapshot()
     assert final.lines["territory", "pool"] == "unassigned 4001 20000000 0 20000000"
     assert final.lines["block", "b0"] == f"pool - 0 {MOST_RUNS} b1,edge"
-    assert ("proposal", "2") in final.lines
+    assert ("proposal", "3") in final.lines  # The RESIGN skipped a number.
     return final
 
 
