@@ -211,6 +211,15 @@ one has been visited, the plan takes 2.5 s, but accepting it takes 34 s and 10 G
 An `UNLINK` in a territory or a proposal of 50,000 blocks takes under 0.1 s, or 0.3 s if the proposal
 has to be worked out again. If every block has 256 neighbors, those are about 1 s and 5 s.
 
+Dismissing 5,000 workers in turn, who have ten blocks each, takes about 5 s. With over 1,000 blocks
+waiting, a departure's proposal is only worked out when a supervisor looks or a command needs it. For
+50,000 blocks that takes 0.1 s, or 1.5 s if each has 256 neighbors. A supervisor who watches while
+sending the dismissals gets every proposal, and waits for each, so those 5,000 then take five or six
+minutes. To avoid that, send them on a connection that isn't watching.
+
+While 5,000 workers watch, a backlog of 200 visits takes under half a second, and they've all caught
+up within a second more.
+
 ### When memory is short
 A command that runs out of memory gets `ERR unavailable`, or `ERR unsure` if it may have been saved.
 The connection stays open, and the server's log gives the reason. With `STET_MEMORY=1G`, that happens
@@ -335,3 +344,6 @@ These are the main tests:
   times a plan for them.
 - test/heavy_dismissal.py dismisses a worker who has thousands of the largest blocks.
   slow/heavy_territory.py, which is run by hand, tries the other commands that rewrite them all.
+  test/short_of_memory.py has each of those run out of memory.
+- test/crew_leaving.py and test/crew_turnover.py time the departures of 5,000 workers.
+- test/crew_watching.py times visits while 2,000 watch, and slow/whole_crew_watching.py while all do.
