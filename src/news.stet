@@ -3,11 +3,14 @@
 import tasks
 import ./state { database }
 
-// This is a few times what one update costs, so most of the server's time is left for commands.
+// This is more than one update costs, so most of the server's time is left for commands.
 const pause_per_watcher = 100us
 
 // A watcher may hear of a command up to a second late.
 const max_pause = 750ms
+
+// An update costs more for each command that it covers, so a long backlog would make it late.
+const max_commands_in_pause = 500
 
 pub shared port News = Audience { join, leave, announce, revision }
 
@@ -46,16 +49,26 @@ pub fn Subscription.new(key: tasks.Notify) -> Subscription {
 
 // Runs until it's canceled.
 pub fn announce_changes() {
-  loop {
-    wait_for_change(News.revision())
+  while not tasks.is_canceled() {
+    wait_for_commands(1)
     watchers = News.announce(database.state().revision)
-    if tasks.sleep(pause_after(watchers)) is not :woke { return }
+    _ = tasks.sleep(0s)  // The watchers go first, or their updates could use up the whole pause.
+    tasks.limit_waits(pause_after(watchers), () => wait_for_commands(max_commands_in_pause))
   }
 }
 
 fn pause_after(watchers: Size) -> Duration { min(pause_per_watcher * watchers, max_pause) }
 
 expect pause_after(each(5_000, 20_000, 1_000_000)) < 1s
+
+// Waits until this many have been accepted since the last announcement.
+fn wait_for_commands(count: Int) {
+  while not tasks.is_canceled() {
+    revision = database.state().revision
+    if revision - News.revision() >= count { return }
+    wait_for_change(revision)
+  }
+}
 
 // If the store can't tell, as when memory is short, this just waits a while.
 fn wait_for_change(revision: Int) {

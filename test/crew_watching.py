@@ -3,10 +3,12 @@
 
 slow/whole_crew_watching.py has all 5,000, whose snapshots take too long for the gate.
 """
+import re
 import selectors
+from itertools import pairwise
 
 from grid import allow_a_socket_for_each_worker, blocks_of, sign_in_all, within
-from largest import Client, running_server
+from largest import TOKEN, Client, running_server
 
 
 class Crew:
@@ -53,6 +55,19 @@ def send_backlog(crew):
         assert [next(lines), next(lines)] == [f"sync {crew.start + done}", "OK"]
 
 
+def send_flood(crew):
+    """So many commands in one update would take seconds to reach the last watcher."""
+    desks = sign_in_all([TOKEN] * 50)
+    for phone in crew.received:
+        crew.received[phone] = bytearray(f"sync {crew.start + 200}\n".encode())
+    for at, desk in enumerate(desks):
+        desk.socket.sendall("".join(f"BLOCK d{at}-{n} 0 1 -\n" for n in range(100)).encode())
+    for phone in crew.received:
+        crew.read_until(phone, f"sync {crew.start + 5_200}\n")
+        revisions = [int(found) for found in re.findall(rb"sync (\d+)", crew.received[phone])]
+        assert max(later - earlier for earlier, later in pairwise(revisions)) <= 1_000, revisions
+
+
 if __name__ == "__main__":
     allow_a_socket_for_each_worker()
     with running_server():
@@ -61,4 +76,6 @@ if __name__ == "__main__":
             sue.run(f"BLOCK {block} 3 1-60 {previous}")
         hired = [sue.run(f"HIRE w{n}") for n in range(2_000)]
         sue.run(f"MOVE pool w0 {','.join(row)}")
-        send_backlog(Crew(hired, 2_011))
+        watchers = Crew(hired, 2_011)
+        send_backlog(watchers)
+        send_flood(watchers)
