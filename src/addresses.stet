@@ -90,7 +90,7 @@ pub fn Addresses.remove(edit self, address: Address) -> Bool {
   runs.extend(@runs[at + 1..])
 
   // allow(slow-guard): the runs have just been copied, which costs more than checking their order.
-  @runs = runs
+  self = Addresses { runs }
   true
 }
 
