@@ -7,71 +7,16 @@ import server/scenarios {
 import ./helpers { line_about, sample, sample_lines, send_as, street_lines, uneven_start, view }
 import ./limits { mirror_history }
 import ./model { Exchange, first_move, Model, Step }
+import ./scenes/maps {
+  add_row, churn_blocks, set_up_elm_and_oak, set_up_sample, set_up_six_blocks, set_up_street,
+}
+import ./scenes/steps {
+  expect_can_show, expect_goodbye, expect_last_reply, hire, last_line, proposal_news,
+  proposals_shown, receive, restart_after_power_loss, send, send_at_once, sign_in_ann,
+  sign_in_supervisor, token_in, watch, with_server,
+}
 
 with scenarios
-
-// Starts the server, and signs in two supervisors on the connections "sue" and "sam".
-fn with_server(scenario: fn()) {
-  scenarios.run(
-    main,
-    settings: [
-      "--listen",
-      "127.0.0.1:8090",
-      "SUPERVISORS=sue:token-of-supervisor-sue,sam:token-of-supervisor-sam",
-    ],
-    () => {
-      for name in ["sue", "sam"] { sign_in_supervisor(name, name) }
-      scenario()
-    },
-  )
-}
-
-fn sign_in_supervisor(connection: Str, name: Str = "sue") {
-  expect send(connection, "AUTH token-of-supervisor-{name}") == "OK supervisor {name}"
-}
-
-// Sends a request on the named connection, which stays open, and returns all that arrives.
-fn send(connection: Str, request: Str) -> Text {
-  write_bytes(connection, "{request}\n", 10s).bytes().utf8_lossy().trim_end()
-}
-
-fn receive(connection: Str) -> Text {
-  write_bytes(connection, "", 1s).bytes().utf8_lossy().trim_end()
-}
-
-fn watch(connection: Str) { expect send(connection, "WATCH").ends_with("\nOK") }
-
-fn expect_last_reply(connection: Str, request: Str, expected: Str) {
-  reply = write_bytes(connection, "{request}\n", 10s)
-  expect reply.bytes().utf8_lossy() == "{expected}\n"
-  expect reply.is_closed()
-}
-
-fn token_in(reply: Str) -> Text { reply.strip_prefix("OK ") else panic("no token in {reply}") }
-
-// Hires a worker, signs them in on a connection with their name, and returns their token.
-fn hire(name: Str) -> Text {
-  token = token_in(send("sue", "HIRE {name}"))
-  expect send(name, "AUTH {token}") == "OK worker {name}"
-  token
-}
-
-// Sets up the sample map and its three workers, makes a first move, and returns their tokens.
-fn set_up(move: Str) -> ignorable Map<Text, Text> {
-  expect send("sue", sample_lines.join("\n")).lines() == sample_lines.map(_ => "OK")
-  var tokens = Map<Text, Text>()
-  for name in ["ann", "bo", "cy"] { tokens[name] = hire(name) }
-  expect send("sue", move) == "OK"
-  tokens
-}
-
-// Sends each request on its connection at the same time, and returns the replies in that order.
-fn send_at_once(requests: [(Str, Str)]) -> List<Text> {
-  simulate(
-    only: [],
-    () => tasks.map(requests, ((connection, request)) => send(connection, request)),
-  )
-}
 
 // ## Signing in
 
@@ -133,7 +78,7 @@ test "a new token shuts out the old one, even on an open connection" {
 test "a worker who isn't trusted is shut out by TOKEN, DISMISS and OVERRIDE" {
   with_server(() => {
     holds_blocks = each(true, false)
-    set_up(if holds_blocks { "MOVE pool ann a1" } else { "MOVE pool bo c3" })
+    set_up_sample(if holds_blocks { "MOVE pool ann a1" } else { "MOVE pool bo c3" })
     _ = token_in(send("sue", "TOKEN ann"))
     expect send("sue", "DISMISS ann") == "OK"
     expect_last_reply("ann", "VISIT a1 1", "ERR token")
@@ -153,31 +98,6 @@ test "a worker who has left can't act for a new one with the same name" {
 }
 
 // ## A worker's connections
-
-// Gives elm to Ann and oak to Bo, and returns their tokens. Neither has signed in.
-fn set_up_elm_and_oak() -> (Text, Text) {
-  expect send("sue", "BLOCK elm 4 1-20 -\nBLOCK oak 2 1-12 elm") == "OK\nOK"
-  tokens = (token_in(send("sue", "HIRE ann")), token_in(send("sue", "HIRE bo")))
-  expect send("sue", "MOVE pool ann elm pool bo oak") == "OK"
-  tokens
-}
-
-fn sign_in_ann(token: Str, connections: [Str]) {
-  for connection in connections { expect send(connection, "AUTH {token}") == "OK worker ann" }
-}
-
-// The client sends nothing more, and gets just these lines before the server closes the connection.
-fn expect_goodbye(connection: Str, expected: Str = "BYE replaced") {
-  reply = write_bytes(connection, "", 1s)
-  expect reply.bytes().utf8_lossy() == "{expected}\n"
-  expect reply.is_closed()
-}
-
-fn expect_can_show(connections: [Str], revision: Int) {
-  for connection in connections {
-    expect send(connection, "SHOW").ends_with("\nsync {revision}\nOK")
-  }
-}
 
 test "a worker's fifth sign-in replaces their first, and nobody else's" {
   with_server(() => {
@@ -323,7 +243,7 @@ test "a replaced connection doesn't wait for a slow disk, and its command is sti
 
 test "a replaced connection that has stopped reading is closed within five seconds" {
   with_server(() => {
-    token = set_up("MOVE pool ann a1")["ann"]
+    token = set_up_sample("MOVE pool ann a1")["ann"]
     watch("ann")
     churn_blocks(2_000)
     sign_in_ann(token, ["a2", "a3", "a4", "a5"])
@@ -342,7 +262,7 @@ type Habit = silent | watching | midline
 type Ending = hang_up | unknown_line | long_line
 
 // A number picks one of the connections that are open.
-type CrowdStep =
+type PhoneStep =
   | sign_in(Person, Habit)
   | sign_in_thrice(Person, Habit)
   | fail_sign_in(Person)
@@ -351,12 +271,12 @@ type CrowdStep =
   | replace_anns_token
   | dismiss_ann
 
-type CrowdSteps = List<CrowdStep> where it.size <= 12
+type PhoneSteps = List<PhoneStep> where it.size <= 12
 
 data Phone { name: Text, person: Person, habit: Habit }
 
 // A plain model of who is connected. `open` is in the order of signing in.
-data Crowd { tokens: Map<Person, Text>, open: List<Phone> = [], sign_ins: Int = 0 }
+data Phones { tokens: Map<Person, Text>, open: List<Phone> = [], sign_ins: Int = 0 }
 
 fn Phone.expect_can_show(self) {
   expect send(@name, if @habit is :midline { "OW" } else { "SHOW" }).ends_with("\nOK")
@@ -366,7 +286,7 @@ fn Phone.begin_line(self) {
   if @habit is :midline { expect write_bytes(@name, "SH", 10ms).bytes().is_empty() }
 }
 
-fn Crowd.sign_in(edit self, person: Person, habit: Habit) {
+fn Phones.sign_in(edit self, person: Person, habit: Habit) {
   @sign_ins += 1
   phone = Phone { name: "phone {@sign_ins}", person, habit }
   role = if person is :sue { "supervisor" } else { "worker" }
@@ -383,13 +303,13 @@ fn Crowd.sign_in(edit self, person: Person, habit: Habit) {
   @open.push(phone)
 }
 
-fn Crowd.read_news(self) {
+fn Phones.read_news(self) {
   for phone in @open {
     if phone.habit is :watching { expect not receive(phone.name).contains("BYE") }
   }
 }
 
-fn Crowd.step(edit self, step: CrowdStep) {
+fn Phones.step(edit self, step: PhoneStep) {
   match step {
     :sign_in(person, habit) => @sign_in(person, habit)
     :sign_in_thrice(person, habit) => for _ in 0..3 { @sign_in(person, habit) }
@@ -421,24 +341,24 @@ fn Crowd.step(edit self, step: CrowdStep) {
 }
 
 test "the only connection that a sign-in closes is the first of that worker's other four" (
-  steps: CrowdSteps,
+  steps: PhoneSteps,
 ) {
   set_time_limit(120s)
   with_server(() => {
     (ann, bo) = set_up_elm_and_oak()
-    var crowd = Crowd { tokens: Map.of_pairs([(Person.ann, ann), (Person.bo, bo)]) }
-    crowd.tokens[:sue] = "token-of-supervisor-sue"
+    var phones = Phones { tokens: Map.of_pairs([(Person.ann, ann), (Person.bo, bo)]) }
+    phones.tokens[:sue] = "token-of-supervisor-sue"
 
     // Everyone starts just short of a worker's limit, and goes past it at the end.
     for person in Person.all {
-      for habit in Habit.all { crowd.sign_in(person, habit) }
+      for habit in Habit.all { phones.sign_in(person, habit) }
     }
 
-    for step in steps { crowd.step(step) }
-    for person in Person.all { crowd.step(:sign_in_thrice(person, :silent)) }
+    for step in steps { phones.step(step) }
+    for person in Person.all { phones.step(:sign_in_thrice(person, :silent)) }
 
     wait(6s)
-    for phone in crowd.open {
+    for phone in phones.open {
       expect write_bytes(phone.name, "", 10ms).bytes().is_empty()
       phone.expect_can_show()
     }
@@ -449,7 +369,7 @@ test "the only connection that a sign-in closes is the first of that worker's ot
 
 test "when two supervisors give away the same block, only one succeeds" {
   with_server(() => {
-    set_up("MOVE pool ann a1 pool bo a3")
+    set_up_sample("MOVE pool ann a1 pool bo a3")
     replies = send_at_once([("sue", "MOVE pool ann a2"), ("sam", "MOVE pool bo a2")])
     expect replies.sorted() == ["ERR stale a2", "OK"]
   })
@@ -457,7 +377,7 @@ test "when two supervisors give away the same block, only one succeeds" {
 
 test "two moves that are each safe can't split a territory between them" {
   with_server(() => {
-    set_up("MOVE pool ann a1,a2,b1,b2")
+    set_up_sample("MOVE pool ann a1,a2,b1,b2")
     replies = send_at_once([("sue", "MOVE ann bo a2"), ("sam", "MOVE ann cy b1")])
     expect replies.sorted() == ["ERR split ann", "OK"]
   })
@@ -465,7 +385,7 @@ test "two moves that are each safe can't split a territory between them" {
 
 test "an UNLINK and another command that are each safe can't split a territory between them" {
   with_server(() => {
-    set_up("MOVE pool ann a1,a2,b1,b2")
+    set_up_sample("MOVE pool ann a1,a2,b1,b2")
     other = each("UNLINK b1 b2", "MOVE ann cy b1")
     replies = send_at_once([("sue", "UNLINK a1 a2"), ("sam", other)])
     expect replies.sorted() == ["ERR split ann", "OK"]
@@ -474,7 +394,7 @@ test "an UNLINK and another command that are each safe can't split a territory b
 
 test "when an ACCEPT crosses the UNLINK of a border that it needs, only one succeeds" {
   with_server(() => {
-    set_up("MOVE pool ann a1 pool bo a2")
+    set_up_sample("MOVE pool ann a1 pool bo a2")
     expect send("sue", "DISMISS bo") == "OK"
     replies = send_at_once([("sue", "ACCEPT 1"), ("sam", "UNLINK a1 a2")])
     expect replies == ["OK", "ERR split ann"] or replies == ["ERR stale proposal", "OK"]
@@ -483,7 +403,7 @@ test "when an ACCEPT crosses the UNLINK of a border that it needs, only one succ
 
 test "when a release and an override cross, the block is handed over once" {
   with_server(() => {
-    set_up("MOVE pool ann a1")
+    set_up_sample("MOVE pool ann a1")
     expect send("sue", "MOVE ann bo a1") == "OK"
     replies = send_at_once([("ann", "RELEASE a1"), ("sam", "OVERRIDE ann a1")])
     expect replies.sorted() == ["ERR not_held a1", "OK"]
@@ -493,7 +413,7 @@ test "when a release and an override cross, the block is handed over once" {
 
 test "a visit that crosses a move is counted once, in the territory that gets the block" {
   with_server(() => {
-    set_up("MOVE pool ann a1")
+    set_up_sample("MOVE pool ann a1")
     expect send_at_once([("ann", "VISIT a1 2"), ("sam", "MOVE ann bo a1")]) == ["OK", "OK"]
     expect send("cy", "SHOW")
       .contains("territory ann working 0 0 0 0\nterritory bo working 1 2 2 4\n")
@@ -502,7 +422,7 @@ test "a visit that crosses a move is counted once, in the territory that gets th
 
 test "a block that's moved to a worker as they resign ends up in the pool" {
   with_server(() => {
-    set_up("MOVE pool ann a1")
+    set_up_sample("MOVE pool ann a1")
     replies = send_at_once([("ann", "RESIGN"), ("sam", "MOVE pool ann a2")])
     expect replies[0] == "OK\nBYE token" and replies[1] is "OK" | "ERR no_worker ann"
     expect send("sue", "SHOW").contains("block a1 pool - 2 1-3 a2,b1\nblock a2 pool - ")
@@ -511,7 +431,7 @@ test "a block that's moved to a worker as they resign ends up in the pool" {
 
 test "when one supervisor accepts a proposal as another overtakes it, only one succeeds" {
   with_server(() => {
-    set_up("MOVE pool ann a1 pool bo a2")
+    set_up_sample("MOVE pool ann a1 pool bo a2")
     expect send("sue", "DISMISS bo") == "OK"
     replies = send_at_once([("sue", "ACCEPT 1"), ("sam", "MOVE pool cy a2")])
     expect replies == ["OK", "ERR stale a2"] or replies == ["ERR stale proposal", "OK"]
@@ -549,7 +469,7 @@ test "a supervisor's mirror is sent what changes" {
 
 test "workers see their own blocks through a handover, and only the workloads of the others" {
   with_server(() => {
-    set_up("MOVE pool ann a1,a2")
+    set_up_sample("MOVE pool ann a1,a2")
     for name in ["ann", "bo", "cy"] { watch(name) }
 
     expect send("sue", "MOVE ann bo a2") == "OK"
@@ -637,7 +557,7 @@ test "a connection has the view of whoever signed in on it, whatever anyone send
 // Each pair of choices has the same effect on the workloads, and differs only in what's hidden.
 test "a worker's mirror is sent the same, whichever of the others' blocks change" {
   with_server(() => {
-    set_up("MOVE pool ann a1 pool bo b2,b3")
+    set_up_sample("MOVE pool ann a1 pool bo b2,b3")
     watch("ann")
     expect send("bo", each("VISIT b2 1", "VISIT b3 3")) == "OK"
     expect receive("ann") == "territory bo working 2 5 4 9\nsync 14"
@@ -662,7 +582,7 @@ test "a worker's mirror is sent the same, whichever of the others' blocks change
 
 test "a worker isn't told whose territory a hidden change was in" {
   with_server(() => {
-    set_up("MOVE pool ann a1 pool bo b2,b3 pool cy c3")
+    set_up_sample("MOVE pool ann a1 pool bo b2,b3 pool cy c3")
     expect send("sue", "MOVE bo cy b3") == "OK"
     watch("ann")
     (sender, line) =
@@ -674,7 +594,7 @@ test "a worker isn't told whose territory a hidden change was in" {
 
 test "supervisors are sent a proposal when someone leaves, and told when it's gone" {
   with_server(() => {
-    set_up("MOVE pool ann a1 pool bo a2")
+    set_up_sample("MOVE pool ann a1 pool bo a2")
     watch("sam")
     expect send("bo", "RESIGN") == "OK\nBYE token"
     news = receive("sam")
@@ -749,27 +669,11 @@ fn Client.blocks(self) -> List<Text> {
   @lines.keys().filter_map(key => key.strip_prefix("block ").map(name => copy name)).sorted()
 }
 
-// Moves a row of new blocks between Ann and the pool, so that a client who isn't reading falls
-// behind. They end up in the pool, with nobody holding them.
-fn churn_blocks(edits: Int) {
-  row = List.filled_by(250, i => "block-{i}-with-a-long-name")
-  for at, name in row {
-    expect send("sue", "BLOCK {name} 1 1 {if at == 0 { "a1" } else { row[at - 1] }}") == "OK"
-  }
-
-  for _ in 0..edits / (2 * row.size) {
-    expect send("sue", "MOVE pool ann {row.join(",")}") == "OK"
-    expect send("sue", "MOVE ann pool {row.join(",")}") == "OK"
-  }
-
-  expect send("sue", "OVERRIDE ann *") == "OK"
-}
-
 fn outrun_history() { churn_blocks(2 * mirror_history) }
 
 test "a worker who falls behind learns nothing from the changes that they skip" {
   with_server(() => {
-    tokens = set_up("MOVE pool ann a1 pool bo b2,b3 pool cy c3")
+    tokens = set_up_sample("MOVE pool ann a1 pool bo b2,b3 pool cy c3")
     var ann = open_client("ann", tokens["ann"])
     churn_blocks(2_000)
     for (sender, line) in [
@@ -790,7 +694,7 @@ test "a worker who falls behind learns nothing from the changes that they skip" 
 
 test "a worker's mirror that falls too far behind is reset, and goes on with its new blocks" {
   with_server(() => {
-    tokens = set_up("MOVE pool ann a1,a2,a3")
+    tokens = set_up_sample("MOVE pool ann a1,a2,a3")
     var ann = open_client("ann", tokens["ann"])
     outrun_history()
 
@@ -818,7 +722,7 @@ test "a worker's mirror that falls too far behind is reset, and goes on with its
 
 test "a supervisor's mirror that's reset keeps track of the proposal that came meanwhile" {
   with_server(() => {
-    set_up("MOVE pool ann a1 pool bo a2")
+    set_up_sample("MOVE pool ann a1 pool bo a2")
     var sam = open_client("sam", "token-of-supervisor-sam")
     outrun_history()
     expect send("sue", "DISMISS bo") == "OK"
@@ -838,7 +742,7 @@ type Events = List<Event> where it.size <= 10
 test "every mirror keeps up with the district, through power failures" (events: Events) {
   set_time_limit(120s)
   with_server(() => {
-    var tokens = set_up(first_move), state = sample([first_move]), plain = Model.of_sample()
+    var tokens = set_up_sample(first_move), state = sample([first_move]), plain = Model.of_sample()
     tokens["sue"] = "token-of-supervisor-sue"
     var clients = Map<Text, Client>()
     for name, token in tokens { clients[name] = open_client(name, token) }
@@ -883,13 +787,13 @@ test "every mirror keeps up with the district, through power failures" (events: 
 }
 
 // With this many watching, the server pauses for 20 ms between updates.
-fn open_crowd() -> List<Client> {
-  var crowd = List.filled_by(200, n => Client { name: "desk {n}" })
-  for edit client in crowd {
+fn open_many_watchers() -> List<Client> {
+  var watchers = List.filled_by(200, n => Client { name: "desk {n}" })
+  for edit client in watchers {
     _ = client.apply(send(client.name, "AUTH token-of-supervisor-sam\nWATCH"))
   }
 
-  crowd
+  watchers
 }
 
 // Sixty commands of one kind, which are all accepted after `first_move`, and who sends them.
@@ -905,9 +809,9 @@ fn each_burst() -> (Text, List<Text>) {
 test "a burst costs each of a crowd of watchers a few updates, and they catch up within a second" {
   set_time_limit(120s)
   with_server(() => {
-    set_up(first_move)
+    set_up_sample(first_move)
     expect send("sue", "BLOCK elm 0 1-60 a1\nMOVE pool ann elm") == "OK\nOK"
-    var crowd = open_crowd()
+    var watchers = open_many_watchers()
 
     // Part of a line doesn't get a client any more updates, or any fewer.
     expect write_bytes("desk 1", "SH", 10ms).bytes().is_empty()
@@ -919,14 +823,14 @@ test "a burst costs each of a crowd of watchers a few updates, and they catch up
     for done in 1..=60 { expect replies.contains("sync {15 + done}\nOK") }
 
     wait(700ms)
-    names = crowd.map(client => client.name)
+    names = watchers.map(client => client.name)
     news = tasks.map(names, name => write_bytes(name, "", 10ms).bytes().utf8_lossy())
     expected = open_client("sam", "token-of-supervisor-sam").lines
     for at, received in news {
       // Between their first and last, the whole crowd gets at most ten updates a millisecond.
-      expect (received.count("sync ") - 2) * crowd.size <= 10 * burst_ms
-      _ = crowd[at].apply(received)
-      expect crowd[at].lines == expected
+      expect (received.count("sync ") - 2) * watchers.size <= 10 * burst_ms
+      _ = watchers[at].apply(received)
+      expect watchers[at].lines == expected
     }
   })
 }
@@ -935,7 +839,7 @@ test "a watcher whose token is replaced gets its BYE, even if it speaks during a
   with_server(() => {
     _ = hire("ann")
     watch("ann")
-    _ = open_crowd()
+    _ = open_many_watchers()
     expect write_bytes("sue", "BLOCK a 0 1 -\nTOKEN ann\n", 1ms).bytes().is_empty()
     wait(15ms)
     expect_last_reply("ann", "SHOW", "territory pool unassigned 1 1 0 1\nsync 2\nBYE token")
@@ -943,27 +847,6 @@ test "a watcher whose token is replaced gets its BYE, even if it speaks during a
 }
 
 // ## Plans
-
-// Sets up the street and the uneven start, with Sue watching.
-fn set_up_street() {
-  for line in street_lines.filter(line => line.starts_with("BLOCK")) {
-    expect send("sue", line) == "OK"
-  }
-
-  for name in ["ann", "bo"] { _ = hire(name) }
-  expect send("sue", uneven_start) == "OK"
-  watch("sue")
-}
-
-fn last_line(connection: Str, request: Str) -> Text {
-  send(connection, request).lines().last() else panic("there was no reply")
-}
-
-fn proposals_shown(connection: Str) -> List<Text> {
-  send(connection, "SHOW")
-    .lines()
-    .filter_map(line => { line.strip_prefix("proposal ").map(rest => copy rest) })
-}
 
 test "a plan is hidden from workers, and its blocks are released as after any move" {
   with_server(() => {
@@ -988,13 +871,6 @@ test "a plan is hidden from workers, and its blocks are released as after any mo
     expect last_line("ann", "RELEASE d") == "OK"
     expect send("bo", "VISIT d 1") == "OK"
   })
-}
-
-fn restart_after_power_loss() {
-  power_loss()
-  start([])
-  close("sue")
-  sign_in_supervisor("sue")
 }
 
 test "a plan outlasts other commands and a crash, and is still a plan afterward" {
@@ -1036,7 +912,7 @@ test "a BALANCE that's refused changes nothing, and leaves the connection open" 
 
 test "when two supervisors ask for plans at once, each is told of their own" {
   with_server(() => {
-    set_up("MOVE pool ann a1,a2,a3 pool bo b1")
+    set_up_sample("MOVE pool ann a1,a2,a3 pool bo b1")
     replies = send_at_once([("sue", "BALANCE 30"), ("sam", "BALANCE 50 all")])
 
     // Sam's plan gives Cy the pool's five blocks, and no cut then saves anyone half.
@@ -1048,7 +924,7 @@ test "when two supervisors ask for plans at once, each is told of their own" {
 
 test "a plan that crosses a resignation is either withdrawn by it or allows for it" {
   with_server(() => {
-    set_up("MOVE pool ann a1,a2,a3 pool bo b1")
+    set_up_sample("MOVE pool ann a1,a2,a3 pool bo b1")
     replies = send_at_once([("sue", "BALANCE 30"), ("cy", "RESIGN")])
     expect replies[1] == "OK\nBYE token" and replies[0] == "OK 1 1 10"
     match proposals_shown("sue")[..] {
@@ -1061,27 +937,9 @@ test "a plan that crosses a resignation is either withdrawn by it or allows for 
 
 // ## Removing a border
 
-// Sets up two rows of blocks, a b c above d e f, with Sue, Ann and Bo watching.
-fn set_up_two_rows() {
-  for (name, neighbors) in [
-    ("a", "-"),
-    ("b", "a"),
-    ("c", "b"),
-    ("d", "a"),
-    ("e", "b,d"),
-    ("f", "c,e"),
-  ] {
-    expect send("sue", "BLOCK {name} 2 1-8 {neighbors}") == "OK"
-  }
-
-  for name in ["ann", "bo"] { _ = hire(name) }
-  expect send("sue", "MOVE pool ann a,b,d,e pool bo c,f") == "OK"
-  for name in ["sue", "ann", "bo"] { watch(name) }
-}
-
 test "each mirror gets its own side of a removed border, and a later plan goes by the new map" {
   with_server(() => {
-    set_up_two_rows()
+    set_up_six_blocks()
     (b, c) = ("block b ann ann 2 1-8 a,e", "block c bo bo 2 1-8 f")
     expect send("sue", "UNLINK b c") == "{b}\n{c}\nsync 10\nOK"
     expect receive("ann") == "{b}\nsync 10"
@@ -1092,7 +950,7 @@ test "each mirror gets its own side of a removed border, and a later plan goes b
 
 test "a removed border is still gone after a crash" {
   with_server(() => {
-    set_up_two_rows()
+    set_up_six_blocks()
     expect last_line("sue", "UNLINK b a") == "OK"
     expect last_line("ann", "VISIT a 1") == "OK"
     restart_after_power_loss()
@@ -1104,7 +962,7 @@ test "a removed border is still gone after a crash" {
 
 test "a block in the pool can lose its last neighbor" {
   with_server(() => {
-    set_up_two_rows()
+    set_up_six_blocks()
     expect last_line("sue", "BLOCK g 2 1-8 f") == "OK"
     expect receive("ann").ends_with("sync 10")
     expect send("sue", "UNLINK g f")
@@ -1116,7 +974,7 @@ test "a block in the pool can lose its last neighbor" {
 
 test "both workers see a block lose a border during its handover, which still needs a release" {
   with_server(() => {
-    set_up_two_rows()
+    set_up_six_blocks()
     expect last_line("sue", "MOVE ann bo b") == "OK"
     for name in ["ann", "bo"] { expect receive(name).ends_with("sync 10") }
     expect last_line("sue", "UNLINK b e") == "OK"
@@ -1130,7 +988,7 @@ test "both workers see a block lose a border during its handover, which still ne
 
 test "a plan that doesn't need a border outlasts it" {
   with_server(() => {
-    set_up_two_rows()
+    set_up_six_blocks()
     expect send("sue", "BALANCE 5") == "proposal 1 ann bo b\nsync 10\nOK 1 1 30"
     expect send("sue", "UNLINK e f")
       == "block e ann ann 2 1-8 b,d\nblock f bo bo 2 1-8 c\nsync 11\nOK"
@@ -1142,7 +1000,7 @@ test "a plan that doesn't need a border outlasts it" {
 
 test "the server's own proposal outlasts a border that it can do without" {
   with_server(() => {
-    set_up_two_rows()
+    set_up_six_blocks()
     expect send("sue", "DISMISS bo").ends_with("\nproposal 1 pool ann c,f\nsync 10\nOK")
     expect send("sue", "UNLINK b c")
       == "block b ann ann 2 1-8 a,e\nblock c pool bo 2 1-8 f\nsync 11\nOK"
@@ -1153,7 +1011,7 @@ test "the server's own proposal outlasts a border that it can do without" {
 
 test "a supervisor's mirror drops a plan in the same update as the border that it needed" {
   with_server(() => {
-    set_up_two_rows()
+    set_up_six_blocks()
     expect last_line("sue", "BALANCE 5") == "OK 1 1 30"
     expect send("sue", "UNLINK b c") == """
       block b ann ann 2 1-8 a,e
@@ -1168,7 +1026,7 @@ test "a supervisor's mirror drops a plan in the same update as the border that i
 
 test "an UNLINK that's refused changes nothing, and leaves the connection open" {
   with_server(() => {
-    set_up_two_rows()
+    set_up_six_blocks()
     for (sender, line, reply) in [
       ("sue", "UNLINK", "ERR usage"),
       ("sue", "UNLINK a", "ERR usage"),
@@ -1192,7 +1050,7 @@ test "an UNLINK that's refused changes nothing, and leaves the connection open" 
 
 test "an UNLINK that would split a territory leaves the border where it was" {
   with_server(() => {
-    set_up_two_rows()
+    set_up_six_blocks()
     before = send("sue", "SHOW")
     expect send("sue", "UNLINK c f") == "ERR split bo"
     expect receive("bo") == "" and send("sue", "SHOW") == before
@@ -1203,17 +1061,9 @@ test "an UNLINK that would split a territory leaves the border where it was" {
 
 // Bo has left c and f, and Sue has removed f to correct it.
 fn begin_correction() {
-  set_up_two_rows()
+  set_up_six_blocks()
   for line in ["DISMISS bo", "OVERRIDE bo *"] { expect last_line("sue", line) == "OK" }
   expect proposal_news("REMOVE f") == ["drop proposal 1", "proposal 2 pool ann c", "OK"]
-}
-
-// What Sue is told of proposals when she sends this, and then her reply.
-fn proposal_news(request: Str) -> List<Text> {
-  send("sue", request)
-    .lines()
-    .filter(line => line.contains("proposal") or line[0] is 'A'..='Z')
-    .map(line => copy line)
 }
 
 test "a leaver's block is proposed again once it's corrected" {
@@ -1256,12 +1106,9 @@ test "only the BLOCK that brings a waiting block back withdraws a plan" {
 test "supervisors who read a deferred proposal while others leave agree on what each number is" {
   set_time_limit(120s)
   with_server(() => {
-    set_up(first_move)
+    set_up_sample(first_move)
     row = List.filled_by(1_000, n => "z{n}")
-    for at, name in row {
-      expect send("sue", "BLOCK {name} 0 1 {if at == 0 { "b3" } else { row[at - 1] }}") == "OK"
-    }
-
+    add_row(row, "0 1", "b3")
     for line in ["MOVE pool bo {row.join(",")}", "DISMISS bo"] { expect send("sue", line) == "OK" }
     requests = [("sue", "WATCH"), ("ann", "VISIT a1 1"), ("sam", "WATCH"), ("cy", "RESIGN")]
     news = tasks.map(requests, ((sender, request)) => send(sender, request))
@@ -1292,7 +1139,7 @@ test "a line that isn't a command closes the connection, and the lines after it 
 
 test "a line that's cut off by a lost connection isn't run" {
   with_server(() => {
-    set_up("MOVE pool ann a1")
+    set_up_sample("MOVE pool ann a1")
     expect write_bytes("ann", "VISIT a1 1", 1s).bytes().is_empty()
     close("ann")
     wait(1s)
@@ -1320,7 +1167,7 @@ test "a command that can't be saved has no effect" {
 
 test "a move that's refused partway changes nothing" {
   with_server(() => {
-    set_up("MOVE pool ann a1,a2,a3")
+    set_up_sample("MOVE pool ann a1,a2,a3")
     before = send("sue", "SHOW")
     expect send("sue", "MOVE pool bo b2 ann bo a2") == "ERR split ann"
     expect send("sue", "SHOW") == before
@@ -1331,7 +1178,7 @@ test "a move that's refused partway changes nothing" {
 test "whatever fails, a command happens whole or not at all, and a confirmed one is kept" {
   set_time_limit(120s)
   with_server(() => {
-    set_up(first_move)
+    set_up_sample(first_move)
     (sender, line, accepted) = each(
       ("sue", "MOVE ann bo a3 bo cy b1", "OK"),
       ("bo", "RESIGN", "OK"),
