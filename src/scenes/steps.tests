@@ -76,6 +76,8 @@ pub fn expect_goodbye(connection: Str, expected: Str = "BYE replaced") {
 
 // ## Signing in
 
+pub type Person = ann | bo | sue  // for the scenes that generate who acts
+
 pub fn sign_in_supervisor(connection: Str, name: Str = "sue") {
   expect send(connection, "AUTH token-of-supervisor-{name}") == "OK supervisor {name}"
 }
