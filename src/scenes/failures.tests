@@ -1,0 +1,97 @@
+// Bad lines, lost connections, a failing disk and a shutdown.
+import server/scenarios {
+  checkpoint, close, power_loss, send_sigterm, set_disk_fault, start, wait, write_bytes,
+}
+import /src/helpers { sample, send_as, view }
+import /src/model { first_move }
+import ./maps { set_up_sample }
+import ./steps { expect_last_reply, hire, send, sign_in_supervisor, with_server }
+
+with scenarios
+
+test "a line that isn't a command closes the connection, and the lines after it aren't run" {
+  with_server(() => {
+    expect send("sue", "HIRE") == "ERR usage"
+    expect_last_reply("sam", "HELLO\nHIRE ann", "ERR unknown")
+    _ = hire("ann")
+    expect_last_reply("ann", "HIRE {"a".repeat(64 << 10)}", "BYE too_long")
+  })
+}
+
+test "a line that's cut off by a lost connection isn't run" {
+  with_server(() => {
+    set_up_sample("MOVE pool ann a1")
+    expect write_bytes("ann", "VISIT a1 1", 1s).bytes().is_empty()
+    close("ann")
+    wait(1s)
+    expect send("sue", "SHOW").contains("block a1 ann ann 2 1-3 ")
+  })
+}
+
+test "a worker's token survives a power failure" {
+  with_server(() => {
+    token = hire("ann")
+    power_loss()
+    start([])
+    expect send("after", "AUTH {token}") == "OK worker ann"
+  })
+}
+
+test "a command that can't be saved has no effect" {
+  with_server(() => {
+    set_disk_fault(:full)
+    expect send("sue", "HIRE ann") == "ERR unavailable"
+    set_disk_fault(:ok)
+    _ = hire("ann")
+  })
+}
+
+test "a move that's refused partway changes nothing" {
+  with_server(() => {
+    set_up_sample("MOVE pool ann a1,a2,a3")
+    before = send("sue", "SHOW")
+    expect send("sue", "MOVE pool bo b2 ann bo a2") == "ERR split ann"
+    expect send("sue", "SHOW") == before
+  })
+}
+
+// This runs many times, with a crash, a power failure or a bad disk at each write and sync in turn.
+test "whatever fails, a command happens whole or not at all, and a confirmed one is kept" {
+  set_time_limit(120s)
+  with_server(() => {
+    set_up_sample(first_move)
+    (sender, line, accepted) = each(
+      ("sue", "MOVE ann bo a3 bo cy b1", "OK"),
+      ("bo", "RESIGN", "OK"),
+      ("cy", "VISIT c1 2", "OK"),
+      ("sue", "BALANCE 5 all", "OK 1 1 15"),
+      ("sue", "UNLINK a1 b1", "OK"),
+    )
+    reply = simulate(() => send(sender, line))
+
+    var state = sample([first_move])
+    without = view(state, "sue")
+    expect send_as(edit state, sender, line) == accepted
+
+    sign_in_supervisor("after")
+    shown = send("after", "SHOW").trim_suffix("\nOK")
+    was_saved = shown == view(state, "sue").join("\n")
+    was_dropped = shown == without.join("\n")
+    if reply.starts_with("OK") {
+      expect was_saved
+    } else if reply.starts_with("ERR unavailable") {
+      expect was_dropped
+    } else {
+      expect was_saved or was_dropped
+    }
+  })
+}
+
+test "a shutdown doesn't wait for an idle client" {
+  with_server(() => {
+    since = checkpoint()
+    send_sigterm()
+    expect since.exit_codes() == [0]
+    expect checkpoint().at - since.at < 1000
+  })
+}
