@@ -1,7 +1,9 @@
 // Correcting a leaver's block, by removing it and adding it again.
 import server/scenarios
 import ./maps { set_up_six_blocks }
-import ./steps { last_line, proposal_news, restart_after_power_loss, send, watch, with_server }
+import ./steps {
+  last_line, proposal_news, proposals_shown, restart_after_power_loss, send, watch, with_server,
+}
 
 with scenarios
 
@@ -44,5 +46,14 @@ test "only the BLOCK that brings a waiting block back withdraws a plan" {
     expect proposal_news("BLOCK f 2 1-9 c,e")
       == ["drop proposal 3", "proposal 4 pool ann c,f", "OK"]
     expect proposal_news("BALANCE 50") == ["drop proposal 4", "proposal 5 pool cy c,f", "OK 5 2 40"]
+  })
+}
+
+test "a corrected block that no territory can reach is proposed once one can" {
+  with_server(() => {
+    begin_correction()
+    for line in ["BLOCK g 2 1-9 c,e", "BLOCK f 2 1-9 g"] { expect proposal_news(line) == ["OK"] }
+    expect proposals_shown("sue") == ["2 pool ann c"]
+    expect proposal_news("MOVE pool ann g") == ["drop proposal 2", "proposal 3 pool ann c,f", "OK"]
   })
 }

@@ -4,8 +4,8 @@ import server/scenarios {
 }
 import /src/helpers { sample, send_as, view }
 import /src/model { first_move }
-import ./maps { set_up_sample }
-import ./steps { expect_last_reply, hire, send, sign_in_supervisor, with_server }
+import ./maps { set_up_sample, set_up_six_blocks }
+import ./steps { expect_last_reply, hire, last_line, send, sign_in_supervisor, with_server }
 
 with scenarios
 
@@ -15,6 +15,16 @@ test "a line that isn't a command closes the connection, and the lines after it 
     expect_last_reply("sam", "HELLO\nHIRE ann", "ERR unknown")
     _ = hire("ann")
     expect_last_reply("ann", "HIRE {"a".repeat(64 << 10)}", "BYE too_long")
+  })
+}
+
+test "a line may have spare spaces and a carriage return, but can't be empty or in lower case" {
+  with_server(() => {
+    expect send("desk", "AUTH token-of-supervisor-sue\r") == "OK supervisor sue"
+    expect send("desk", "  BLOCK  a  2  1-8  -  \r") == "OK"
+    expect_last_reply("desk", "", "ERR unknown")
+    sign_in_supervisor("desk again")
+    expect_last_reply("desk again", "show", "ERR unknown")
   })
 }
 
@@ -52,6 +62,17 @@ test "a move that's refused partway changes nothing" {
     before = send("sue", "SHOW")
     expect send("sue", "MOVE pool bo b2 ann bo a2") == "ERR split ann"
     expect send("sue", "SHOW") == before
+  })
+}
+
+test "a release that's refused partway names the block at fault, and releases nothing" {
+  with_server(() => {
+    set_up_six_blocks()
+    expect last_line("sue", "MOVE ann bo b") == "OK"
+    expect last_line("ann", "RELEASE b,b") == "ERR not_held b"
+    expect send("ann", "RELEASE b,a") == "ERR not_moved a"
+    shown = send("ann", "SHOW").lines()
+    expect shown.has("block b bo ann 2 1-8 a,c,e") and shown.has("sync 10")
   })
 }
 

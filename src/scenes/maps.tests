@@ -51,6 +51,20 @@ pub fn set_up_six_blocks() {
   for name in ["sue", "ann", "bo"] { watch(name) }
 }
 
+// Sets up the row r0 to r1002. Ann has the first and Cy the last, and Bo has just been dismissed
+// from the 1,001 between them. Nobody has asked to see the proposal.
+pub fn set_up_long_row() {
+  add_row(List.filled_by(1_003, n => "r{n}"), "0 1-10", "-")
+  for name in ["ann", "bo", "cy"] { _ = hire(name) }
+  expect send("sue", "MOVE pool ann r0 pool cy r1002 pool bo {part_of_row(1, 1_001)}") == "OK"
+  expect send("sue", "DISMISS bo") == "OK"
+}
+
+// These blocks of the long row, listed as the server lists them.
+pub fn part_of_row(first: Int, last: Int) -> Text {
+  List.filled_by(last - first + 1, n => "r{first + n}").sorted().join(",")
+}
+
 // Adds blocks that each border the one before, and the first borders `start` unless that's "-".
 // `work` is each one's travel cost and addresses.
 pub fn add_row(row: [Text], work: Str, start: Str) {

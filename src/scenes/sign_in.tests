@@ -2,7 +2,7 @@
 import server/scenarios
 import /src/main
 import ./maps { set_up_sample }
-import ./steps { expect_last_reply, hire, send, token_in, with_server }
+import ./steps { expect_last_reply, hire, send, token_in, watch, with_server }
 
 with scenarios
 
@@ -84,5 +84,39 @@ test "a worker who has left can't act for a new one with the same name" {
     expect send("sue", "DISMISS ann") == "OK"
     _ = token_in(send("sue", "HIRE ann"))
     expect_last_reply("ann", each("SHOW", "WATCH", "RESIGN"), "ERR token")
+  })
+}
+
+test "a worker can share a supervisor's name and a block the pool's, and neither gains by it" {
+  with_server(() => {
+    expect send("sue", "BLOCK pool 007 01-02,3 -") == "OK"
+    token = token_in(send("sue", "HIRE sue"))
+    expect send("sue", "MOVE pool sue pool") == "OK"
+    expect send("phone", "AUTH {token}") == "OK worker sue"
+    expect send("phone", "HIRE bo") == "ERR forbidden"
+    expect send("phone", "SHOW") == """
+      reset
+      territory pool unassigned 0 0 0 0
+      territory sue working 1 3 7 10
+      block pool sue sue 7 1-3 -
+      sync 3
+      OK
+      """
+  })
+}
+
+test "a malformed line on a replaced token gets its own reply, and then the BYE" {
+  with_server(() => {
+    _ = hire("ann")
+    _ = token_in(send("sue", "TOKEN ann"))
+    expect_last_reply("ann", "VISIT\nSHOW", "ERR usage\nBYE token")
+  })
+}
+
+test "a watcher who resigns gets no last change, and their next request isn't run" {
+  with_server(() => {
+    set_up_sample("MOVE pool ann a1")
+    watch("ann")
+    expect_last_reply("ann", "RESIGN\nSHOW", "OK\nBYE token")
   })
 }
