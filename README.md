@@ -73,13 +73,13 @@ can start on f at once, and the other three change hands when Ann sends `RELEASE
 `ERR nothing` means that every block would end with its present owner, and changes nothing.
 
 A plan goes by owners, whoever holds the blocks, and only working workers take part. One who owns no
-block is *empty*. The *waiting* blocks are those that leavers vacated and nobody has dealt with, or
-with `BALANCE percent all`, the whole pool. Ties go to the first name, and a group of blocks goes by
+block is *empty*. The *spare* blocks are the waiting ones, which leavers vacated and nobody has dealt
+with, or with `BALANCE percent all`, the whole pool. Ties go to the first name, and a group of blocks goes by
 its first.
 
-1. Each connected patch of waiting blocks that has work left, heaviest first, goes whole to the next
+1. Each connected patch of spare blocks that has work left, heaviest first, goes whole to the next
    empty worker by name, while any remain.
-2. The other waiting blocks are shared out as in the server's own proposal.
+2. The other spare blocks are shared out as in the server's own proposal.
 3. Then come rounds, until one changes nothing, and 20 at most. In each, every worker has a turn to
    give, busiest first as the round began. Their partner is the least busy of those who border them
    or are empty.

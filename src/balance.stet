@@ -4,7 +4,7 @@ import ./area { Area }
 import ./district { District, Transfer }
 import ./draft { Draft, Percent }
 import ./names { BlockName, territory_label, WorkerName }
-import ./planner
+import ./sharing
 
 // `largest` is the largest workload that a worker would have after the transfers.
 pub data Plan { transfers: List<Transfer>, largest: Int }
@@ -22,12 +22,12 @@ fn Numbering.number(self, name: Name) -> Int {
   @numbers.get(name) else panic("a plan only meets the map's blocks, and workers who are working")
 }
 
-// `working` are the workers who take part, and `waiting` the pool's blocks that do. Both are in
+// `working` are the workers who take part, and `spare` the pool's blocks that do. Both are in
 // order of name.
 pub fn plan(
   district: District,
   working: [WorkerName],
-  waiting: [BlockName],
+  spare: [BlockName],
   percent: Percent,
 ) -> Plan {
   workers = numbering(copy working)
@@ -38,12 +38,12 @@ pub fn plan(
   }
 
   present = copy draft.owners
-  give_patches(edit draft, waiting.map(name => blocks.number(name)))
+  give_patches(edit draft, spare.map(name => blocks.number(name)))
 
   // No patch borders another, so those that have just been given make no difference to the rest.
-  rest = waiting.filter(name => draft.owners[blocks.number(name)] is none)
-  for transfer in planner.plan(district, rest) {
-    worker = workers.number(transfer.to else panic("the planner only gives to workers"))
+  rest = spare.filter(name => draft.owners[blocks.number(name)] is none)
+  for transfer in sharing.share_out(district, rest) {
+    worker = workers.number(transfer.to else panic("blocks are only shared out to workers"))
     draft.give(worker, transfer.blocks.map(name => blocks.number(name)))
   }
 
@@ -62,8 +62,8 @@ fn area_of(district: District, blocks: Numbering<BlockName>) -> Area {
 }
 
 // Each patch that has work left goes whole to an empty worker, heaviest first.
-fn give_patches(edit draft: Draft, waiting: [Int]) {
-  for patch in draft.map.pieces(waiting) {
+fn give_patches(edit draft: Draft, spare: [Int]) {
+  for patch in draft.map.pieces(spare) {
     worker = draft.next_empty() else return
     if draft.map.work_in(patch) > 0 { draft.give(worker, patch) }
   }

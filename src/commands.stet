@@ -336,8 +336,8 @@ fn propose_plan(edit state: State, percent: Percent, scope: Scope) -> Outcome {
     proposals.has_opened_plan((old state).proposals, state.proposals)
   }
 
-  waiting = state.proposals.waiting(state.district, scope)
-  Plan { transfers, largest } = balance.plan(state.district, state.crew.working(), waiting, percent)
+  spare = state.proposals.spare_blocks(state.district, scope)
+  Plan { transfers, largest } = balance.plan(state.district, state.crew.working(), spare, percent)
   if transfers.is_empty() { fail Rejection(:nothing) }
 
   blocks = transfers.sum(transfer => transfer.blocks.size)

@@ -12,7 +12,7 @@ import server/saved_state
 import ./access
 import ./mirror
 import ./news { Audience, News }
-import ./proposal_cache { LastProposal, Planning, ProposalCache }
+import ./proposal_cache { LastProposal, WorkingOut, ProposalCache }
 import ./seats { Seating, Seats }
 import ./state { database }
 import ./talk
@@ -65,7 +65,7 @@ fn main() {
       Seats = Seating(),
       News = Audience(),
       LastProposal = ProposalCache(),
-      Planning = Semaphore(1) {
+      WorkingOut = Semaphore(1) {
     database.upkeep().run(() => run_listener(options.listen, supervisors))
   }
 }

@@ -232,8 +232,8 @@ fn Model.attempt(edit self, step: Step, state: State) -> Turn {
       turn(none, "TOKEN {member.name}", @crew.has(member))
     }
     :balance(percent, is_for_all) => {
-      waiting = if is_for_all { @cells(plot => plot.owner is none) } else { @waiting_on_map() }
-      plan = expected_plan(state, waiting.map(cell => copy cell.name), percent)
+      spare = if is_for_all { @cells(plot => plot.owner is none) } else { @waiting_on_map() }
+      plan = expected_plan(state, spare.map(cell => copy cell.name), percent)
       line = if is_for_all { "BALANCE {percent} all" } else { "BALANCE {percent}" }
       Turn { sender: none, line, is_accepted: plan is not none, plan }
     }
@@ -344,7 +344,7 @@ fn Model.territory_line(self, owner: Member?, status: Str) -> Text {
   "territory {label(owner)} {status} {blocks} {doors} {travel} {doors + travel}"
 }
 
-// A proposal has to be a fair move. The server's own is of just those vacated blocks that some
+// A proposal has to be a fair move. The server's own is of just those waiting blocks that some
 // territory can reach.
 fn Model.expect_fair(self, proposal: Text?) {
   owned = @cells(plot => plot.owner is not none)
@@ -434,7 +434,7 @@ fn Model.check_step(edit self, edit state: State, step: Step) {
   @expect_tokens(state)
 
   // A proposal only shows the waiting blocks that some territory can reach.
-  expect state.proposals.waiting(state.district, :vacated).join(",")
+  expect state.proposals.spare_blocks(state.district, :waiting).join(",")
     == @waiting_on_map().map(cell => cell.name).join(",")
 
   viewers: List<Member?> = [none, :ann, :bo, :cy]
@@ -480,7 +480,7 @@ test "any district agrees with the model" (seed: u64, steps: List<Step>) {
   for step in steps { model.check_step(edit state, step) }
 }
 
-test "on any map, the least work takes the next vacated block" (seed: u64, leaver: Member) {
+test "on any map, the least work takes the next waiting block" (seed: u64, leaver: Member) {
   var (state, model) = draw_district(seed)
   model.check_step(edit state, :dismiss(leaver))
   model.check_step(edit state, :accept)

@@ -5,7 +5,7 @@ import random
 import ./district { Transfer }
 import ./helpers { line_about, supervise, view }
 import ./names { BlockName, territory_label, WorkerName }
-import ./planner
+import ./sharing
 import ./state { State }
 
 data Lot { owner: Text, work: Int, neighbors: List<Text> }
@@ -82,17 +82,17 @@ fn Sketch.assign(edit self, names: [Text], owner: Str) {
   for name in names { @lots[name].owner = owner }
 }
 
-fn Sketch.share_waiting(edit self, state: State, waiting: [Text]) {
+fn Sketch.share_spare(edit self, state: State, spare: [Text]) {
   var district = copy state.district
-  for patch in @groups(waiting).filter(patch => @work(patch) > 0) {
+  for patch in @groups(spare).filter(patch => @work(patch) > 0) {
     worker = copy (@workers.first_where(worker => @territory(worker).is_empty()) else break)
     @assign(patch, worker)
     to = WorkerName.of(worker)
     district.move([Transfer { from: none, to, blocks: patch.map(block_named) }])
   }
 
-  others = @territory("pool").filter(name => waiting.has(name))
-  for transfer in planner.plan(district, others.map(block_named)) {
+  others = @territory("pool").filter(name => spare.has(name))
+  for transfer in sharing.share_out(district, others.map(block_named)) {
     for name in transfer.blocks { @lots[name].owner = territory_label(transfer.to) }
   }
 }
@@ -123,10 +123,10 @@ fn Sketch.take_turn(edit self, giver: Str, percent: Int) {
 }
 
 // Returns none if every block would end with its present owner.
-pub fn expected_plan(state: State, waiting: [Text], percent: Int) -> Expected? {
+pub fn expected_plan(state: State, spare: [Text], percent: Int) -> Expected? {
   before = sketch_of(state)
   var after = copy before
-  after.share_waiting(state, waiting)
+  after.share_spare(state, spare)
   for _ in 0..20 {
     began = copy after
     for giver in began.workers.sorted_by(worker => (-began.workload(worker), copy worker)) {
@@ -182,13 +182,13 @@ fn draw_district(seed: u64) -> (State, List<Text>) {
     }
   }
 
-  var vacated = List<Text>()
+  var waiting = List<Text>()
   for worker in workers.filter(_ => rng.below(6) == 0) {
-    vacated.extend(sketch_of(state).territory(worker))
+    waiting.extend(sketch_of(state).territory(worker))
     expect supervise(edit state, "DISMISS {worker}") == "OK"
   }
 
-  (state, vacated)
+  (state, waiting)
 }
 
 pub type Relief = Int where 1 <= it <= 50
@@ -206,15 +206,15 @@ fn expect_same_plan(edit state: State, request: Str, expected: Expected?) {
 }
 
 test "on any map, the plan is the model's" (seed: u64, percent: Relief) {
-  var (state, vacated) = draw_district(seed)
-  expect_same_plan(edit state, "BALANCE {percent}", expected_plan(state, vacated, percent))
+  var (state, waiting) = draw_district(seed)
+  expect_same_plan(edit state, "BALANCE {percent}", expected_plan(state, waiting, percent))
   pool = sketch_of(state).territory("pool")
   expect_same_plan(edit state, "BALANCE {percent} all", expected_plan(state, pool, percent))
 }
 
 // This doesn't use the model's plan, so it would catch a mistake that the two share.
 test "a plan can be accepted, empties nobody, and widens no gap" (seed: u64, percent: Relief) {
-  var (state, vacated) = draw_district(seed)
+  var (state, waiting) = draw_district(seed)
   before = sketch_of(state)
   scope = each("", "all")
   reply = supervise(edit state, "BALANCE {percent} {scope}")
@@ -229,15 +229,15 @@ test "a plan can be accepted, empties nobody, and widens no gap" (seed: u64, per
   expect after.lots.count((name, lot) => lot.owner != before.lots[name].owner) == number_in(moved)
   expect after.workloads().max() == number_in(largest)
 
-  waiting = if scope == "all" { before.territory("pool") } else { vacated }
+  spare = if scope == "all" { before.territory("pool") } else { waiting }
   for name in before.territory("pool") {
-    expect waiting.has(name) or after.lots[name].owner == "pool"
+    expect spare.has(name) or after.lots[name].owner == "pool"
   }
 
   for worker in before.workers {
     expect before.territory(worker).is_empty() or not after.territory(worker).is_empty()
     expect before.workloads().any(load => load <= after.workload(worker))
-    if waiting.is_empty() {
+    if spare.is_empty() {
       expect before.workloads().any(load => load >= after.workload(worker))
     }
   }

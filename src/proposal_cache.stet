@@ -6,7 +6,7 @@ import ./proposals { Proposal }
 import ./state { State }
 
 pub shared port LastProposal = ProposalCache { get, put }
-pub shared port Planning = Semaphore
+pub shared port WorkingOut = Semaphore
 
 // A number never stands for two proposals, so this can't go stale.
 pub type ProposalCache { last: Frozen<Proposal>? = none }
@@ -23,7 +23,7 @@ fn ProposalCache.put(edit self, take proposal: Frozen<Proposal>) { @last = propo
 pub fn open_proposal(state: Frozen<State>) -> Frozen<Proposal>? {
   number = try state.proposals.open_number()
   LastProposal.get(number)
-    else semaphore.with_permit(Planning, () => { LastProposal.get(number) else work_out(state) })
+    else semaphore.with_permit(WorkingOut, () => { LastProposal.get(number) else work_out(state) })
 }
 
 fn work_out(state: Frozen<State>) -> Frozen<Proposal> {

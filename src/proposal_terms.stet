@@ -23,7 +23,7 @@ pub spec fn has_opened_plan(was: Proposals, now: Proposals) -> Bool {
     and now.number == was.number + 1
     and now.open.row(now.number) is not none
     and now.open.row(was.number) is none
-    and identical(now.vacated, was.vacated)
+    and identical(now.waiting, was.waiting)
     and identical(now.removed, was.removed)
 }
 

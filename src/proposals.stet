@@ -10,7 +10,7 @@ import server/store
 import ./baseline { Baseline }
 import ./district { District, Transfer }
 import ./names { BlockName }
-import ./planner
+import ./sharing
 import ./rejection { Rejection }
 
 // With up to this many blocks waiting, a proposal that says the same has to keep its number.
@@ -21,9 +21,9 @@ pub data Proposal { number: Int, transfers: List<Transfer> }
 
 pub type Proposals {
   // The blocks that went to the pool because their worker left, and that nobody has dealt with.
-  vacated: store.Table<BlockName, ()> = store.Table(),
+  waiting: store.Table<BlockName, ()> = store.Table(),
 
-  // The blocks that were removed while they were vacated. Each is vacated again once it's added.
+  // The blocks that were removed while they were waiting. Each is waiting again once it's added.
   removed: store.Table<BlockName, ()> = store.Table(),
 
   // The open proposal, if there is one, under `number`. A table isn't copied by every change.
@@ -43,9 +43,9 @@ pub type Proposals {
 }
 
 // Which of the pool's blocks a plan shares out.
-pub type Scope = vacated | all
+pub type Scope = waiting | whole_pool
 
-pub Proposals is store.Tables
+pub Proposals is store.Tables { waiting as "vacated" }
 
 pub fn Proposals.new() -> Proposals { Proposals {} }
 
@@ -60,7 +60,7 @@ pub fn Proposals.current(self, district: District) -> Proposal {
 }
 
 fn Proposals.work_out(self, district: District) -> List<Transfer> {
-  planner.plan(district, @vacated.all().keys(), @baseline)
+  sharing.share_out(district, @waiting.all().keys(), @baseline)
 }
 
 pub fn Proposals.transfers(self, district: District, number: Int) -> List<Transfer> {
@@ -69,11 +69,11 @@ pub fn Proposals.transfers(self, district: District, number: Int) -> List<Transf
   transfers
 }
 
-// In order of name.
-pub fn Proposals.waiting(self, district: District, scope: Scope) -> List<BlockName> {
+// The blocks that a plan may share out, in order of name.
+pub fn Proposals.spare_blocks(self, district: District, scope: Scope) -> List<BlockName> {
   names = match scope {
-    :vacated => @vacated.all().keys()
-    :all => district.blocks.all().keys()
+    :waiting => @waiting.all().keys()
+    :whole_pool => district.blocks.all().keys()
   }
 
   names.filter(name => district.known_block(name).owner is none)
@@ -98,7 +98,7 @@ pub fn Proposals.decline(edit self, district: District, number: Int) {
   transfers = @transfers(district, number)
   if not @is_plan {
     for transfer in transfers {
-      for name in transfer.blocks { @vacated.remove(name) }
+      for name in transfer.blocks { @waiting.remove(name) }
     }
   }
 
@@ -113,7 +113,7 @@ fn Proposals.withdraw(edit self) {
   @baseline.clear()
 }
 
-// Stores a deferred proposal, so that it no longer depends on the map or on the vacated blocks.
+// Stores a deferred proposal, so that it no longer depends on the map or on the waiting blocks.
 fn Proposals.settle(edit self, district: District) {
   if not @is_deferred { return }
 
@@ -135,9 +135,9 @@ fn Proposals.refresh(edit self, district: District) {
   }
 
   if @is_plan { @withdraw() }
-  for name in @vacated.all().keys() {
+  for name in @waiting.all().keys() {
     is_in_pool = district.blocks.get(name) is some(block) and block.owner is none
-    if not is_in_pool { @vacated.remove(name) }
+    if not is_in_pool { @waiting.remove(name) }
   }
 
   transfers = @work_out(district)
@@ -162,9 +162,9 @@ pub fn Proposals.before_visit(edit self, was: District, name: BlockName) {
 pub fn Proposals.after_departure(edit self, was: District, now: District, blocks: [BlockName]) {
   claim has_withdrawn_plan(old self, self) and reuses_no_number(old self, self, was)
 
-  leaves_many = @vacated.size() + blocks.size > max_waiting_without_deferring
+  leaves_many = @waiting.size() + blocks.size > max_waiting_without_deferring
   if leaves_many { @withdraw() } else { @settle(was) }
-  for name in blocks { @vacated.put(name, ()) }
+  for name in blocks { @waiting.put(name, ()) }
   if not leaves_many { return @refresh(now) }
 
   @number += 1
@@ -182,11 +182,11 @@ pub fn Proposals.after_removal(edit self, was: District, now: District, name: Bl
   claim has_withdrawn_plan(old self, self) and reuses_no_number(old self, self, was)
 
   @settle(was)
-  if @vacated.has(name) { @removed.put(name, ()) }
+  if @waiting.has(name) { @removed.put(name, ()) }
   @refresh(now)
 }
 
-// A block that's neither vacated nor owned makes no difference to the planner.
+// A block that's neither waiting nor owned makes no difference to the sharing.
 pub fn Proposals.after_addition(edit self, was: District, now: District, name: BlockName) {
   claim if (old self).awaits_return(name) {
     has_withdrawn_plan(old self, self) and reuses_no_number(old self, self, was)
@@ -198,7 +198,7 @@ pub fn Proposals.after_addition(edit self, was: District, now: District, name: B
 
   @settle(was)
   @removed.remove(name)
-  @vacated.put(name, ())
+  @waiting.put(name, ())
   @refresh(now)
 }
 

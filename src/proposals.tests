@@ -99,7 +99,7 @@ test "a proposal that needed a border is replaced when the border goes" {
   expect supervise(edit state, "ACCEPT 2") == "OK"
 }
 
-test "a vacated block that's cut off leaves the proposal, and waits for a territory to reach it" {
+test "a waiting block that's cut off leaves the proposal, and waits for a territory to reach it" {
   var state = sample(["MOVE pool ann a1 pool bo a2,a3", "DISMISS bo", "UNLINK a2 a3"])
   expect line_about(state, "proposal") == "2 pool ann a2"
   expect supervise(edit state, "UNLINK a1 a2") == "OK"

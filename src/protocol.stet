@@ -37,8 +37,8 @@ pub fn parse(line: [u8]) -> Request {
     ["REMOVE", block] => for_supervisor(:remove_block(parse_block(block)))
     ["UNLINK", first, second] => for_supervisor(:unlink(parse_block(first), parse_block(second)))
     ["MOVE", _, ..] => for_supervisor(:move(words[1..].chunks(3).map(parse_transfer)))
-    ["BALANCE", percent] => for_supervisor(:balance(parse_percent(percent), :vacated))
-    ["BALANCE", percent, "all"] => for_supervisor(:balance(parse_percent(percent), :all))
+    ["BALANCE", percent] => for_supervisor(:balance(parse_percent(percent), :waiting))
+    ["BALANCE", percent, "all"] => for_supervisor(:balance(parse_percent(percent), :whole_pool))
     ["ACCEPT", number] => for_supervisor(:accept(parse_proposal(number)))
     ["DECLINE", number] => for_supervisor(:decline(parse_proposal(number)))
     ["OVERRIDE", worker, "*"] => for_supervisor(:override_all(parse_worker(worker)))

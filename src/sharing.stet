@@ -1,9 +1,9 @@
-// Shares out vacated blocks among the territories that border them.
+// Shares out waiting blocks among the territories that border them.
 import ./baseline { Baseline }
 import ./district { District, Transfer }
 import ./names { BlockName, WorkerName }
 
-// A territory as it grows. `frontier` has the vacated blocks that it touches, nearest first, though
+// A territory as it grows. `frontier` has the waiting blocks that it touches, nearest first, though
 // another territory may since have taken some of them.
 data Growth {
   worker: WorkerName,
@@ -14,12 +14,12 @@ data Growth {
 
 // The territory with the least work takes the next block on its border, until none can take more.
 // So each stays connected, and only a block that no territory can reach is left out.
-pub fn plan(
+pub fn share_out(
   district: District,
-  vacated: [BlockName],
+  waiting: [BlockName],
   baseline: Baseline = Baseline(),
 ) -> List<Transfer> {
-  var unclaimed = Set.of(vacated), transfers = List<Transfer>()
+  var unclaimed = Set.of(waiting), transfers = List<Transfer>()
   var growing = Heap.of(bordering_territories(district, baseline, unclaimed), is_lighter)
   while growing.pop(is_lighter) is some(lightest) {
     var growth = lightest
@@ -40,12 +40,12 @@ fn is_lighter(a: Growth, b: Growth) -> Bool {
 fn bordering_territories(
   district: District,
   baseline: Baseline,
-  vacated: Set<BlockName>,
+  waiting: Set<BlockName>,
 ) -> List<Growth> {
   var found = Map<WorkerName, Growth>()
-  for name in vacated {
+  for name in waiting {
     for neighbor in district.neighbors(name) {
-      if vacated.has(neighbor) { continue }  // It has no owner, so it needn't be read.
+      if waiting.has(neighbor) { continue }  // It has no owner, so it needn't be read.
       worker = district.known_block(neighbor).owner else continue
       edit growth = found.get_or_insert_by(worker, () => {
         Growth { worker, workload: baseline.territory_work(district, worker) }
