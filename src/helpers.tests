@@ -53,7 +53,7 @@ pub fn supervise(edit state: State, line: Str) -> Text { send_as(edit state, "su
 
 pub fn view(state: State, viewer: Str) -> List<Text> {
   var lines = List<Text>()
-  proposal = Frozen.of(state.proposals.current(state.district))
+  proposal = state.proposals.current(state.district).map(open => Frozen.of(open))
   mirror.snapshot(state, proposal, caller_named(viewer), line => lines.push(line))
   lines
 }

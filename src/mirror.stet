@@ -195,8 +195,7 @@ fn visible_blocks(state: State, viewer: Caller) -> List<BlockName> {
 }
 
 fn visible_proposal(open: Frozen<Proposal>?, viewer: Caller) -> Frozen<Proposal>? {
-  proposal = try open
-  if viewer is :supervisor(_) and not proposal.transfers.is_empty() { proposal } else { none }
+  if viewer is :supervisor(_) { open } else { none }
 }
 
 fn Line.text(self, state: State) -> Text {

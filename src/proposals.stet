@@ -16,8 +16,7 @@ import ./rejection { Rejection }
 // With up to this many blocks waiting, a proposal that says the same has to keep its number.
 const max_waiting_without_deferring = 1_000
 
-// A deferred proposal may turn out to have no transfers. Then nobody is told of it.
-pub data Proposal { number: Int, transfers: List<Transfer> }
+pub data Proposal { number: Int, transfers: List<Transfer> } where transfers.size > 0
 
 pub type Proposals {
   // The blocks that went to the pool because their worker left, and that nobody has dealt with.
@@ -30,7 +29,7 @@ pub type Proposals {
   open: store.Table<Int, List<Transfer>> = store.Table(),
 
   // This goes up whenever a different proposal is made, so a supervisor accepts only what they saw.
-  number: Int = 0,
+  pub readonly number: Int = 0,
 
   // Whether the open proposal is a plan.
   is_plan: Bool = false,
@@ -49,14 +48,13 @@ pub Proposals is store.Tables { waiting as "vacated" }
 
 pub fn Proposals.new() -> Proposals { Proposals {} }
 
-pub fn Proposals.open_number(self) -> Int? {
-  if @is_deferred or @open.has(@number) { @number } else { none }
-}
+// Whether it's known, without working anything out, that no proposal is open.
+pub fn Proposals.is_closed(self) -> Bool { not @is_deferred and not @open.has(@number) }
 
-// This has no transfers if no proposal is open, and is slow if it's a deferred one.
-pub fn Proposals.current(self, district: District) -> Proposal {
-  transfers = if @is_deferred { @work_out(district) } else { @open.get(@number) else [] }
-  Proposal { number: @number, transfers }
+// This is slow for a deferred proposal, which may also turn out to be none.
+pub fn Proposals.current(self, district: District) -> Proposal? {
+  transfers = if @is_deferred { @work_out(district) } else { try @open.get(@number) }
+  if transfers.is_empty() { none } else { Proposal { number: @number, transfers } }
 }
 
 fn Proposals.work_out(self, district: District) -> List<Transfer> {
@@ -64,9 +62,8 @@ fn Proposals.work_out(self, district: District) -> List<Transfer> {
 }
 
 pub fn Proposals.transfers(self, district: District, number: Int) -> List<Transfer> {
-  transfers: List<Transfer> = if number == @number { @current(district).transfers } else { [] }
-  if transfers.is_empty() { fail Rejection(:stale, "proposal") }
-  transfers
+  proposal = if number == @number { @current(district) } else { none }
+  (proposal else fail Rejection(:stale, "proposal")).transfers
 }
 
 // The blocks that a plan may share out, in order of name.
