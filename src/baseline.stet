@@ -34,3 +34,5 @@ pub fn Baseline.clear(edit self) {
   @blocks.clear()
   @territories.clear()
 }
+
+pub spec fn Baseline.is_empty(self) -> Bool { @blocks.size() == 0 and @territories.size() == 0 }

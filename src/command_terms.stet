@@ -62,8 +62,9 @@ spec fn has_made_moves(was: State, now: District, caller: Caller, command: Comma
 spec fn has_moved_as_asked(was: State, now: District, command: SupervisorCommand) -> Bool {
   match command {
     :move(transfers) => district.has_made_transfers(was.district, now, transfers)
-    :accept(number) => was.proposals.proposed(was.district, number) is some(transfers)
-      and district.has_made_transfers(was.district, now, transfers)
+    :accept(number) => number == was.proposals.slot.number
+      and not was.proposals.proposed(was.district).is_empty()
+      and district.has_made_transfers(was.district, now, was.proposals.proposed(was.district))
     :dismiss(worker) => district.has_vacated(was.district, now, worker)
     else => district.has_same_owners(was.district, now)
   }

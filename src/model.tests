@@ -545,8 +545,8 @@ fn Twin.of(take state: State, extra: Size) -> Twin {
 }
 
 fn open_proposal(state: State) -> (Int, List<Transfer>) {
-  if state.proposals.is_closed() { return (0, []) }
-  (state.proposals.number, state.proposals.current(state.district)?.transfers else [])
+  if state.proposals.slot.kind() is :empty { return (0, []) }
+  (state.proposals.slot.number, state.proposals.current(state.district)?.transfers else [])
 }
 
 // Takes the step in all three. The twin has to propose the same, and give no number two meanings.

@@ -24,9 +24,9 @@ fn ProposalCache.put(edit self, take meaning: Meaning) { @last = meaning }
 
 // `state` has to come from the store. This fails only if the task is canceled.
 pub fn open_proposal(state: Frozen<State>) -> Frozen<Proposal>? {
-  if state.proposals.is_closed() { return none }
+  if state.proposals.slot.kind() is :empty { return none }
 
-  number = state.proposals.number
+  number = state.proposals.slot.number
   meaning = LastProposal.get(number)
     else semaphore.with_permit(WorkingOut, () => { LastProposal.get(number) else work_out(state) })
   meaning.proposal
@@ -39,7 +39,7 @@ fn work_out(state: Frozen<State>) -> Meaning {
 }
 
 fn meaning_in(state: State) -> Meaning {
-  number = state.proposals.number
+  number = state.proposals.slot.number
   proposal = state.proposals.current(state.district) else return Meaning { number, proposal: none }
   Meaning { number, proposal: Frozen.of(proposal) }
 }

@@ -1,15 +1,10 @@
 // The terms that the claims about proposals are written in. None of this runs.
 part of proposals
 
-// `district` is the one that these proposals were saved with.
-pub spec fn Proposals.proposed(self, district: District, number: Int) -> List<Transfer>? {
-  if number != @number {
-    none
-  } else if @is_deferred {
-    @work_out(district)
-  } else {
-    @open.row(number)
-  }
+// The open proposal's transfers, which are none at all if no proposal is open. `district` is the
+// one that these proposals were saved with.
+pub spec fn Proposals.proposed(self, district: District) -> List<Transfer> {
+  if @slot.kind() is :deferred { @work_out(district) } else { @slot.transfers() }
 }
 
 pub spec fn Proposals.awaits_return(self, name: BlockName) -> Bool {
@@ -18,47 +13,48 @@ pub spec fn Proposals.awaits_return(self, name: BlockName) -> Bool {
 
 // Whether the only change is that a plan has replaced any open proposal, under the next number.
 pub spec fn has_opened_plan(was: Proposals, now: Proposals) -> Bool {
-  now.is_plan
-    and not now.is_deferred
-    and now.number == was.number + 1
-    and now.open.row(now.number) is not none
-    and now.open.row(was.number) is none
-    and identical(now.waiting, was.waiting)
-    and identical(now.removed, was.removed)
+  now.slot.kind() is :plan
+    and now.slot.number == was.slot.number + 1
+    and identical(now, Proposals { ..was, slot: now.slot })
 }
 
 // Whether any plan has gone, and a proposal that took its place has the next number.
 pub spec fn has_withdrawn_plan(was: Proposals, now: Proposals) -> Bool {
-  not now.is_plan
-    and if was.is_plan {
-      now.open.row(was.number) is none and was.number <= now.number <= was.number + 1
+  now.slot.kind() is not :plan
+    and (if now.slot.kind() is :deferred { now.slot.number > was.slot.number })
+    and if was.slot.kind() is :plan {
+      now.slot.number == was.slot.number + 1
+        or (now.slot.number == was.slot.number and now.slot.kind() is :empty)
     }
 }
 
 // Whether nothing has changed, except that a deferred proposal has been stored as it stood in
 // `district`.
 pub spec fn has_kept_proposal(was: Proposals, now: Proposals, district: District) -> Bool {
-  if not was.is_deferred { return identical(was, now) }
+  if was.slot.kind() is not :deferred { return identical(was, now) }
 
-  identical(now, Proposals { ..was, open: now.open, is_deferred: false, baseline: now.baseline })
-    and (now.open.row(now.number) else []) == was.work_out(district)
+  identical(now, Proposals { ..was, slot: now.slot })
+    and now.slot.number == was.slot.number
+    and now.slot.kind() is :own | :empty
+    and now.slot.transfers() == was.work_out(district)
 }
 
 // Whether nothing has changed, except perhaps a deferred proposal's baseline.
 pub spec fn differs_only_in_baseline(was: Proposals, now: Proposals) -> Bool {
-  identical(now, if was.is_deferred { Proposals { ..was, baseline: now.baseline } } else { was })
+  identical(now, Proposals { ..was, slot: now.slot })
+    and slot.differs_only_in_baseline(was.slot, now.slot)
 }
 
 // Whether the number has gone up, or else any proposal that's open is the one that had that number
 // in `district`.
 pub spec fn reuses_no_number(was: Proposals, now: Proposals, district: District) -> Bool {
-  if now.number != was.number { return now.number > was.number }
-  if now.is_deferred { return differs_only_in_baseline(was, now) }
+  if now.slot.number != was.slot.number { return now.slot.number > was.slot.number }
+  if now.slot.kind() is :deferred { return differs_only_in_baseline(was, now) }
 
-  now.open.row(now.number) is none or now.open.row(now.number) == was.proposed(district, was.number)
+  now.slot.kind() is :empty or now.slot.transfers() == was.proposed(district)
 }
 
 // Whether accepting the proposal that was open in `was` would leave a territory of `now` in pieces.
 pub spec fn Proposals.would_split(self, was: District, now: District) -> Bool {
-  @proposed(was, @number) is some(transfers) and now.would_split(transfers)
+  not @proposed(was).is_empty() and now.would_split(@proposed(was))
 }

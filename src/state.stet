@@ -5,6 +5,7 @@ import ./crew { Crew }
 import ./district { District }
 import ./names { territory_label }
 import ./proposals { Proposals }
+import ./slot
 import ./workload { Workload }
 
 pub type State {
@@ -65,6 +66,7 @@ pub State is saved_state.Stored {
       proved require if was.has_exact_workloads() { now.has_exact_workloads() }
       proved require if was.has_two_way_borders() { now.has_two_way_borders() }
       proved require district.activates_only_owners(was, now)
+      proved require slot.stays_tidy(before.proposals.slot, after.proposals.slot)
     }
   }
 }
@@ -74,6 +76,7 @@ pub proof fn new_state_is_sound() {
   claim State.new().district.has_no_split_territory()
   claim State.new().district.has_exact_workloads()
   claim State.new().district.has_two_way_borders()
+  claim State.new().proposals.slot.is_tidy()
 }
 
 fn totals_match(was: District, now: District, part: readonly fn(Workload) -> Int) -> Bool {
