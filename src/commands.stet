@@ -10,7 +10,7 @@ import ./crew { Crew, TokenHash }
 import ./district { District, Transfer }
 import ./draft { Percent }
 import ./names { BlockName, WorkerName }
-import ./proposals { Proposals, Scope }
+import ./proposals { Proposals, Redrawing, Scope }
 import ./rejection { Rejection }
 import ./state { State }
 
@@ -215,21 +215,11 @@ fn run_for_supervisor(edit state: State, command: SupervisorCommand) -> Outcome 
   match command {
     :hire(worker, token_hash) => state.crew.hire(worker, token_hash)
     :replace_token(worker, token_hash) => state.crew.replace_token(worker, token_hash)
-    :add_block(name, travel, unvisited, neighbors) => {
-      was = copy state.district
-      state.district.add_block(name, travel, unvisited, neighbors)
-      state.proposals.after_addition(was, state.district, name)
-    }
-    :remove_block(name) => {
-      was = copy state.district
-      state.district.remove_block(name)
-      state.proposals.after_removal(was, state.district, name)
-    }
-    :unlink(first, second) => {
-      was = copy state.district
-      state.district.unlink(first, second)
-      state.proposals.after_unlink(was, state.district, first, second)
-    }
+    :add_block(name, travel, unvisited, neighbors) =>
+      redraw(edit state, :addition(name), map => map.add_block(name, travel, unvisited, neighbors))
+    :remove_block(name) => redraw(edit state, :removal(name), map => map.remove_block(name))
+    :unlink(first, second) =>
+      redraw(edit state, :unlinking(first, second), map => map.unlink(first, second))
     :move(transfers) => move(edit state, transfers)
     :balance(percent, scope) => return propose_plan(edit state, percent, scope)
     :accept(number) => move(edit state, state.proposals.transfers(state.district, number))
@@ -299,6 +289,16 @@ fn run_for_worker(edit state: State, worker: WorkerName, command: WorkerCommand)
   }
 }
 
+// Every change to the map's blocks, borders or owners goes through here.
+//
+// A deferred proposal has to be worked out from the map as it was. Doing that first would slow down
+// the commands that are then refused, so this keeps a copy, which shares the stored tables' rows.
+inline fn redraw(edit state: State, change: Redrawing, make: fn(edit District) fails Rejection) {
+  was = copy state.district
+  make(edit state.district)
+  state.proposals.follow(was, state.district, change)
+}
+
 fn move(edit state: State, transfers: [Transfer]) {
   claim if succeeds { reuses_no_number(old state, state) }
   claim if succeeds {
@@ -325,9 +325,7 @@ fn move(edit state: State, transfers: [Transfer]) {
     if transfer.to is some(worker) { state.crew.check_is_working(worker) }
   }
 
-  was = copy state.district
-  state.district.move(transfers)
-  state.proposals.after_move(was, state.district)
+  redraw(edit state, :move, map => map.move(transfers))
 }
 
 fn propose_plan(edit state: State, percent: Percent, scope: Scope) -> Outcome {
@@ -419,9 +417,8 @@ fn leave(edit state: State, worker: WorkerName) {
 
   state.crew.begin_leaving(worker)
   blocks = state.district.territory(worker)
-  was = copy state.district
-  state.district.move([Transfer { from: worker, to: none, blocks }])
-  state.proposals.after_departure(was, state.district, blocks)
+  transfers = [Transfer { from: worker, to: none, blocks }]
+  redraw(edit state, :departure(blocks), map => map.move(transfers))
 }
 
 // A worker who is leaving stays on the crew until they hold no blocks.

@@ -84,7 +84,79 @@ pub fn Proposals.decline(edit self, district: District, number: Int) {
   }
 
   @slot.close()
-  @refresh(district)
+  @renew(district, district)
+}
+
+// ## Following the district
+
+pub fn Proposals.before_visit(edit self, district: District, name: BlockName) {
+  @slot.remember_work(district, name)
+}
+
+// A change to the map's blocks, borders or owners.
+pub type Redrawing =
+  | addition(BlockName)
+  | removal(BlockName)
+  | unlinking(BlockName, BlockName)
+  | move
+  | departure(vacated: [BlockName])
+
+// Keeps the open proposal one that can be accepted. `was` is the district before the change, and
+// `now` is the district after it.
+pub fn Proposals.follow(edit self, was: District, now: District, change: Redrawing) {
+  claim reuses_no_number(old self, self, was)
+  claim match change {
+    :addition(name) if not (old self).awaits_return(name) => identical(self, old self)
+    :unlinking(_, _) => has_kept_proposal(old self, self, was) or has_withdrawn_plan(old self, self)
+    else => has_withdrawn_plan(old self, self)
+  }
+
+  claim if change is :unlinking(_, _) and now.has_two_way_borders() {
+    has_kept_proposal(old self, self, was) or (old self).would_split(was, now)
+  }
+
+  match change {
+    :addition(name) => if @removed.has(name) {
+      @removed.remove(name)
+      @renew(was, now, [name])
+    }
+    :removal(name) => {
+      if @waiting.has(name) { @removed.put(name, ()) }
+      @renew(was, now)
+    }
+    // A supervisor may be reading the proposal, so it stays unless it can no longer be accepted.
+    :unlinking(first, second) => {
+      @settle(was)
+      if @slot.kind() is :empty { return }
+      if now.would_split_at(@slot.transfers(), first, second) { @renew(was, now) }
+    }
+    :move => @renew(was, now)
+    :departure(vacated) if @waiting.size() + vacated.size > max_waiting_without_deferring => {
+      @add_waiting(vacated)
+      @slot.open_deferred()
+    }
+    :departure(vacated) => @renew(was, now, vacated)
+  }
+}
+
+// Works out the server's own proposal afresh, in place of any plan, once `newly_waiting` have
+// joined the waiting blocks. If it says what it did in `was`, it keeps its number.
+fn Proposals.renew(edit self, was: District, now: District, newly_waiting: [BlockName] = []) {
+  claim has_withdrawn_plan(old self, self) and reuses_no_number(old self, self, was)
+  claim @slot.kind() is not :deferred and @slot.number <= old @slot.number + 1
+
+  @settle(was)
+  if @slot.kind() is :plan { @slot.close() }
+
+  @add_waiting(newly_waiting)
+  for name in @waiting.all().keys() {
+    is_in_pool = now.blocks.get(name) is some(block) and block.owner is none
+    if not is_in_pool { @waiting.remove(name) }
+  }
+
+  transfers = @work_out(now)
+  if transfers == @slot.transfers() { return }
+  if transfers.is_empty() { @slot.close() } else { @slot.open_own(transfers) }
 }
 
 // Stores a deferred proposal, so that it no longer depends on the map or on the waiting blocks.
@@ -92,91 +164,6 @@ fn Proposals.settle(edit self, district: District) {
   if @slot.kind() is :deferred { @slot.settle(@work_out(district)) }
 }
 
-// Works out the server's own proposal afresh, in place of any plan.
-fn Proposals.refresh(edit self, district: District) {
-  // Otherwise there would be nothing to compare the new one with.
-  proved require @slot.kind() is not :deferred
-
-  claim has_withdrawn_plan(old self, self) and reuses_no_number(old self, self, district)
-  claim @slot.kind() is not :deferred
-  claim @slot.number <= old @slot.number + 1
-
-  if @slot.kind() is :plan { @slot.close() }
-  for name in @waiting.all().keys() {
-    is_in_pool = district.blocks.get(name) is some(block) and block.owner is none
-    if not is_in_pool { @waiting.remove(name) }
-  }
-
-  transfers = @work_out(district)
-  if transfers == @slot.transfers() { return }
-  if transfers.is_empty() { @slot.close() } else { @slot.open_own(transfers) }
-}
-
-// ## Following the district
-//
-// These keep the open proposal one that can be accepted, and a deferred one as it would have been.
-// `was` is the district before the command, and `now` is the district after it.
-
-pub fn Proposals.before_visit(edit self, was: District, name: BlockName) {
-  @slot.remember_work(was, name)
-}
-
-pub fn Proposals.after_departure(edit self, was: District, now: District, blocks: [BlockName]) {
-  claim has_withdrawn_plan(old self, self) and reuses_no_number(old self, self, was)
-
-  leaves_many = @waiting.size() + blocks.size > max_waiting_without_deferring
-  if not leaves_many { @settle(was) }
+fn Proposals.add_waiting(edit self, blocks: [BlockName]) {
   for name in blocks { @waiting.put(name, ()) }
-  if leaves_many { @slot.open_deferred() } else { @refresh(now) }
-}
-
-pub fn Proposals.after_move(edit self, was: District, now: District) {
-  claim has_withdrawn_plan(old self, self) and reuses_no_number(old self, self, was)
-
-  @settle(was)
-  @refresh(now)
-}
-
-pub fn Proposals.after_removal(edit self, was: District, now: District, name: BlockName) {
-  claim has_withdrawn_plan(old self, self) and reuses_no_number(old self, self, was)
-
-  @settle(was)
-  if @waiting.has(name) { @removed.put(name, ()) }
-  @refresh(now)
-}
-
-// A block that's neither waiting nor owned makes no difference to the sharing.
-pub fn Proposals.after_addition(edit self, was: District, now: District, name: BlockName) {
-  claim if (old self).awaits_return(name) {
-    has_withdrawn_plan(old self, self) and reuses_no_number(old self, self, was)
-  } else {
-    identical(self, old self)
-  }
-
-  if not @removed.has(name) { return }
-
-  @settle(was)
-  @removed.remove(name)
-  @waiting.put(name, ())
-  @refresh(now)
-}
-
-// A supervisor may be reading the open proposal, so it stays as it is unless it can no longer be
-// accepted.
-pub fn Proposals.after_unlink(
-  edit self,
-  was: District,
-  now: District,
-  first: BlockName,
-  second: BlockName,
-) {
-  claim reuses_no_number(old self, self, was)
-  claim has_kept_proposal(old self, self, was) or has_withdrawn_plan(old self, self)
-  claim if now.has_two_way_borders() and not (old self).would_split(was, now) {
-    has_kept_proposal(old self, self, was)
-  }
-
-  @settle(was)
-  if @slot.kind() is :empty { return }
-  if now.would_split_at(@slot.transfers(), first, second) { @refresh(now) }
 }
