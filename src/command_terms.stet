@@ -99,6 +99,10 @@ spec fn reuses_no_number(was: State, now: State) -> Bool {
   proposals.reuses_no_number(was.proposals, now.proposals, was.district)
 }
 
+spec fn keeps_slot_tidy(was: State, now: State) -> Bool {
+  slot.stays_tidy(was.proposals.slot, now.proposals.slot)
+}
+
 spec fn is_authorized(crew: Crew, caller: Caller, command: Command) -> Bool {
   match (caller, command) {
     (:supervisor(_), :by_supervisor(_)) => true

@@ -12,6 +12,7 @@ import ./draft { Percent }
 import ./names { BlockName, WorkerName }
 import ./proposals { Proposals, Redrawing, Scope }
 import ./rejection { Rejection }
+import ./slot
 import ./state { State }
 
 pub type Command = by_supervisor(SupervisorCommand) | by_worker(WorkerCommand)
@@ -154,6 +155,9 @@ pub fn run(edit state: State, caller: Caller, command: Command) -> Outcome {
   // A number never stands for two different proposals.
   claim if succeeds { reuses_no_number(old state, state) }
 
+  // The open proposal is saved as just one kind.
+  claim if succeeds { keeps_slot_tidy(old state, state) }
+
   // Only a supervisor gives a supervisor's command, and a worker's needs their current token.
   claim if succeeds { is_authorized((old state).crew, caller, command) }
 
@@ -182,7 +186,10 @@ pub fn run(edit state: State, caller: Caller, command: Command) -> Outcome {
 }
 
 fn run_for_supervisor(edit state: State, command: SupervisorCommand) -> Outcome {
-  claim if succeeds { reuses_no_number(old state, state) }
+  claim if succeeds {
+    reuses_no_number(old state, state) and keeps_slot_tidy(old state, state)
+  }
+
   claim if succeeds and (old state).district.has_no_split_territory() {
     state.district.has_no_split_territory()
   }
@@ -240,7 +247,10 @@ fn run_for_supervisor(edit state: State, command: SupervisorCommand) -> Outcome 
 }
 
 fn run_for_worker(edit state: State, worker: WorkerName, command: WorkerCommand) {
-  claim if succeeds { reuses_no_number(old state, state) }
+  claim if succeeds {
+    reuses_no_number(old state, state) and keeps_slot_tidy(old state, state)
+  }
+
   claim if succeeds and (old state).district.has_no_split_territory() {
     state.district.has_no_split_territory()
   }
@@ -300,7 +310,10 @@ inline fn redraw(edit state: State, change: Redrawing, make: fn(edit District) f
 }
 
 fn move(edit state: State, transfers: [Transfer]) {
-  claim if succeeds { reuses_no_number(old state, state) }
+  claim if succeeds {
+    reuses_no_number(old state, state) and keeps_slot_tidy(old state, state)
+  }
+
   claim if succeeds {
     proposals.has_withdrawn_plan((old state).proposals, state.proposals)
   }
@@ -332,6 +345,7 @@ fn propose_plan(edit state: State, percent: Percent, scope: Scope) -> Outcome {
   claim identical(state, State { ..old state, proposals: state.proposals })
   claim if succeeds {
     proposals.has_opened_plan((old state).proposals, state.proposals)
+      and keeps_slot_tidy(old state, state)
   }
 
   spare = state.proposals.spare_blocks(state.district, scope)
@@ -395,7 +409,10 @@ fn hand_over_all(edit state: State, worker: WorkerName) {
 
 // Moves a worker's territory to the pool. That doesn't end their hold on its blocks.
 fn leave(edit state: State, worker: WorkerName) {
-  claim if succeeds { reuses_no_number(old state, state) }
+  claim if succeeds {
+    reuses_no_number(old state, state) and keeps_slot_tidy(old state, state)
+  }
+
   claim if succeeds {
     proposals.has_withdrawn_plan((old state).proposals, state.proposals)
   }

@@ -76,6 +76,8 @@ pub fn Proposals.decline(edit self, district: District, number: Int) {
     has_withdrawn_plan(old self, self) and reuses_no_number(old self, self, district)
   }
 
+  claim slot.stays_tidy(old @slot, @slot)
+
   transfers = @transfers(district, number)
   if @slot.kind() is not :plan {
     for transfer in transfers {
@@ -104,7 +106,7 @@ pub type Redrawing =
 // Keeps the open proposal one that can be accepted. `was` is the district before the change, and
 // `now` is the district after it.
 pub fn Proposals.follow(edit self, was: District, now: District, change: Redrawing) {
-  claim reuses_no_number(old self, self, was)
+  claim reuses_no_number(old self, self, was) and slot.stays_tidy(old @slot, @slot)
   claim match change {
     :addition(name) if not (old self).awaits_return(name) => identical(self, old self)
     :unlinking(_, _) => has_kept_proposal(old self, self, was) or has_withdrawn_plan(old self, self)
@@ -127,8 +129,10 @@ pub fn Proposals.follow(edit self, was: District, now: District, change: Redrawi
     // A supervisor may be reading the proposal, so it stays unless it can no longer be accepted.
     :unlinking(first, second) => {
       @settle(was)
-      if @slot.kind() is :empty { return }
-      if now.would_split_at(@slot.transfers(), first, second) { @renew(was, now) }
+      transfers = @slot.transfers()
+      if not transfers.is_empty() and now.would_split_at(transfers, first, second) {
+        @renew(was, now)
+      }
     }
     :move => @renew(was, now)
     :departure(vacated) if @waiting.size() + vacated.size > max_waiting_without_deferring => {
@@ -144,6 +148,7 @@ pub fn Proposals.follow(edit self, was: District, now: District, change: Redrawi
 fn Proposals.renew(edit self, was: District, now: District, newly_waiting: [BlockName] = []) {
   claim has_withdrawn_plan(old self, self) and reuses_no_number(old self, self, was)
   claim @slot.kind() is not :deferred and @slot.number <= old @slot.number + 1
+  claim slot.stays_tidy(old @slot, @slot)
 
   @settle(was)
   if @slot.kind() is :plan { @slot.close() }

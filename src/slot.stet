@@ -61,6 +61,7 @@ pub fn Slot.close(edit self) { @set(@number, :empty, []) }
 
 fn Slot.set(edit self, number: Int, kind: Kind, take transfers: List<Transfer>) {
   require transfers.is_empty() == (kind is :empty | :deferred)
+  claim @number == number and stays_tidy(old self, self)
 
   @stored.remove(@number)
   @baseline.clear()
