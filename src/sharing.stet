@@ -1,81 +1,110 @@
-// Shares out waiting blocks among the territories that border them.
+// Shares out some of the pool's blocks among the territories that border them.
 import ./baseline { Baseline }
 import ./district { District, Transfer }
-import ./names { BlockName, WorkerName }
+import ./names { BlockName, territory_label, WorkerName }
+import ./survey { Survey }
 
-// A territory as it grows. `frontier` has the waiting blocks that it touches, nearest first, though
-// another territory may since have taken some of them.
-data Growth {
-  worker: WorkerName,
-  workload: Int,
-  frontier: Deque<BlockName> = Deque(),
-  taken: List<BlockName> = [],
-}
+// The blocks that a territory touches, nearest first. Another may since have taken some of them.
+type Frontier = Deque<BlockName>
+
+data Growth { worker: WorkerName, workload: Int, frontier: Frontier, taken: List<BlockName> = [] }
+
+// `transfers` are for the territories that have stopped growing.
+data Sharing { unclaimed: Set<BlockName>, growing: Heap<Growth>, transfers: List<Transfer> = [] }
 
 // The territory with the least work takes the next block on its border, until none can take more.
 // So each stays connected, and only a block that no territory can reach is left out.
 pub fn share_out(
   district: District,
-  waiting: [BlockName],
+  blocks: [BlockName],
   baseline: Baseline = Baseline(),
 ) -> List<Transfer> {
-  var unclaimed = Set.of(waiting), transfers = List<Transfer>()
-  var growing = Heap.of(bordering_territories(district, baseline, unclaimed), is_lighter)
-  while growing.pop(is_lighter) is some(lightest) {
-    var growth = lightest
-    if growth.take_next(district, baseline, edit unclaimed) {
-      growing.push(growth, is_lighter)
-    } else if not growth.taken.is_empty() {
-      transfers.push(Transfer { from: none, to: growth.worker, blocks: growth.taken.sorted() })
-    }
+  survey = Survey { district, baseline }
+  unclaimed = Set.of(blocks)
+  growths = growths_of(survey, frontiers_of(survey, blocks, unclaimed))
+  grow(survey, Sharing(unclaimed, growths))
+}
+
+// `unclaimed` has the same blocks as `blocks`.
+fn frontiers_of(
+  survey: Survey,
+  blocks: [BlockName],
+  unclaimed: Set<BlockName>,
+) -> Map<WorkerName, Frontier> {
+  var frontiers = Map<WorkerName, Frontier>()
+  for name in blocks {
+    add_to_frontiers(edit frontiers, survey.workers_beside(name, unclaimed), name)
   }
 
-  transfers.sorted_by(transfer => names.territory_label(transfer.to))
+  frontiers
+}
+
+fn add_to_frontiers(
+  edit frontiers: Map<WorkerName, Frontier>,
+  workers: [WorkerName],
+  name: BlockName,
+) {
+  for worker in workers { frontiers.get_or_insert(worker, Frontier()).push_back(name) }
+}
+
+fn growths_of(survey: Survey, take frontiers: Map<WorkerName, Frontier>) -> List<Growth> {
+  var growths = List<Growth>()
+  for worker, frontier in take frontiers {
+    growths.push(Growth { worker, workload: survey.territory_work(worker), frontier })
+  }
+
+  growths
+}
+
+fn grow(survey: Survey, take start: Sharing) -> List<Transfer> {
+  var sharing = start
+  while sharing.begin_turn() is some((growth, name)) {
+    neighbors = survey.neighbors_among(name, sharing.unclaimed)
+    sharing.end_turn(growth, survey.block_work(name), neighbors)
+  }
+
+  sharing.finish()
+}
+
+fn Sharing.new(take unclaimed: Set<BlockName>, take growths: List<Growth>) -> Sharing {
+  Sharing { unclaimed, growing: Heap.of(growths, is_lighter) }
 }
 
 fn is_lighter(a: Growth, b: Growth) -> Bool {
   a.workload < b.workload or (a.workload == b.workload and a.worker < b.worker)
 }
 
-fn bordering_territories(
-  district: District,
-  baseline: Baseline,
-  waiting: Set<BlockName>,
-) -> List<Growth> {
-  var found = Map<WorkerName, Growth>()
-  for name in waiting {
-    for neighbor in district.neighbors(name) {
-      if waiting.has(neighbor) { continue }  // It has no owner, so it needn't be read.
-      worker = district.known_block(neighbor).owner else continue
-      edit growth = found.get_or_insert_by(worker, () => {
-        Growth { worker, workload: baseline.territory_work(district, worker) }
-      })
-
-      growth.frontier.push_back(name)
+// Takes the lightest territory that can still grow off the heap, with the block that it has taken.
+fn Sharing.begin_turn(edit self) -> (Growth, BlockName)? {
+  while @growing.pop(is_lighter) is some(lightest) {
+    var growth = lightest
+    if growth.take_next(edit @unclaimed) is some(name) { return (growth, name) }
+    if not growth.taken.is_empty() {
+      @transfers.push(Transfer { from: none, to: growth.worker, blocks: growth.taken.sorted() })
     }
   }
 
-  found.values()
+  none
 }
 
-// Returns false if the territory touches no unclaimed block.
-fn Growth.take_next(
-  edit self,
-  district: District,
-  baseline: Baseline,
-  edit unclaimed: Set<BlockName>,
-) -> Bool {
+// Returns none if the territory touches no unclaimed block.
+fn Growth.take_next(edit self, edit unclaimed: Set<BlockName>) -> BlockName? {
   while @frontier.pop_front() is some(name) {
     if not unclaimed.swap_remove(name) { continue }
-
-    @workload += baseline.block_work(district, name)
-    for neighbor in district.neighbors(name) {
-      if unclaimed.has(neighbor) { @frontier.push_back(neighbor) }
-    }
-
     @taken.push(name)
-    return true
+    return name
   }
 
-  false
+  none
+}
+
+// Puts the territory back, with its new block's work and neighbors.
+fn Sharing.end_turn(edit self, take growth: Growth, work: Int, take neighbors: List<BlockName>) {
+  growth.workload += work
+  for neighbor in take neighbors { growth.frontier.push_back(neighbor) }
+  @growing.push(growth, is_lighter)
+}
+
+fn Sharing.finish(self) -> List<Transfer> {
+  @transfers.sorted_by(transfer => territory_label(transfer.to))
 }
