@@ -35,4 +35,14 @@ pub fn Baseline.clear(edit self) {
   @territories.clear()
 }
 
+// ## Terms for claims
+
+pub spec fn Baseline.exact_block_work(self, district: District, name: BlockName) -> Int {
+  @blocks.row(name) else district.work_in(name)
+}
+
+pub spec fn Baseline.exact_territory_work(self, district: District, worker: WorkerName) -> Int {
+  @territories.row(worker) else district.recorded_work(worker)
+}
+
 pub spec fn Baseline.is_empty(self) -> Bool { @blocks.size() == 0 and @territories.size() == 0 }

@@ -95,6 +95,25 @@ spec fn has_updated_proposal(before: State, now: Proposals, command: Command) ->
   }
 }
 
+// Whether it's a visit, a handover, a hire, a new token or a BLOCK that brings no waiting block
+// back.
+spec fn is_routine(before: State, command: Command) -> Bool {
+  match command {
+    :by_worker(:visit(_, _) | :release(_)) => true
+    :by_supervisor(:override(_, _) | :override_all(_) | :hire(_, _) | :replace_token(_, _)) => true
+    :by_supervisor(:add_block(name, _, _, _)) => not before.proposals.awaits_return(name)
+    else => false
+  }
+}
+
+spec fn has_same_basis(was: State, now: State) -> Bool {
+  proposals.has_same_basis(was.proposals, was.district, now.proposals, now.district)
+}
+
+spec fn has_same_proposal(was: State, now: State) -> Bool {
+  proposals.has_same_proposal(was.proposals, was.district, now.proposals, now.district)
+}
+
 spec fn reuses_no_number(was: State, now: State) -> Bool {
   proposals.reuses_no_number(was.proposals, now.proposals, was.district)
 }

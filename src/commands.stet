@@ -140,9 +140,24 @@ pub fn run(edit state: State, caller: Caller, command: Command) -> Outcome {
   }
 
   // BALANCE opens a plan under a new number. Answering it, a move, a departure, a removal or a
-  // waiting block's return withdraws it, an UNLINK may, and any other command leaves the open
-  // proposal as it is.
+  // waiting block's return withdraws it, and an UNLINK may. Any other command changes nothing
+  // that's saved of it, apart from a deferred one's baseline.
   claim if succeeds { has_updated_proposal(old state, state.proposals, command) }
+
+  // A visit, a handover, a hire, a new token or an ordinary BLOCK leaves the open proposal as it
+  // is, even one that's deferred.
+  claim if succeeds
+      and is_routine(old state, command)
+      and (old state).district.has_two_way_borders() {
+    has_same_proposal(old state, state)
+  } by {
+    proposals.same_basis_same_proposal(
+      (old state).proposals,
+      (old state).district,
+      state.proposals,
+      state.district,
+    )
+  }
 
   // An UNLINK leaves the open proposal too, unless accepting that would now split a territory.
   claim if succeeds
@@ -219,6 +234,10 @@ fn run_for_supervisor(edit state: State, command: SupervisorCommand) -> Outcome 
     has_updated_proposal(old state, state.proposals, :by_supervisor(command))
   }
 
+  claim if succeeds and is_routine(old state, :by_supervisor(command)) {
+    has_same_basis(old state, state)
+  }
+
   match command {
     :hire(worker, token_hash) => state.crew.hire(worker, token_hash)
     :replace_token(worker, token_hash) => state.crew.replace_token(worker, token_hash)
@@ -259,6 +278,10 @@ fn run_for_worker(edit state: State, worker: WorkerName, command: WorkerCommand)
     district.keeps_workloads((old state).district, state.district)
   }
 
+  claim if succeeds {
+    district.activates_only_owners((old state).district, state.district)
+  }
+
   claim if succeeds { stays_or_leaves((old state).crew, state.crew, worker) }
   claim if succeeds { changes_only((old state).crew, state.crew, worker) }
   claim if succeeds {
@@ -280,6 +303,8 @@ fn run_for_worker(edit state: State, worker: WorkerName, command: WorkerCommand)
   claim if succeeds {
     has_updated_proposal(old state, state.proposals, :by_worker(command))
   }
+
+  claim if succeeds and command is not :resign { has_same_basis(old state, state) }
 
   claim if command is :visit(_, _) { identical(state.crew, (old state).crew) }
   claim if succeeds and command is not :visit(_, _) {
@@ -358,6 +383,7 @@ fn propose_plan(edit state: State, percent: Percent, scope: Scope) -> Outcome {
 
 fn hand_over(edit state: State, worker: WorkerName, blocks: [BlockName]) {
   claim identical(state.proposals, (old state).proposals)
+  claim district.keeps_totals((old state).district, state.district, none)
   claim stays_or_leaves((old state).crew, state.crew, worker)
   claim changes_only((old state).crew, state.crew, worker)
   claim district.has_same_territories((old state).district, state.district)
@@ -389,6 +415,7 @@ fn hand_over(edit state: State, worker: WorkerName, blocks: [BlockName]) {
 
 fn hand_over_all(edit state: State, worker: WorkerName) {
   claim identical(state.proposals, (old state).proposals)
+  claim district.keeps_totals((old state).district, state.district, none)
   claim district.has_same_work((old state).district, state.district)
   claim district.has_same_territories((old state).district, state.district)
   claim stays_or_leaves((old state).crew, state.crew, worker)

@@ -92,6 +92,10 @@ fn District.set_block(edit self, name: BlockName, take new_block: Block?) {
   claim @blocks.differs_only_at(old @blocks, name) and @blocks.row(name) == old new_block
   claim identical(@borders, old @borders)
   claim keeps_workloads(old self, self)
+  claim every worker: WorkerName {
+    @recorded_work(worker) - @work_for(worker, name)
+      == (old self).recorded_work(worker) - (old self).work_for(worker, name)
+  }
 
   if @blocks.get(name) is some(block) {
     @set_workload(block.owner, @workload(block.owner).minus(block.workload()))
@@ -129,6 +133,12 @@ pub fn District.add_block(
     @has_two_way_borders() and has_set_borders(old self, self, name, neighbors)
   }
 
+  claim if succeeds {
+    keeps_borders(old self, self) and keeps_totals(old self, self, none)
+  }
+
+  claim if succeeds { not (old self).is_mapped(name) }
+
   if @blocks.has(name) { fail Rejection(:exists, name) }
   if @blocks.size() >= max_blocks { fail Rejection(:full, "blocks") }
   if neighbors.size > max_neighbors { fail Rejection(:crowded, name) }
@@ -145,6 +155,8 @@ pub fn District.add_block(
           == ((old self).has_border(each, other) or (other == name and neighbors[..at].has(each)))
       }
     }
+
+    invariant if not (old self).is_mapped(name) { keeps_borders(old self, self) }
 
     var theirs = @borders.get(neighbor) else fail Rejection(:no_block, neighbor)
     if theirs.has(name) { fail Rejection(:twice, neighbor) }
@@ -365,6 +377,7 @@ pub fn District.hand_over(edit self, worker: WorkerName, name: BlockName) {
   claim if succeeds { @holder(name) == @owner(name) }
   claim every other: BlockName { other == name or @holder(other) == (old self).holder(other) }
   claim has_same_territories(old self, self) and has_same_work(old self, self)
+  claim keeps_totals(old self, self, none)
   claim keeps_workloads(old self, self)
 
   var block = @held_block(worker, name)
@@ -409,6 +422,7 @@ pub fn District.visit(edit self, worker: WorkerName, name: BlockName, address: A
   claim if succeeds { has_visited(old self, self, name, address) }
   claim every other: BlockName { @holder(other) == (old self).holder(other) }
   claim has_same_territories(old self, self)
+  claim keeps_totals(old self, self, (old self).owner(name))
   claim keeps_workloads(old self, self)
 
   var block = @held_block(worker, name)

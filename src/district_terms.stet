@@ -264,7 +264,52 @@ pub spec fn keeps_workloads(was: District, now: District) -> Bool {
   if was.has_exact_workloads() { now.has_exact_workloads() }
 }
 
+// The effort that's left in one block.
+pub spec fn District.work_in(self, name: BlockName) -> Int {
+  addresses = @unvisited(name)?.size() else 0
+  if addresses > 0 { addresses + (@travel(name) else 0) } else { 0 }
+}
+
+spec fn District.work_for(self, worker: WorkerName, name: BlockName) -> Int {
+  if @owner(name) == worker { @work_in(name) } else { 0 }
+}
+
+// The effort that's left in a territory, by its running total.
+pub spec fn District.recorded_work(self, worker: WorkerName) -> Int {
+  load = @workloads.row(worker) else return 0
+  load.addresses + load.travel
+}
+
+// Whether every worker has as much work as they had, except perhaps `changed`.
+pub spec fn keeps_totals(was: District, now: District, changed: WorkerName?) -> Bool {
+  every worker: WorkerName {
+    changed == worker or now.recorded_work(worker) == was.recorded_work(worker)
+  }
+}
+
 // ## Borders
+
+pub spec fn District.is_mapped(self, name: BlockName) -> Bool { @borders.row(name) is not none }
+
+pub spec fn District.mapped_of(self, names: [BlockName]) -> [BlockName] {
+  names.filter(name => @is_mapped(name))
+}
+
+pub spec fn District.listed_neighbors(self, name: BlockName) -> [BlockName] {
+  @borders.row(name) else []
+}
+
+// Whether the blocks of `was` still list each other as they did, and in the same order.
+pub spec fn keeps_borders(was: District, now: District) -> Bool {
+  every name: BlockName {
+    if was.is_mapped(name) {
+      identical(
+        was.mapped_of(now.listed_neighbors(name)),
+        was.mapped_of(was.listed_neighbors(name)),
+      )
+    }
+  }
+}
 
 // Whether each border is listed on both of its sides, and just the map's blocks have such a list.
 pub spec fn District.has_two_way_borders(self) -> Bool {

@@ -58,3 +58,57 @@ pub spec fn reuses_no_number(was: Proposals, now: Proposals, district: District)
 pub spec fn Proposals.would_split(self, was: District, now: District) -> Bool {
   not @proposed(was).is_empty() and now.would_split(@proposed(was))
 }
+
+// Whether the open proposal is stored as it was, or else is deferred and would be worked out from
+// the same owners, borders, work and waiting blocks.
+pub spec fn has_same_basis(
+  was: Proposals,
+  earlier: District,
+  now: Proposals,
+  later: District,
+) -> Bool {
+  differs_only_in_baseline(was, now)
+    and if was.slot.kind() is :deferred {
+      survey.look_alike(was.survey(earlier), now.survey(later))
+    }
+}
+
+spec fn Proposals.survey(self, district: District) -> Survey {
+  Survey { district, baseline: @slot.baseline }
+}
+
+// Whether a supervisor is shown the same proposal under the same number, or none both times.
+pub spec fn has_same_proposal(
+  was: Proposals,
+  earlier: District,
+  now: Proposals,
+  later: District,
+) -> Bool {
+  opaque
+  if was.current(earlier) returns before {
+    if now.current(later) returns after { before == after }
+  }
+}
+
+pub proof fn same_basis_same_proposal(
+  was: Proposals,
+  earlier: District,
+  now: Proposals,
+  later: District,
+) {
+  claim if earlier.has_two_way_borders() and has_same_basis(was, earlier, now, later) {
+    has_same_proposal(was, earlier, now, later)
+  }
+
+  if earlier.has_two_way_borders()
+      and has_same_basis(was, earlier, now, later)
+      and was.slot.kind() is :deferred {
+    if was.current(earlier) returns _ {
+      sharing.alike_surveys_share_alike(
+        was.survey(earlier),
+        now.survey(later),
+        was.waiting.all().keys(),
+      )
+    }
+  }
+}

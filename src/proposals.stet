@@ -12,6 +12,7 @@ import ./names { BlockName }
 import ./sharing
 import ./rejection { Rejection }
 import ./slot { Slot }
+import ./survey { Survey }
 
 // With up to this many blocks waiting, a proposal that says the same has to keep its number.
 const max_waiting_without_deferring = 1_000

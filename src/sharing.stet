@@ -1,13 +1,19 @@
 // Shares out some of the pool's blocks among the territories that border them.
+part sharing_proof
+
 import ./baseline { Baseline }
 import ./district { District, Transfer }
 import ./names { BlockName, territory_label, WorkerName }
 import ./survey { Survey }
 
-// The blocks that a territory touches, nearest first. Another may since have taken some of them.
-type Frontier = Deque<BlockName>
-
-data Growth { worker: WorkerName, workload: Int, frontier: Frontier, taken: List<BlockName> = [] }
+// A territory as it grows. `frontier` has the blocks that it touches, nearest first, though another
+// territory may since have taken some of them.
+data Growth {
+  worker: WorkerName,
+  workload: Int = 0,
+  frontier: Deque<BlockName> = Deque(),
+  taken: List<BlockName> = [],
+}
 
 // `transfers` are for the territories that have stopped growing.
 data Sharing { unclaimed: Set<BlockName>, growing: Heap<Growth>, transfers: List<Transfer> = [] }
@@ -21,36 +27,31 @@ pub fn share_out(
 ) -> List<Transfer> {
   survey = Survey { district, baseline }
   unclaimed = Set.of(blocks)
-  growths = growths_of(survey, frontiers_of(survey, blocks, unclaimed))
+  growths = weighed(survey, bordering(survey, blocks, unclaimed))
   grow(survey, Sharing(unclaimed, growths))
 }
 
-// `unclaimed` has the same blocks as `blocks`.
-fn frontiers_of(
-  survey: Survey,
-  blocks: [BlockName],
-  unclaimed: Set<BlockName>,
-) -> Map<WorkerName, Frontier> {
-  var frontiers = Map<WorkerName, Frontier>()
+// The territories that border `blocks`, which `unclaimed` has too. They have no workloads yet.
+fn bordering(survey: Survey, blocks: [BlockName], unclaimed: Set<BlockName>) -> List<Growth> {
+  claim every name in blocks { survey.district.is_mapped(name) }
+
+  var found = Map<WorkerName, Growth>()
   for name in blocks {
-    add_to_frontiers(edit frontiers, survey.workers_beside(name, unclaimed), name)
+    add_to_frontiers(edit found, survey.workers_beside(name, unclaimed), name)
   }
 
-  frontiers
+  found.values()
 }
 
-fn add_to_frontiers(
-  edit frontiers: Map<WorkerName, Frontier>,
-  workers: [WorkerName],
-  name: BlockName,
-) {
-  for worker in workers { frontiers.get_or_insert(worker, Frontier()).push_back(name) }
+fn add_to_frontiers(edit found: Map<WorkerName, Growth>, workers: [WorkerName], name: BlockName) {
+  for worker in workers {
+    found.get_or_insert_by(worker, () => Growth { worker }).frontier.push_back(name)
+  }
 }
 
-fn growths_of(survey: Survey, take frontiers: Map<WorkerName, Frontier>) -> List<Growth> {
-  var growths = List<Growth>()
-  for worker, frontier in take frontiers {
-    growths.push(Growth { worker, workload: survey.territory_work(worker), frontier })
+fn weighed(survey: Survey, take growths: List<Growth>) -> List<Growth> {
+  for at in 0..growths.size {
+    growths[at].workload = survey.territory_work(growths[at].worker)
   }
 
   growths
@@ -76,6 +77,8 @@ fn is_lighter(a: Growth, b: Growth) -> Bool {
 
 // Takes the lightest territory that can still grow off the heap, with the block that it has taken.
 fn Sharing.begin_turn(edit self) -> (Growth, BlockName)? {
+  claim every name in @unclaimed { (old @unclaimed).has(name) }
+
   while @growing.pop(is_lighter) is some(lightest) {
     var growth = lightest
     if growth.take_next(edit @unclaimed) is some(name) { return (growth, name) }
@@ -89,6 +92,8 @@ fn Sharing.begin_turn(edit self) -> (Growth, BlockName)? {
 
 // Returns none if the territory touches no unclaimed block.
 fn Growth.take_next(edit self, edit unclaimed: Set<BlockName>) -> BlockName? {
+  claim every name in unclaimed { (old unclaimed).has(name) }
+
   while @frontier.pop_front() is some(name) {
     if not unclaimed.swap_remove(name) { continue }
     @taken.push(name)
@@ -100,6 +105,8 @@ fn Growth.take_next(edit self, edit unclaimed: Set<BlockName>) -> BlockName? {
 
 // Puts the territory back, with its new block's work and neighbors.
 fn Sharing.end_turn(edit self, take growth: Growth, work: Int, take neighbors: List<BlockName>) {
+  claim identical(@unclaimed, old @unclaimed)
+
   growth.workload += work
   for neighbor in take neighbors { growth.frontier.push_back(neighbor) }
   @growing.push(growth, is_lighter)
