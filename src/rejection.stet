@@ -31,3 +31,7 @@ pub fn Rejection.new(reason: Reason, subject: Str = "") -> Rejection {
 pub fn Rejection.reply(self) -> Text {
   if @subject.is_empty() { "ERR {@reason.name}" } else { "ERR {@reason.name} {@subject}" }
 }
+
+// Whether the connection is then closed. After a line that isn't a command, the client may be
+// speaking some other protocol.
+pub fn Rejection.is_final(self) -> Bool { @reason is :unknown | :token }

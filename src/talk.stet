@@ -8,7 +8,8 @@ import server/listener
 import server/rules
 import server/saved_state
 import ./access { Caller }
-import ./commands { Command, Outcome }
+import ./commands { Command, Outcome, SupervisorCommand }
+import ./crew { TokenHash }
 import ./mirror { Mirror }
 import ./news { News, Subscription }
 import ./proposal_cache
@@ -41,12 +42,18 @@ type Session {
   caller: Caller,
   key: tasks.Notify,        // This is woken when there's news, or the seat is lost.
   seat: read Seat? = none,  // A supervisor needs none.
-
-  // These are none until the client sends WATCH.
-  mirror: Mirror? = none,
-  subscription: Subscription? = none,
+  watch: Watch? = none,     // This is none until the client sends WATCH.
 }
-  claim if @mirror is some(watched) { watched.viewer == @caller }
+  claim if @watch is some(watching) { watching.mirror.viewer == @caller }
+
+// What a watcher has been sent, and the subscription that wakes its session when there's more.
+type Watch { mirror: Mirror, subscription: Subscription }
+
+// Why a session ends between requests.
+type Goodbye = replaced | token
+
+// What a session has to deal with next.
+type Event = request(List<u8>) | news | goodbye(Goodbye)
 
 pub fn handle_connection(edit connection: listener.Connection, supervisors: config.Tokens) {
   caller = sign_in(edit connection, supervisors) else return
@@ -90,58 +97,6 @@ fn cut_off_when_overdue(socket: net.Conn, seat: Seat) {
   }
 }
 
-// Answers requests until the connection should be closed.
-fn Session.serve(edit self, edit connection: listener.Connection) {
-  connection.send(match @caller {
-    :supervisor(name) => "OK supervisor {name}\n"
-    :worker(name, _) => "OK worker {name}\n"
-  })
-
-  connection.idle_timeout = signed_in_idle_timeout
-  while not @was_replaced() {
-    if not @caller.has_valid_token(database.state().crew) { return connection.send("BYE token\n") }
-
-    request = @read_request(edit connection)
-    if @was_replaced() { return }  // A line may have arrived just as the seat was lost.
-
-    // A watcher whose token has gone gets its BYE, even if it spoke before the news reached it.
-    if @mirror is not none and not @caller.has_valid_token(database.state().crew) { continue }
-
-    line = request else {
-      @update_mirror(edit connection)
-      continue
-    }
-
-    reply = @respond(edit connection, line) catch e {
-      match e {
-        Rejection(rejection) => {
-          // After a line that isn't a command, the client may be speaking some other protocol.
-          if rejection.reason is :unknown | :token {
-            return connection.send("{rejection.reply()}\n")
-          }
-
-          rejection.reply()
-        }
-        error.Error(failure) => {
-          Log.line("can't save a change: {failure}")
-          if failure.had_no_effect() { "ERR unavailable" } else { "ERR unsure" }
-        }
-        tasks.StopReport(report) => {
-          Log.line("can't finish a change: {report}")
-          if report.had_side_effect { "ERR unsure" } else { "ERR unavailable" }
-        }
-        listener.EndReason(reason) => fail reason
-      }
-    }
-
-    // The mirror goes first, so that it shows the command's effect by the time the reply arrives.
-    @update_mirror(edit connection)
-    connection.send("{reply}\n")
-  }
-}
-
-fn Session.was_replaced(self) -> Bool { @seat is some(seat) and seat.is_lost() }
-
 // Reads the first line. If that doesn't sign anyone in, it says so and returns none.
 fn sign_in(edit connection: listener.Connection, supervisors: config.Tokens) -> Caller? {
   connection.mark_idle()
@@ -159,31 +114,103 @@ fn sign_in(edit connection: listener.Connection, supervisors: config.Tokens) -> 
   none
 }
 
-// Returns none if the mirror falls behind, or the seat is lost, before a whole line has arrived.
-fn Session.read_request(self, edit connection: listener.Connection) -> List<u8>? {
-  connection.mark_idle()  // A shutdown doesn't wait for a connection that is between requests.
-  connection.read_line_or(max_line_size, @key, () => @has_news() or @was_replaced())
+pub fn send_goodbye(socket: net.Conn, reason: listener.EndReason) {
+  match reason {
+    :full => _ = Net.write(socket, "BYE full\n")
+    :idle => _ = Net.write(socket, "BYE idle\n")
+    :draining => _ = Net.write(socket, "BYE shutdown\n")
+    :too_long => _ = Net.write(socket, "BYE too_long\n")
+    :stopped(_) | :closed | :aborted => {}
+  }
 }
+
+// ## A session's loop
+
+// Answers requests until the connection should be closed.
+fn Session.serve(edit self, edit connection: listener.Connection) {
+  connection.send(match @caller {
+    :supervisor(name) => "OK supervisor {name}\n"
+    :worker(name, _) => "OK worker {name}\n"
+  })
+
+  connection.idle_timeout = signed_in_idle_timeout
+  loop {
+    match @next_event(edit connection) {
+      :request(line) => {
+        reply = @reply_to(edit connection, line)
+        if reply.is_last { return connection.send("{reply.text}\n") }
+
+        // The mirror goes first, so that it shows the command's effect when the reply arrives.
+        @update_mirror(edit connection)
+        connection.send("{reply.text}\n")
+      }
+      :news => @update_mirror(edit connection)
+      :goodbye(:token) => return connection.send("BYE token\n")
+      :goodbye(:replaced) => return  // `serve_until_replaced` says so, however the session ends.
+    }
+  }
+}
+
+fn Session.next_event(self, edit connection: listener.Connection) -> Event {
+  if @goodbye() is some(goodbye) { return :goodbye(goodbye) }
+
+  connection.mark_idle()  // A shutdown doesn't wait for a connection that is between requests.
+  line = connection.read_line_or(max_line_size, @key, () => @has_news() or @was_replaced())
+
+  // A line that arrives along with a goodbye isn't run. But a client that isn't watching is never
+  // told of its token unasked, so it finds out from the reply.
+  if @goodbye() is some(goodbye) and (goodbye is :replaced or @watch is not none) {
+    return :goodbye(goodbye)
+  }
+
+  :request(line else return :news)
+}
+
+fn Session.goodbye(self) -> Goodbye? {
+  if @was_replaced() { return :replaced }
+  if @readable_state() is none { :token } else { none }
+}
+
+fn Session.was_replaced(self) -> Bool { @seat is some(seat) and seat.is_lost() }
 
 fn Session.has_news(self) -> Bool {
-  @mirror is some(watched) and watched.revision() is some(revision) and revision < News.revision()
+  @watch is some(watching)
+    and watching.mirror.revision() is some(revision)
+    and revision < News.revision()
 }
 
-fn Session.update_mirror(edit self, edit connection: listener.Connection) {
-  edit watched = @mirror else return
+// The saved state, or none if the caller's token is no longer valid in it. A session reads the
+// state only through this, and a command checks the token for itself.
+fn Session.readable_state(self) -> Frozen<State>? {
   state = database.state()
-  if not @caller.has_valid_token(state.crew) { return }
-
-  proposal = proposal_for(@caller, state)
-  var output = ""
-  watched.catch_up(state, proposal, line => send_line(edit connection, edit output, line))
-  connection.send(output)
+  if @caller.has_valid_token(state.crew) { state } else { none }
 }
 
-// A worker isn't shown the proposal, so they don't wait for it.
-fn proposal_for(caller: Caller, state: Frozen<State>) -> Frozen<Proposal>? {
-  if caller is :worker(_, _) { return none }
-  proposal_cache.open_proposal(state) catch _ { fail listener.EndReason.aborted }
+// ## Requests
+
+// After a reply that `is_last`, the connection is closed.
+data Reply { text: Text, is_last: Bool = false }
+
+// Carries out a request, or says why it couldn't be. This fails only if the connection does.
+fn Session.reply_to(edit self, edit connection: listener.Connection, line: [u8]) -> Reply {
+  Reply { text: @respond(edit connection, line) } catch e {
+    match e {
+      Rejection(rejection) => Reply { text: rejection.reply(), is_last: rejection.is_final() }
+      error.Error(failure) => {
+        Log.line("can't save a change: {failure}")
+        failure_reply(not failure.had_no_effect())
+      }
+      tasks.StopReport(report) => {
+        Log.line("can't finish a change: {report}")
+        failure_reply(report.had_side_effect)
+      }
+      listener.EndReason(reason) => fail reason
+    }
+  }
+}
+
+fn failure_reply(may_be_saved: Bool) -> Reply {
+  Reply { text: if may_be_saved { "ERR unsure" } else { "ERR unavailable" } }
 }
 
 fn Session.respond(edit self, edit connection: listener.Connection, line: [u8]) -> Text {
@@ -194,51 +221,20 @@ fn Session.respond(edit self, edit connection: listener.Connection, line: [u8]) 
 
   claim if succeeds { save never failed }
 
-  caller = @caller
   match protocol.parse(line) {
-    :show if @mirror is none => {
-      state = database.state()
-      caller.check_token(state.crew)
-      proposal = proposal_for(caller, state)
-      var output = ""
-      mirror.snapshot(
-        state,
-        proposal,
-        caller,
-        each => send_line(edit connection, edit output, each),
-      )
-      connection.send(output)
-      "OK"
-    }
-    // A client that's watching replaces its copy with any snapshot, so the mirror has to send it.
-    :show | :watch => {
-      caller.check_token(database.state().crew)
-      @mirror = Mirror(caller)
-      @subscription = Subscription(@key)
-      connection.idle_timeout = forever  // It may only listen. TCP keepalive drops a dead client.
-      "OK"
-    }
-    :command(command) => save(caller, command).reply()
-    :hire(worker) => {
-      token = access.new_token()
-      save(caller, :by_supervisor(:hire(worker, access.hash_token(token))))
-      "OK {token}"
-    }
-    :replace_token(worker) => {
-      token = access.new_token()
-      save(caller, :by_supervisor(:replace_token(worker, access.hash_token(token))))
-      "OK {token}"
-    }
+    :show => @show(edit connection, false)
+    :watch => @show(edit connection, true)
+    :command(command) => save(@caller, command).reply()
+    :hire(worker) => issue_token(@caller, hash => :hire(worker, hash))
+    :replace_token(worker) => issue_token(@caller, hash => :replace_token(worker, hash))
   }
 }
 
-// Adds a line to `output`, and sends that once it's large, so a snapshot is never all in memory.
-fn send_line(edit connection: listener.Connection, edit output: Text, line: Str) {
-  output.add("{line}\n")
-  if output.size >= output_chunk_size {
-    connection.send(output)
-    output.clear()
-  }
+// Saves a command that gives a worker a new token, and returns the reply that has the token.
+fn issue_token(caller: Caller, command: fn(TokenHash) -> SupervisorCommand) -> Text {
+  token = access.new_token()
+  save(caller, :by_supervisor(command(access.hash_token(token))))
+  "OK {token}"
 }
 
 // Checks and carries out a command in one change, so that no other can come between the two.
@@ -252,12 +248,50 @@ fn save(caller: Caller, command: Command) -> ignorable Outcome {
   })
 }
 
-pub fn send_goodbye(socket: net.Conn, reason: listener.EndReason) {
-  match reason {
-    :full => _ = Net.write(socket, "BYE full\n")
-    :idle => _ = Net.write(socket, "BYE idle\n")
-    :draining => _ = Net.write(socket, "BYE shutdown\n")
-    :too_long => _ = Net.write(socket, "BYE too_long\n")
-    :stopped(_) | :closed | :aborted => {}
+// ## Snapshots and updates
+
+fn Session.show(edit self, edit connection: listener.Connection, starts_watch: Bool) -> Text {
+  state = @readable_state() else fail Rejection(:token)
+  if not starts_watch and @watch is none {
+    @send_state(edit connection, state)
+    return "OK"
+  }
+
+  // A client that's watching replaces its copy with any snapshot, so a new mirror has to send it.
+  // That happens in the update that comes before every reply.
+  @watch = Watch { mirror: Mirror(@caller), subscription: Subscription(@key) }
+  connection.idle_timeout = forever  // It may only listen. TCP keepalive drops a dead client.
+  "OK"
+}
+
+fn Session.update_mirror(edit self, edit connection: listener.Connection) {
+  if @watch is not none and @readable_state() is some(state) { @send_state(edit connection, state) }
+}
+
+// Sends a watcher whatever its mirror lacks, and anyone else a snapshot.
+fn Session.send_state(edit self, edit connection: listener.Connection, state: Frozen<State>) {
+  proposal = proposal_for(@caller, state)
+  var output = ""
+  if edit @watch is some(watching) {
+    watching.mirror.catch_up(state, proposal, line => send_line(edit connection, edit output, line))
+  } else {
+    mirror.snapshot(state, proposal, @caller, line => send_line(edit connection, edit output, line))
+  }
+
+  connection.send(output)
+}
+
+// A worker isn't shown the proposal, so they don't wait for it.
+fn proposal_for(caller: Caller, state: Frozen<State>) -> Frozen<Proposal>? {
+  if caller is :worker(_, _) { return none }
+  proposal_cache.open_proposal(state) catch _ { fail listener.EndReason.aborted }
+}
+
+// Adds a line to `output`, and sends that once it's large, so a snapshot is never all in memory.
+fn send_line(edit connection: listener.Connection, edit output: Text, line: Str) {
+  output.add("{line}\n")
+  if output.size >= output_chunk_size {
+    connection.send(output)
+    output.clear()
   }
 }
