@@ -8,7 +8,9 @@ import ./crew { TokenHash }
 
 const seats_per_worker = 4
 const hang_up_timeout = 1s
-const seat_lost = tasks.Notify.new()
+
+// Each seat's key is derived from this by its number.
+const seat_keys = tasks.Notify.new()
 
 pub shared port Seats = Seating { admit, leave, is_seated, rivals }
 
@@ -47,7 +49,7 @@ fn Seating.admit(edit self, token: TokenHash, socket: net.ConnId) -> Int {
   numbers.push(number)
   if numbers.size > seats_per_worker {
     oldest = numbers.remove(0)
-    seat_lost.derive(oldest).wake_all()
+    seat_keys.derive(oldest).wake_all()
   }
 
   number
@@ -61,7 +63,7 @@ fn Seating.leave(edit self, token: TokenHash, number: Int) {
   }
 
   @sockets.swap_remove(number)
-  seat_lost.derive(number).wake_all()
+  seat_keys.derive(number).wake_all()
   edit numbers = @seated.get(token) else return
   numbers.retain(each => each != number)
   if numbers.is_empty() { @seated.swap_remove(token) }
@@ -94,7 +96,7 @@ fn wait_for_hang_ups(token: TokenHash) {
   tasks.limit_waits(hang_up_timeout, () => {
     for (number, socket) in Seats.rivals(token) {
       if has_hung_up(socket) {
-        _ = seat_lost.derive(number).wait_until(forever, () => not Seats.is_seated(token, number))
+        _ = seat_keys.derive(number).wait_until(forever, () => not Seats.is_seated(token, number))
       }
     }
   })
@@ -107,5 +109,6 @@ fn has_hung_up(socket: net.Conn) -> Bool {
 
 pub fn Seat.is_lost(self) -> Bool { not Seats.is_seated(@token, @number) }
 
-// This is woken when the seat is lost.
-pub fn Seat.key(self) -> tasks.Notify { seat_lost.derive(@number) }
+// This is woken when the seat is lost or freed. A watcher has its news wake the same key, so
+// whoever waits on it has to check why.
+pub fn Seat.key(self) -> tasks.Notify { seat_keys.derive(@number) }
