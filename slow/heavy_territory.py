@@ -8,7 +8,9 @@ import sys
 from pathlib import Path
 
 sys.path.insert(0, str(Path(__file__).resolve().parent.parent / "test"))
-from largest import MOST_RUNS, Client, running_server, snapshot, timed
+from largest import MOST_RUNS
+from support.server import Client, running_server, snapshot
+from support.timing import timed
 
 
 def heavy_territory():

@@ -9,9 +9,9 @@ from pathlib import Path
 
 sys.path.insert(0, str(Path(__file__).resolve().parent.parent / "test"))
 from crew_watching import Crew, send_backlog
-from grid import allow_a_socket_for_each_worker, set_up_grid
-from largest import running_server
+from grid import WORKERS, set_up_grid
+from support.server import allow_sockets, running_server
 
-allow_a_socket_for_each_worker()
+allow_sockets(WORKERS)
 with running_server():
     send_backlog(Crew(set_up_grid(), 60_000))

@@ -4,8 +4,9 @@ import shutil
 import time
 from concurrent.futures import ThreadPoolExecutor
 
-from grid import allow_a_socket_for_each_worker, blocks_of, set_up_grid, sign_in_all, within
-from largest import WORKERS, Client, running_server, snapshot
+from grid import WORKERS, blocks_of, set_up_grid
+from support.server import Client, allow_sockets, running_server, sign_in_all, snapshot
+from support.timing import within
 
 
 def proposals(client):
@@ -70,7 +71,7 @@ def visit_before_anyone_looks():
         assert sue.ask(f"ACCEPT {number}") == "OK"
 
 
-allow_a_socket_for_each_worker()
+allow_sockets(WORKERS)
 for case in [visit_before_anyone_looks, resign_at_once, dismiss_everyone]:
     case()
     shutil.rmtree("data")

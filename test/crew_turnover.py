@@ -2,8 +2,9 @@
 """No small command gets slow as blocks pile up, whichever come between the departures."""
 import random
 
-from grid import allow_a_socket_for_each_worker, blocks_of, set_up_grid, sign_in_all, within
-from largest import WORKERS, Client, running_server
+from grid import WORKERS, blocks_of, set_up_grid
+from support.server import Client, allow_sockets, running_server, sign_in_all
+from support.timing import within
 
 
 def leave(sue, phone, n, rng):
@@ -29,7 +30,7 @@ def leave(sue, phone, n, rng):
     assert sue.ask(request) == reply
 
 
-allow_a_socket_for_each_worker()
+allow_sockets(WORKERS)
 with running_server():
     phones = sign_in_all(set_up_grid())
     supervisor, draws = Client(), random.Random(1)

@@ -7,8 +7,9 @@ import re
 import selectors
 from itertools import pairwise
 
-from grid import allow_a_socket_for_each_worker, blocks_of, sign_in_all, within
-from largest import TOKEN, Client, running_server
+from grid import WORKERS, blocks_of
+from support.server import TOKEN, Client, allow_sockets, running_server, sign_in_all
+from support.timing import within
 
 
 class Crew:
@@ -69,7 +70,7 @@ def send_flood(crew):
 
 
 if __name__ == "__main__":
-    allow_a_socket_for_each_worker()
+    allow_sockets(WORKERS)
     with running_server():
         sue, row = Client(), blocks_of(0)
         for block, previous in zip(row, ["-", *row]):

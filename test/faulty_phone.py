@@ -1,48 +1,18 @@
 #!/usr/bin/env python3
-"""A worker signs in more often than the built server has room for, and closes nothing.
-
-The test runner sets PROGRAM and PORT, and starts this in an empty folder.
-"""
+"""A worker signs in more often than the built server has room for, and closes nothing."""
 import os
-import resource
-import socket
-import subprocess
 import sys
 import time
 from contextlib import suppress
 from pathlib import Path
 
+from support.server import TOKEN, Client, allow_sockets, running_server
+
 MAX_FILES, SIGN_INS = 1_024, 1_200
-PORT = int(os.environ["PORT"])
-TOKEN = "token-of-supervisor-sue"
 
 
-class Client:
-    def __init__(self):
-        self.socket = socket.socket()
-        self.socket.setsockopt(socket.SOL_SOCKET, socket.SO_RCVBUF, 4_096)
-        self.socket.settimeout(60)
-        self.socket.connect(("127.0.0.1", PORT))
-        self.input = self.socket.makefile("r")
-
-    def ask(self, request):
-        self.socket.sendall(f"{request}\n".encode())
-        return next((line.strip() for line in self.input if line[0].isupper()), None)
-
-    def run(self, request):
-        reply = self.ask(request)
-        assert reply.startswith("OK"), (request, reply)
-        return reply[3:]
-
-    def send_unread(self, text):
-        """Sends what fits without waiting, whether or not the server is still there."""
-        self.socket.setblocking(False)
-        with suppress(BlockingIOError, ConnectionError):
-            self.socket.send(text.encode())
-
-
-def limit_files(count):
-    resource.setrlimit(resource.RLIMIT_NOFILE, (count, count))
+def connect():
+    return Client(token=None, timeout=60, receive_buffer=4_096)
 
 
 def count_sockets(server):
@@ -54,7 +24,7 @@ def count_sockets(server):
 
 
 def flood(server):
-    sue = Client()
+    sue = connect()
     for request in [f"AUTH {TOKEN}", "BLOCK elm 4 1-20 -", "BLOCK oak 2 1-12 elm"]:
         sue.run(request)
     token = sue.run("HIRE ann")
@@ -67,7 +37,7 @@ def flood(server):
 
     phones, deaf_phones = [], []
     for n in range(SIGN_INS):
-        phones.append(phone := Client())
+        phones.append(phone := connect())
         reply = phone.ask(f"AUTH {token}")
         if reply == "BYE full":  # A burst may come faster than connections close.
             continue
@@ -90,7 +60,7 @@ def flood(server):
         time.sleep(0.05)
     still_open = count_sockets(server) - others
 
-    afresh = Client()
+    afresh = connect()
     assert afresh.run(f"AUTH {TOKEN}") == "supervisor sue"
     afresh.run("TOKEN ann")
     assert still_open <= 4, f"the server still had {still_open} of Ann's connections open"
@@ -100,15 +70,6 @@ if not Path("/proc/self/fd").exists():
     Path(os.environ["SKIP_FILE"]).write_text("it needs /proc to count the server's sockets")
     sys.exit()
 
-limit_files(2 * SIGN_INS)
-with subprocess.Popen(
-    [os.environ["PROGRAM"], "--listen", f"127.0.0.1:{PORT}"],
-    env={**os.environ, "SUPERVISORS": f"sue:{TOKEN}"},
-    stdout=subprocess.PIPE,
-    preexec_fn=lambda: limit_files(MAX_FILES),
-) as running:
-    try:
-        assert running.stdout.readline().startswith(b"listening")
-        flood(running)
-    finally:
-        running.kill()
+allow_sockets(SIGN_INS)
+with running_server(data=None, max_files=MAX_FILES) as running:
+    flood(running)

@@ -1,10 +1,6 @@
 """The largest crew at work: 5,000 workers, each with ten blocks of a grid's row."""
-import resource
-import signal
-from concurrent.futures import ThreadPoolExecutor
-from contextlib import contextmanager
-
-from largest import COLUMNS, ROWS, WORKERS, Client, run_together, timed
+from largest import COLUMNS, ROWS, WORKERS
+from support.server import Client, run_together
 
 
 def neighbors(n):
@@ -27,26 +23,3 @@ def set_up_grid():
     tokens = [sue.run(f"HIRE w{n}") for n in range(WORKERS)]
     run_together([f"MOVE pool w{n} {','.join(blocks_of(n))}" for n in range(WORKERS)])
     return tokens
-
-
-def sign_in_all(tokens):
-    with ThreadPoolExecutor(50) as pool:
-        return list(pool.map(Client, tokens))
-
-
-def allow_a_socket_for_each_worker():
-    """Call this before starting the server, which inherits the limit."""
-    soft, hard = resource.getrlimit(resource.RLIMIT_NOFILE)
-    resource.setrlimit(resource.RLIMIT_NOFILE, (max(soft, 2 * WORKERS), hard))
-
-
-@contextmanager
-def within(seconds, what):
-    def give_up(*_):
-        raise AssertionError(f"it took over {seconds} s to {what}")
-
-    signal.signal(signal.SIGALRM, give_up)
-    signal.alarm(seconds)
-    with timed(what):
-        yield
-    signal.alarm(0)

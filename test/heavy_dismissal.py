@@ -4,7 +4,9 @@
 They take more than the 64 MiB that a store lets one change write by default.
 slow/heavy_territory.py tries the other commands on them.
 """
-from largest import MOST_RUNS, Client, run_together, running_server, snapshot, timed
+from largest import MOST_RUNS
+from support.server import Client, run_together, running_server, snapshot
+from support.timing import timed
 
 BLOCKS = 4_000
 

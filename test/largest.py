@@ -1,99 +1,12 @@
 #!/usr/bin/env python3
-"""Runs the built server at its limits: 50,000 blocks, 5,000 workers and the longest lines.
-
-The test runner sets PROGRAM and PORT, and starts this in an empty folder.
-"""
-import os
+"""Runs the built server at its limits: 50,000 blocks, 5,000 workers and the longest lines."""
 import socket
-import subprocess
-import time
-from concurrent.futures import ThreadPoolExecutor
-from contextlib import contextmanager
+
+from support.server import TOKEN, Client, run_together, running_server, snapshot
+from support.timing import timed
 
 ROWS, COLUMNS, WORKERS = 200, 250, 5_000
-PORT = int(os.environ["PORT"])
-TOKEN = "token-of-supervisor-sue"
 MOST_RUNS = ",".join(str(address) for address in range(1, 10_000, 2))
-
-
-class Client:
-    """A connection, and the copy of the district that it has been sent."""
-
-    def __init__(self, token=TOKEN):
-        self.socket = socket.create_connection(("127.0.0.1", PORT), timeout=120)
-        self.input = self.socket.makefile("r")
-        self.lines, self.revision, self.resets = {}, None, 0
-        self.run(f"AUTH {token}")
-
-    def ask(self, request):
-        self.socket.sendall(f"{request}\n".encode())
-        while (reply := self.read_line()) is None:
-            pass
-        return reply
-
-    def run(self, request):
-        reply = self.ask(request)
-        assert reply.startswith("OK"), (request[:80], reply)
-        return reply[3:]
-
-    def read_line(self):
-        """Returns a reply, or applies a line to the copy and returns None."""
-        line = self.input.readline().rstrip("\n")
-        assert line, "the server closed the connection"
-        match line.split(" ", 2):
-            case ["OK" | "ERR" | "BYE", *_]:
-                return line
-            case ["reset"]:
-                self.lines, self.resets = {}, self.resets + 1
-            case ["sync", revision]:
-                self.revision = int(revision)
-            case ["drop", kind, name]:
-                self.lines.pop((kind, name), None)
-            case [kind, name, rest]:
-                self.lines[kind, name] = rest
-
-    def catch_up(self, revision):
-        while self.revision < revision:
-            assert self.read_line() is None
-
-
-@contextmanager
-def running_server(**settings):
-    server = subprocess.Popen(
-        [os.environ["PROGRAM"], "--listen", f"127.0.0.1:{PORT}", "--data", "data"],
-        env={**os.environ, "SUPERVISORS": f"sue:{TOKEN}", **settings},
-        stdout=subprocess.PIPE,
-    )
-    try:
-        assert server.stdout.readline().startswith(b"listening")
-        yield server
-    finally:
-        server.kill()
-        server.wait()
-
-
-@contextmanager
-def timed(what):
-    start = time.monotonic()
-    yield
-    print(f"{what}: {time.monotonic() - start:.2f} s", flush=True)
-
-
-def run_together(requests, connections=50):
-    """Shares the requests among many supervisors, and returns the replies in no particular order."""
-
-    def run_share(index):
-        client = Client()
-        return [client.run(request) for request in requests[index::connections]]
-
-    with ThreadPoolExecutor(connections) as pool:
-        return [reply for share in pool.map(run_share, range(connections)) for reply in share]
-
-
-def snapshot(token=TOKEN):
-    client = Client(token)
-    client.run("SHOW")
-    return client
 
 
 def block(row, column):

@@ -1,17 +1,16 @@
 #!/usr/bin/env python3
 """Has the built server plan for 50,000 ordinary blocks and 5,000 workers, within ten seconds."""
 import random
-import time
 
-from largest import WORKERS, Client, draw_map, run_together, running_server, timed
+from largest import WORKERS, draw_map
+from support.server import Client, run_together, running_server
+from support.timing import timed, within
 
 
 def plan_and_accept(sue, request):
     before = {name: rest.split()[0] for (kind, name), rest in sue.lines.items() if kind == "block"}
-    start = time.monotonic()
-    with timed(request):
+    with within(10, f"answer {request}"):
         number, moved, largest = sue.run(request).split()
-    assert time.monotonic() - start < 10, "the plan took over ten seconds"
     with timed("accept the plan"):
         sue.run(f"ACCEPT {number}")
 

@@ -1,6 +1,7 @@
 #!/usr/bin/env python3
 """Has the built server run out of memory in a command, with a very heavy territory."""
-from largest import MOST_RUNS, Client, running_server, snapshot
+from largest import MOST_RUNS
+from support.server import Client, running_server, snapshot
 
 ROW = [f"b{n}" for n in range(4_000)]
 
