@@ -8,22 +8,19 @@ import sys
 from pathlib import Path
 
 sys.path.insert(0, str(Path(__file__).resolve().parent.parent / "test"))
-from largest import MOST_RUNS
+from support.maps import HEAVY_ROW, MOST_RUNS, draw_heavy_row
 from support.server import Client, running_server, snapshot
 from support.timing import timed
 
 
 def heavy_territory():
-    """Its blocks take more than the 64 MiB that a store lets one change write by default."""
-    names = [f"b{n}" for n in range(4_000)]
-    sue = Client()
     with timed("add a row of 4,000 blocks with the most runs"):
-        for name, previous in zip(names, ["-", *names]):
-            sue.run(f"BLOCK {name} 0 {MOST_RUNS} {previous}")
+        draw_heavy_row()
 
+    sue = Client()
     ann, bo = Client(sue.run("HIRE ann")), Client(sue.run("HIRE bo"))
     sue.run("BLOCK edge 0 - b0")
-    row = ",".join(names)
+    row = ",".join(HEAVY_ROW)
 
     # Every command that can rewrite many blocks, each with the whole row.
     for client, request in [

@@ -8,10 +8,10 @@ import sys
 from pathlib import Path
 
 sys.path.insert(0, str(Path(__file__).resolve().parent.parent / "test"))
-from crew_watching import Crew, send_backlog
-from grid import WORKERS, set_up_grid
+from support.maps import WORKERS, set_up_crew
 from support.server import allow_sockets, running_server
+from support.watchers import Crew, send_backlog
 
 allow_sockets(WORKERS)
 with running_server():
-    send_backlog(Crew(set_up_grid(), 60_000))
+    send_backlog(Crew(set_up_crew(), 60_000))

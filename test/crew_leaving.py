@@ -4,7 +4,7 @@ import shutil
 import time
 from concurrent.futures import ThreadPoolExecutor
 
-from grid import WORKERS, blocks_of, set_up_grid
+from support.maps import WORKERS, blocks_of, draw_row, set_up_crew
 from support.server import Client, allow_sockets, running_server, sign_in_all, snapshot
 from support.timing import within
 
@@ -15,7 +15,7 @@ def proposals(client):
 
 def dismiss_everyone():
     with running_server():
-        set_up_grid()
+        set_up_crew()
         sue = Client()
         with within(30, "dismiss 5,000 workers in turn"):
             for n in range(WORKERS):
@@ -28,7 +28,7 @@ def dismiss_everyone():
 
 def resign_at_once():
     with ThreadPoolExecutor() as background, running_server():
-        tokens = set_up_grid()
+        tokens = set_up_crew()
         sue, visitor = Client(), Client(tokens[1])
         sue.run("WATCH")
         leavers = dict(zip(range(0, 4_500, 3), sign_in_all(tokens[:4_500:3])))
@@ -53,9 +53,8 @@ def visit_before_anyone_looks():
         return ",".join(sorted(f"r{n}" for n in range(first, last + 1)))
 
     with running_server():
+        draw_row([f"r{n}" for n in range(2_002)], "0 1-10")
         sue = Client()
-        for n in range(2_002):
-            sue.run(f"BLOCK r{n} 0 1-10 " + (f"r{n - 1}" if n else "-"))
         ann, _, _ = (Client(sue.run(f"HIRE {name}")) for name in ["ann", "bo", "cy"])
         sue.run(f"MOVE pool ann r0 pool bo {row(1, 2_000)} pool cy r2001")
         sue.run("DISMISS bo")

@@ -2,7 +2,7 @@
 """No small command gets slow as blocks pile up, whichever come between the departures."""
 import random
 
-from grid import WORKERS, blocks_of, set_up_grid
+from support.maps import WORKERS, blocks_of, set_up_crew
 from support.server import Client, allow_sockets, running_server, sign_in_all
 from support.timing import within
 
@@ -32,7 +32,7 @@ def leave(sue, phone, n, rng):
 
 allow_sockets(WORKERS)
 with running_server():
-    phones = sign_in_all(set_up_grid())
+    phones = sign_in_all(set_up_crew())
     supervisor, draws = Client(), random.Random(1)
 
     # This has over three times the commands of 5,000 plain dismissals, which may take 30 s.

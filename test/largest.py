@@ -2,42 +2,21 @@
 """Runs the built server at its limits: 50,000 blocks, 5,000 workers and the longest lines."""
 import socket
 
+from support.maps import COLUMNS, MOST_RUNS, ROWS, WORKERS, draw_grid, is_white
+from support.maps import longest_name as block
 from support.server import TOKEN, Client, run_together, running_server, snapshot
 from support.timing import timed
-
-ROWS, COLUMNS, WORKERS = 200, 250, 5_000
-MOST_RUNS = ",".join(str(address) for address in range(1, 10_000, 2))
-
-
-def block(row, column):
-    return f"{row:03}-{column:03}".ljust(32, "x")
 
 
 def row_of(row):
     return ",".join(block(row, column) for column in range(COLUMNS))
 
 
-def draw_map(white, black):
-    """Adds a chessboard's white squares and then its black ones, so that order doesn't matter.
-
-    Each argument is a function that returns a square's travel cost and addresses.
-    """
-    cells = [(row, column) for row in range(ROWS) for column in range(COLUMNS)]
-    run_together([f"BLOCK {block(r, c)} {white()} -" for r, c in cells if (r + c) % 2 == 0])
-
-    def neighbors(row, column):
-        around = [(row - 1, column), (row + 1, column), (row, column - 1), (row, column + 1)]
-        return ",".join(block(r, c) for r, c in around if 0 <= r < ROWS and 0 <= c < COLUMNS)
-
-    black_cells = [(r, c) for r, c in cells if (r + c) % 2]
-    run_together([f"BLOCK {block(r, c)} {black()} {neighbors(r, c)}" for r, c in black_cells])
-
-
 def largest_district():
     stalled = Client()
     stalled.run("WATCH")  # This client reads nothing more until the map is drawn.
     with timed("add 50,000 blocks"):
-        draw_map(lambda: "1000000 1-10000", lambda: "5 1-40")
+        draw_grid(block, lambda *square: "1000000 1-10000" if is_white(*square) else "5 1-40")
     sue = snapshot()
     stalled.catch_up(sue.revision)
     assert stalled.lines == sue.lines
@@ -100,11 +79,10 @@ def largest_district():
     return final
 
 
-if __name__ == "__main__":
-    with running_server():
-        before_kill = largest_district()
+with running_server():
+    before_kill = largest_district()
 
-    with timed("restart after a kill, and shut down"), running_server() as restarted:
-        assert snapshot().lines == before_kill.lines
-        restarted.terminate()
-        assert restarted.wait(20) == 0
+with timed("restart after a kill, and shut down"), running_server() as restarted:
+    assert snapshot().lines == before_kill.lines
+    restarted.terminate()
+    assert restarted.wait(20) == 0

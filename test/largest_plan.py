@@ -2,7 +2,7 @@
 """Has the built server plan for 50,000 ordinary blocks and 5,000 workers, within ten seconds."""
 import random
 
-from largest import WORKERS, draw_map
+from support.maps import WORKERS, draw_grid, longest_name
 from support.server import Client, run_together, running_server
 from support.timing import timed, within
 
@@ -22,11 +22,7 @@ def plan_and_accept(sue, request):
 
 def largest_plan():
     rng = random.Random(1)
-
-    def ordinary():
-        return f"2 1-{rng.randint(1, 300)}"
-
-    draw_map(ordinary, ordinary)
+    draw_grid(longest_name, lambda *_: f"2 1-{rng.randint(1, 300)}")
     run_together([f"HIRE worker-{n}" for n in range(WORKERS)])
     sue = Client()
     sue.run("WATCH")

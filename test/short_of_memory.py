@@ -1,21 +1,18 @@
 #!/usr/bin/env python3
 """Has the built server run out of memory in a command, with a very heavy territory."""
-from largest import MOST_RUNS
+from support.maps import HEAVY_ROW, draw_heavy_row
 from support.server import Client, running_server, snapshot
-
-ROW = [f"b{n}" for n in range(4_000)]
 
 
 def in_parts(client, request):
-    for start in range(0, len(ROW), 50):
-        client.run(f"{request} {','.join(ROW[start:start + 50])}")
+    for start in range(0, len(HEAVY_ROW), 50):
+        client.run(f"{request} {','.join(HEAVY_ROW[start:start + 50])}")
 
 
 def dismiss_in_parts():
     """Returns Ann's token."""
+    draw_heavy_row()
     sue = Client()
-    for name, previous in zip(ROW, ["-", *ROW]):
-        sue.run(f"BLOCK {name} 0 {MOST_RUNS} {previous}")
     token = sue.run("HIRE ann")
     ann = Client(token)
     in_parts(sue, "MOVE pool ann")
@@ -39,7 +36,7 @@ def every_large_command(sue, ann):
     bo = Client(token)
     bo.run("WATCH")
     before = dict(bo.lines), bo.revision
-    row = ",".join(ROW)
+    row = ",".join(HEAVY_ROW)
     for client, request in [
         (sue, f"ACCEPT {plan}"),
         (sue, f"MOVE pool bo {row}"),
