@@ -14,7 +14,9 @@ pub Baseline is store.Tables
 pub fn Baseline.new() -> Baseline { Baseline {} }
 
 pub fn Baseline.block_work(self, district: District, name: BlockName) -> Int {
-  @blocks.get(name) else district.known_block(name).workload().total()
+  @blocks.get(name)
+    else district.blocks.read(name, block => block.workload().total())
+    else panic("only blocks that are on the map are shared out")
 }
 
 pub fn Baseline.territory_work(self, district: District, worker: WorkerName) -> Int {

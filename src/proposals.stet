@@ -9,8 +9,8 @@ part proposal_terms
 import server/store
 import ./district { District, Transfer }
 import ./names { BlockName }
-import ./sharing
 import ./rejection { Rejection }
+import ./sharing
 import ./slot { Slot }
 import ./survey { Survey }
 
@@ -156,7 +156,7 @@ fn Proposals.renew(edit self, was: District, now: District, newly_waiting: [Bloc
 
   @add_waiting(newly_waiting)
   for name in @waiting.all().keys() {
-    is_in_pool = now.blocks.get(name) is some(block) and block.owner is none
+    is_in_pool = now.blocks.read(name, block => block.owner is none) else false
     if not is_in_pool { @waiting.remove(name) }
   }
 

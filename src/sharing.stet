@@ -61,7 +61,8 @@ fn grow(survey: Survey, take start: Sharing) -> List<Transfer> {
   var sharing = start
   while sharing.begin_turn() is some((growth, name)) {
     neighbors = survey.neighbors_among(name, sharing.unclaimed)
-    sharing.end_turn(growth, survey.block_work(name), neighbors)
+    work = survey.block_work(name)
+    sharing.end_turn(growth, name, work, neighbors)
   }
 
   sharing.finish()
@@ -75,13 +76,13 @@ fn is_lighter(a: Growth, b: Growth) -> Bool {
   a.workload < b.workload or (a.workload == b.workload and a.worker < b.worker)
 }
 
-// Takes the lightest territory that can still grow off the heap, with the block that it has taken.
+// Takes the lightest territory that can still grow off the heap, with the block that it claims.
 fn Sharing.begin_turn(edit self) -> (Growth, BlockName)? {
   claim every name in @unclaimed { (old @unclaimed).has(name) }
 
   while @growing.pop(is_lighter) is some(lightest) {
     var growth = lightest
-    if growth.take_next(edit @unclaimed) is some(name) { return (growth, name) }
+    if growth.claim_next(edit @unclaimed) is some(name) { return (growth, name) }
     if not growth.taken.is_empty() {
       @transfers.push(Transfer { from: none, to: growth.worker, blocks: growth.taken.sorted() })
     }
@@ -91,22 +92,27 @@ fn Sharing.begin_turn(edit self) -> (Growth, BlockName)? {
 }
 
 // Returns none if the territory touches no unclaimed block.
-fn Growth.take_next(edit self, edit unclaimed: Set<BlockName>) -> BlockName? {
+fn Growth.claim_next(edit self, edit unclaimed: Set<BlockName>) -> BlockName? {
   claim every name in unclaimed { (old unclaimed).has(name) }
 
   while @frontier.pop_front() is some(name) {
-    if not unclaimed.swap_remove(name) { continue }
-    @taken.push(name)
-    return name
+    if unclaimed.swap_remove(name) { return name }
   }
 
   none
 }
 
-// Puts the territory back, with its new block's work and neighbors.
-fn Sharing.end_turn(edit self, take growth: Growth, work: Int, take neighbors: List<BlockName>) {
+// Puts the territory back, with its new block and that block's work and neighbors.
+fn Sharing.end_turn(
+  edit self,
+  take growth: Growth,
+  take name: BlockName,
+  work: Int,
+  take neighbors: List<BlockName>,
+) {
   claim identical(@unclaimed, old @unclaimed)
 
+  growth.taken.push(name)
   growth.workload += work
   for neighbor in take neighbors { growth.frontier.push_back(neighbor) }
   @growing.push(growth, is_lighter)
