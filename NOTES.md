@@ -23,8 +23,6 @@
     corrected meanwhile.
 
 ## Other rules that a user would notice
-- Any supervisor draws the map, and may change any territory.
-- A travel cost is counted in visits, and a block with no addresses left costs nothing.
 - A block that's being handed over counts toward its new territory's workload.
 - A territory is connected by what it owns, whether or not those blocks have been released or are
   finished. It may be empty, and the pool may be in pieces.

@@ -1,8 +1,15 @@
 # Census Workload Map
 
-A TCP server where field supervisors trade map blocks among temporary census workers. It keeps each
-territory connected, shows everyone the work that's left, and proposes who should take over when a
-worker leaves, or how to even out the workloads. Whatever it confirms is on disk.
+This is a TCP server for the field supervisors of a census, whose temporary workers join and quit
+every day. It keeps a map of *blocks*, each with its neighbors, its unvisited addresses and a travel
+cost. Each block is in one worker's *territory*, or in the unassigned *pool*.
+
+Any supervisor can draw the map and move blocks, and workers report their visits. The server keeps
+each territory connected, and shows everyone the work that's left. It proposes who should take over
+when a worker leaves, or how to even out the workloads. Whatever it confirms is on disk.
+
+A block's *workload* is its unvisited addresses plus its travel cost, which is counted in visits too.
+A block with no addresses left costs nothing.
 
 ## Running it
 
@@ -12,30 +19,51 @@ worker leaves, or how to even out the workloads. Whatever it confirms is on disk
 `SUPERVISORS` is a comma-separated list of `name:token` pairs. Nothing is encrypted, so clients on
 other machines should connect through a VPN or a TLS tunnel.
 
-Connect with `nc 127.0.0.1 7400`, and type the lines on the left:
+SIGTERM shuts the server down, and it exits with 0. It exits with 2 for a bad setting, 3 if another
+server is using the data, 4 if the data is damaged, and 1 for any other failure.
 
-    AUTH choose-a-long-random-token     OK supervisor sue
-    BLOCK elm 4 1-20 -                  OK
-    BLOCK oak 2 1-12 elm                OK
-    BLOCK ash 6 1-30 oak                OK
-    HIRE ann                            OK (Ann's token)
-    HIRE bo                             OK (Bo's token)
-    MOVE pool ann elm,oak,ash           OK
-    MOVE ann bo oak                     ERR split ann
-    MOVE ann bo ash                     OK
-    OVERRIDE ann ash                    OK
-    DISMISS bo                          OK
-    SHOW                                reset
-                                        territory pool unassigned 1 30 6 36
-                                        territory ann working 2 32 6 38
-                                        territory bo leaving 0 0 0 0
-                                        block ash pool bo 6 1-30 oak
-                                        block elm ann ann 4 1-20 oak
-                                        block oak ann ann 2 1-12 ash,elm
-                                        proposal 1 pool ann ash
-                                        sync 9
-                                        OK
-    ACCEPT 1                            OK
+### A first day
+Start on an empty data folder, and open a terminal each for Sue, Ann and Bo. When it's first
+someone's turn, run `nc 127.0.0.1 7400` in theirs, and sign in within 30 seconds. Type the lines in
+the middle, and you'll get those on the right. `ANN-TOKEN` and `BO-TOKEN` stand for the tokens that
+the server makes up.
+
+Sue draws a street of three blocks, hires two workers, and gives the street to Ann:
+
+    Sue  AUTH choose-a-long-random-token  OK supervisor sue
+    Sue  BLOCK elm 4 1-20 -               OK
+    Sue  BLOCK oak 2 1-12 elm             OK
+    Sue  BLOCK ash 6 1-30 oak             OK
+    Sue  HIRE ann                         OK ANN-TOKEN
+    Sue  HIRE bo                          OK BO-TOKEN
+    Sue  MOVE pool ann elm,oak,ash        OK
+
+Ann visits an address. Sue can't give Bo the middle block, since that would split Ann's territory, so
+she gives him the last one. He can start on it once Ann has released it:
+
+    Ann  AUTH ANN-TOKEN                   OK worker ann
+    Ann  VISIT elm 1                      OK
+    Sue  MOVE ann bo oak                  ERR split ann
+    Sue  MOVE ann bo ash                  OK
+    Bo   AUTH BO-TOKEN                    OK worker bo
+    Bo   VISIT ash 7                      ERR not_held ash
+    Ann  RELEASE ash                      OK
+    Bo   VISIT ash 7                      OK
+
+Bo resigns. Sue looks at the district, and accepts the proposal that Ann take his block:
+
+    Bo   RESIGN                           OK
+                                          BYE token
+    Sue  SHOW                             reset
+                                          territory pool unassigned 1 29 6 35
+                                          territory ann working 2 31 6 37
+                                          block ash pool - 6 1-6,8-30 oak
+                                          block elm ann ann 4 2-20 oak
+                                          block oak ann ann 2 1-12 ash,elm
+                                          proposal 1 pool ann ash
+                                          sync 11
+                                          OK
+    Sue  ACCEPT 1                         OK
 
 ## How blocks change hands
 A block's *owner* is the worker whose territory it's in, or `pool`. Its *holder* is the one worker
@@ -43,39 +71,45 @@ that it's active for. A move changes the owner at once. The holder stays the sam
 reporting visits, until they release the block or a supervisor overrides. Then the owner becomes the
 holder. A block that nobody holds is active for its new owner right away.
 
-When a worker leaves, their territory goes to the pool, and supervisors get a *proposal*. In it, the
-bordering territory with the least work takes the next block, until none can reach another. There's
-one proposal at a time. The server works it out again as territories change, and gives it a new
-number if it differs, so the open one can always be accepted. A departure that leaves more than 1,000
-blocks waiting always uses up a number, even if the proposal says the same or there is none.
+When a worker leaves, their blocks go to the pool, where they're *waiting* until they're given to a
+worker or declined. Supervisors get a *proposal* for the waiting blocks. In it, the bordering
+territory with the least work takes the next block, until none can reach another.
+
+There's one proposal at a time. The server works it out again as territories change, and gives it a
+new number if it differs, so the open one can always be accepted. A departure that leaves more than
+1,000 blocks waiting always uses up a number, even if the proposal says the same or there is none.
+That proposal is *deferred*: it's only worked out when a supervisor looks or a command needs it, but
+from the work that there was at the departure.
 
 ### Evening out the workloads
 `BALANCE percent` asks for a *plan*, which is a proposal that also gives work to new hires and
 relieves the busiest. The percent, 1 to 50, is the least relief that's worth a handover.
 
-Here is a morning on a street of six blocks, a to f, that each have a workload of 10. Ann has five
-of them, and Bo had f until he resigned last night. Sue is watching, and only the replies and the
-lines about proposals are shown:
+This goes on from the first day, in the same terminals. Ann has all three blocks, and a workload of
+72. Sue hires Cy, and asks for a plan:
 
-    WATCH                               proposal 1 pool ann f
-                                        OK
-    HIRE cy                             OK (Cy's token)
-    HIRE di                             OK (Di's token)
-    BALANCE 10                          drop proposal 1
-                                        proposal 2 ann cy e ann di a,b pool cy f
-                                        OK 2 4 20
-    ACCEPT 2                            drop proposal 2
-                                        OK
-    BALANCE 10                          ERR nothing
+    Sue  HIRE cy                          OK CY-TOKEN
+    Sue  BALANCE 10                       OK 2 1 37
+    Sue  SHOW                             reset
+                                          territory pool unassigned 0 0 0 0
+                                          territory ann working 3 60 12 72
+                                          territory cy working 0 0 0 0
+                                          block ash ann ann 6 1-6,8-30 oak
+                                          block elm ann ann 4 2-20 oak
+                                          block oak ann ann 2 1-12 ash,elm
+                                          proposal 2 ann cy ash
+                                          sync 14
+                                          OK
+    Sue  ACCEPT 2                         OK
+    Sue  BALANCE 10                       ERR nothing
+    Ann  RELEASE ash                      OK
 
-`OK 2 4 20` says that plan 2 moves four blocks, and that the largest workload would then be 20. Cy
-can start on f at once, and the other three change hands when Ann sends `RELEASE a,b,e`.
+`OK 2 1 37` says that plan 2 moves one block, and that the largest workload would then be 37.
 `ERR nothing` means that every block would end with its present owner, and changes nothing.
 
 A plan goes by owners, whoever holds the blocks, and only working workers take part. One who owns no
-block is *empty*. The *spare* blocks are the waiting ones, which leavers vacated and nobody has dealt
-with, or with `BALANCE percent all`, the whole pool. Ties go to the first name, and a group of blocks goes by
-its first.
+block is *empty*. The *spare* blocks are the waiting ones, or with `BALANCE percent all`, the whole
+pool. Ties go to the first name, and a group of blocks goes by its first.
 
 1. Each connected patch of spare blocks that has work left, heaviest first, goes whole to the next
    empty worker by name, while any remain.
@@ -92,7 +126,7 @@ is the shortest. It's made only if that larger workload is below the giver's pre
 the percent.
 
 A plan replaces any open proposal, always under a new number. `DECLINE` just withdraws it, and
-vacated blocks go on waiting. An accepted `MOVE`, `DISMISS`, `RESIGN` or `REMOVE` withdraws it too,
+no block stops waiting. An accepted `MOVE`, `DISMISS`, `RESIGN` or `REMOVE` withdraws it too,
 and so does an `UNLINK` of a border that it needs, or a `BLOCK` that brings a waiting block back. It
 outlasts any other command but `BALANCE`, and a crash. Once it has gone, the server works out its own
 proposal afresh, under a new number.
@@ -152,14 +186,38 @@ order, like `1-3,7`.
 | worker | `RELEASE blocks` | Gives up blocks that were moved away from them |
 | worker | `RESIGN` | Moves their territory to the pool, and releases all that they hold |
 
-A refused request changes nothing. Its reply is `ERR reason`, often with the block or worker that's
-in the way, and src/rejection.stet explains the reasons. For example, `ERR stale oak` means that oak
-isn't where the move said, usually because another supervisor got there first. `ERR unavailable`
-means that nothing was saved, so try later. After `ERR unsure` or no reply, look before you retry,
-though a VISIT is always safe to repeat.
+### Errors
+A refused request changes nothing. Its reply is one of these, with the block or worker that's in the
+way.
 
-The server closes the connection after `ERR token`, `ERR unknown`, or a line `BYE reason`, where the
-reason is `token`, `replaced`, `idle`, `too_long`, `full` or `shutdown`.
+| Reply | Meaning |
+|-|-|
+| `ERR token` | The first line isn't `AUTH` with a valid token, or the token is no longer valid. The connection is closed |
+| `ERR unknown` | The line isn't a command, as when it's empty or in lower case. The connection is closed |
+| `ERR usage`, `ERR usage what` | The command has the wrong words, or one is malformed or out of range. `what` is `block`, `worker`, `travel`, `addresses`, `address`, `percent` or `proposal`, or `territory` for a move to where the blocks come from |
+| `ERR forbidden` | A worker gave a supervisor's command, or a supervisor gave a worker's |
+| `ERR exists name` | A block or a worker already has that name |
+| `ERR full blocks`, `ERR full workers` | There's no room for another |
+| `ERR no_block block`, `ERR no_worker worker` | There's no such block or worker |
+| `ERR leaving worker` | The worker has been dismissed, and can't be given blocks |
+| `ERR twice block` | A `BLOCK`, `MOVE` or `UNLINK` names the block twice |
+| `ERR no_border` | The two blocks don't border each other |
+| `ERR crowded block` | The block would have too many neighbors |
+| `ERR in_use block` | The block can't be removed, because someone holds it |
+| `ERR stale block` | The block isn't where the move said, usually because another supervisor got there first |
+| `ERR stale proposal` | No open proposal has that number |
+| `ERR split worker` | The worker's territory would be in pieces |
+| `ERR not_held block` | The worker doesn't hold the block |
+| `ERR not_moved block` | The block is still in the worker's territory, so there's nothing to hand over |
+| `ERR not_due block` | The address isn't among the block's unvisited ones |
+| `ERR nothing` | The plan would leave every block with its present owner |
+| `ERR unavailable` | Nothing was saved, as when disk or memory is short, so try later. After `AUTH`, it usually means that too many wrong tokens have come from that address, and the connection is closed |
+
+`ERR unsure` isn't a refusal: the command may have been saved. After that or no reply, look before you
+retry, though a `VISIT` is always safe to repeat.
+
+The server also closes the connection after a line `BYE reason`, where the reason is `token`,
+`replaced`, `idle`, `too_long`, `full` or `shutdown`.
 
 ### A worker's connections
 A worker, whether working or leaving, has at most four signed-in connections. One that has ended

@@ -55,7 +55,7 @@ test "transfers are sorted with the pool as a name like any other" {
   expect_plan(edit state, "BALANCE 5 all", "OK 1 2 30", "1 pool bo b zed bo c")
 }
 
-test "the morning in README.md" {
+test "new hires get a leaver's block and some of the busiest worker's" {
   var state = street([uneven_start])
   expect send_as(edit state, "bo", "RESIGN") == "OK"
   for name in ["cy", "di"] { expect_plan(edit state, "HIRE {name}", "OK", "1 pool ann f") }

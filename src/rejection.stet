@@ -1,4 +1,5 @@
 // Why a request was refused. The client gets "ERR", the reason's name and the subject, if any.
+// README.md lists these for the authors of clients.
 
 pub type Reason =
   | unknown    // There's no such command.
