@@ -42,7 +42,6 @@
 - A dismissed worker can still sign in and release, until they hold nothing.
 - A worker who names a block that isn't on the map gets `ERR not_held`, as for someone else's.
 - Once a worker has gone, their name can be hired again, with a new token. No worker is named `pool`.
-- The only way to undo an UNLINK is to remove one of the blocks and add it again.
 - An UNLINK gets `ERR split worker` only if there's no other reason to refuse it.
 - Addresses in a row are shown as one run, so a block that's added with `1,2,3` shows `1-3`.
 - A client has 30 seconds to begin signing in, and 30 to finish any line. Once signed in, it may be

@@ -17,10 +17,13 @@ A block with no addresses left costs nothing.
     SUPERVISORS=sue:choose-a-long-random-token tmp/main --listen 127.0.0.1:7400 --data data
 
 `SUPERVISORS` is a comma-separated list of `name:token` pairs. Nothing is encrypted, so clients on
-other machines should connect through a VPN or a TLS tunnel.
+other machines should connect through a VPN or a TLS tunnel. A token that would make the `AUTH` line
+look like an HTTP request, such as `/x HTTP/1.1`, can't sign in.
 
 SIGTERM shuts the server down, and it exits with 0. It exits with 2 for a bad setting, 3 if another
-server is using the data, 4 if the data is damaged, and 1 for any other failure.
+server is using the data, 4 if the data is damaged, and 1 for any other failure. If the data's
+journal is cut short after a kill, its last command may be lost, and the log then says that it was
+torn. A build from before a change to what's saved refuses newer data, and leaves it unharmed.
 
 ### A first day
 Start on an empty data folder, and open a terminal each for Sue, Ann and Bo. When it's first
@@ -135,10 +138,21 @@ A plan needn't end up even, since each worker only tries one partner. Sharing a 
 blocks among 5,000 empty workers left the busiest with 13 times the average, and more plans only
 brought that down to 7 times.
 
-### Correcting a leaver's block
-To correct a block, `REMOVE` it and add it again. If it was waiting, it's waiting again as soon as its
-name is next added, whatever came between, even a restart. That `BLOCK` withdraws a plan, as `REMOVE`
-does, and the server works out its own proposal afresh.
+The percent applies to each cut and not to the plan, so a plan can leave workers idle when an even
+split exists. Take a block with ten others that border only it, each with a workload of 10, and
+eleven empty workers. `BALANCE 10 all` gives one worker all 110, and once that's accepted,
+`BALANCE 10` gets `ERR nothing`. `BALANCE 9` gives everyone 10.
+
+### Correcting a block
+To correct a block's travel cost, its addresses or a missing border, `REMOVE` it and add it again.
+That's also the only way to undo a mistaken `VISIT` or `UNLINK`, and it can take five commands:
+`MOVE` the block to the pool with any that it would cut off, `OVERRIDE` the hold on it, `REMOVE` it,
+add it with `BLOCK`, and `MOVE` it back. Its unvisited addresses and its borders have to be typed
+again, and a slip there loses some.
+
+If the block was waiting, it's waiting again as soon as its name is next added, whatever came
+between, even a restart. That `BLOCK` withdraws a plan, as `REMOVE` does, and the server works out its
+own proposal afresh.
 
 A corrected block that's given a different name is a new block of the pool, and isn't waiting. The
 server won't propose it, so `MOVE` it to a worker, or send `BALANCE percent all`.
@@ -253,30 +267,36 @@ behind skips ahead, and may get a `reset`.
 A worker who has gone, or whose token is replaced, gets `BYE token` in place of that last change, so
 their client should then forget its copy.
 
-### Limits
+## Limits
 There can be 50,000 blocks and 5,000 workers. A block can have 256 neighbors, addresses up to 10,000
 and a travel cost up to 1,000,000. A request can be 64 KB.
 
-Everyone waits while a large command runs. Dismissing a worker who has 50,000 ordinary blocks takes
-half a second. If every other address in them has been visited, and each had 10,000, it takes about
-25 s and 11 GB. Moving 8,000 blocks while 5,000 workers watch takes about 10 s.
+### How long the largest jobs take
+Every other command waits while one runs. These times are only a guide, and are for a map of 50,000
+blocks. An *ordinary* block has up to four neighbors and a few runs of addresses, and a *crowded* one
+has 256 neighbors. A *heavy* one had 10,000 addresses, and every other one has been visited.
 
-On a grid of 50,000 blocks that have 1 to 300 addresses each, with 5,000 empty workers,
-`BALANCE 1 all` takes about 1 s, and so does accepting it. The server stays under 100 MB. If every
-block has 256 neighbors, the plan takes 12 s and 1 GB. If each has 10,000 addresses and every other
-one has been visited, the plan takes 2.5 s, but accepting it takes 34 s and 10 GB.
+| Job | Ordinary | Crowded | Heavy |
+|-|-|-|-|
+| Dismissing a worker who has them all | 0.5 s | | 25 s, 11 GB |
+| Restarting after that, and an `OVERRIDE` | | | 33 s |
+| Working out a deferred proposal | 0.1 s | 1.5 s | |
+| `BALANCE 1 all`, for 5,000 empty workers | 1 s, under 100 MB | 12 s, 1 GB | 2.5 s |
+| Accepting that plan | 1 s | | 34 s, 10 GB |
+| A plan for 100 workers, with nine tenths finished | | 17 s | |
+| `UNLINK` in a territory or a proposal that has them all | under 0.1 s | 1 s | |
+| The same, if the proposal has to be worked out again | 0.3 s | 5 s | |
 
-An `UNLINK` in a territory or a proposal of 50,000 blocks takes under 0.1 s, or 0.3 s if the proposal
-has to be worked out again. If every block has 256 neighbors, those are about 1 s and 5 s.
+| With a crew of 5,000 | Time |
+|-|-|
+| Dismissing them in turn, with ten blocks each | 5 s |
+| The same, on a connection that's watching | 5 to 6 minutes |
+| A backlog of 200 visits, while all watch | under 0.5 s, and 1 s more to reach them all |
+| Moving 8,000 blocks, or accepting a plan of that size, while all watch | 10 to 16 s |
+| All sending `WATCH` at once, as after a restart | 34 s for the last snapshot |
 
-Dismissing 5,000 workers in turn, who have ten blocks each, takes about 5 s. With over 1,000 blocks
-waiting, a departure's proposal is only worked out when a supervisor looks or a command needs it. For
-50,000 blocks that takes 0.1 s, or 1.5 s if each has 256 neighbors. A supervisor who watches while
-sending the dismissals gets every proposal, and waits for each, so those 5,000 then take five or six
-minutes. To avoid that, send them on a connection that isn't watching.
-
-While 5,000 workers watch, a backlog of 200 visits takes under half a second, and they've all caught
-up within a second more.
+A supervisor who watches while dismissing a crew gets every proposal, and waits for each. So send
+those dismissals on a connection that isn't watching.
 
 ### When memory is short
 A command that runs out of memory gets `ERR unavailable`, or `ERR unsure` if it may have been saved.
