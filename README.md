@@ -311,117 +311,132 @@ to a `DISMISS`, `RESIGN` or `MOVE` of 4,000 blocks that each have 5,000 separate
 The server keeps the last 10,000 versions of blocks for its mirrors, so moving that many addresses can
 itself fill its memory. A command that adds data then gets `ERR unavailable`, and a restart clears it.
 
-## What's proved
-These are proved for all inputs, for a district that began empty, assuming that the store's tables
-work as documented. They don't rule out a panic.
+## What's proved, and what's only tested
+Each rule below begins with how it's checked.
+- **Proved** means for all inputs, in a district that began empty, assuming that the store's tables
+  work as documented. A proof doesn't rule out a panic. One about a command starts once the command
+  is parsed and its sender is known.
+- **Checked** means that the server tests it on every change, and saves nothing if it's broken.
+- **Tested** means that only tests show it.
 
-**Of every saved change,** including any that's added later (src/state.stet):
-- No territory is left in pieces, and every border runs both ways.
-- Each workload's blocks, addresses and travel are exactly the sums over its blocks, where a
-  finished block has no travel. Adding the last two for the `territory` line is only tested.
-- A block that stays on the map keeps its travel cost, and never gains an address.
-- A block only becomes active for its owner, and does so at once if nobody held it.
+### The map and its workloads
+The claims are in src/state.stet and src/commands.stet. The first four rules are of every saved
+change, including any that's added later.
+- **Proved:** No territory is left in pieces, and every border runs both ways.
+- **Proved and checked:** Each workload's blocks, addresses and travel are exactly the sums over its
+  blocks, where a finished block has no travel.
+- **Proved and checked:** A block that stays on the map keeps its travel cost, and never gains an
+  address.
+- **Checked:** No block is left with a worker who has gone.
+- **Proved:** A visit removes just its address. BLOCK adds just its block, with the work and the
+  borders that it was given, and REMOVE takes away just a block that nobody holds, with its borders.
+  UNLINK takes away just its border. Nothing else changes any addresses, travel costs or borders, or
+  which blocks exist.
 
 A block has one field for its owner, so it can't be in two territories, or in none and not the pool.
 
-**Of every accepted command,** once it's parsed and its sender is known (src/commands.stet):
-- Only a supervisor gives a supervisor's command, and a worker's needs their current token.
-- MOVE moves just the blocks that it lists, from and to where it says, and ACCEPT does the same for
-  the proposal that now has its number. DISMISS and RESIGN send just that worker's territory to the
-  pool. Nothing else changes a block's owner.
-- A worker holds a block until they release it or resign, or a supervisor overrides their hold. Each
-  of those hands it to its owner.
-- A visit removes just its address. BLOCK adds just its block, with the work and the borders that it
-  was given, and REMOVE takes away just a block that nobody holds, with its borders. UNLINK takes
-  away just its border, from both sides. Nothing else changes any addresses, travel costs or
-  borders, or which blocks exist.
-- A command leaves every worker's token and status alone, apart from the one that it's by or about.
-  A worker can't change their own token, or take back a dismissal.
-- BALANCE opens a plan under the next number, in place of any open proposal. ACCEPT, DECLINE, MOVE,
-  DISMISS, RESIGN, REMOVE and a BLOCK that brings a waiting block back each withdraw a plan. UNLINK
-  leaves the open proposal alone unless accepting it would now split a territory, and any other
-  command always does.
-- A proposal's number never goes down, and a different proposal always has a higher one.
+### Moves and handovers
+The claims are in the same two files.
+- **Proved:** MOVE moves just the blocks that it lists, from and to where it says, and ACCEPT does the
+  same for the proposal that now has its number. DISMISS and RESIGN send just that worker's territory
+  to the pool. Nothing else changes a block's owner.
+- **Proved:** A block only becomes active for its owner, and does so at once if nobody held it.
+- **Proved:** A worker holds a block until they release it or resign, or a supervisor overrides their
+  hold. Each of those hands it to its owner.
 
-Those last two have a gap. When a departure leaves over 1,000 blocks waiting, its proposal is
-*deferred*: it's worked out when it's needed, from the map and the work that there was at the
-departure. That it comes out the same after visits, handovers and new blocks is only tested.
+### Proposals
+The claims are in src/commands.stet and src/state.stet.
+- **Proved:** A visit, a release, an override, a hire, a new token or a BLOCK that brings no waiting
+  block back leaves the open proposal as it is, even a deferred one.
+- **Proved:** UNLINK leaves the open proposal as it is, unless accepting it would now split a
+  territory.
+- **Proved:** A proposal's number never goes down, and a different proposal always has a higher one.
+- **Proved:** BALANCE opens a plan under the next number, in place of any open proposal. ACCEPT,
+  DECLINE, MOVE, DISMISS, RESIGN, REMOVE and a BLOCK that brings a waiting block back each withdraw a
+  plan.
+- **Proved:** What's saved is never two kinds of proposal at once, or part of an earlier one.
+- **Tested:** The open proposal can always be accepted, so UNLINK withdraws one that needed the border.
+- **Tested:** The server's own proposal shares out the waiting blocks as described above.
+- **Tested:** A leaver's block goes on waiting when it's corrected, or when a plan is declined.
 
-**Of refusals** (src/commands.stet), when the sender is allowed to give the command:
-- An UNLINK of two blocks that border each other is refused only if it would split their territory.
-- A MOVE that names each block once, where it is, and for the pool or someone who is working, is
-  refused only if it would split a territory. Anyone on the crew can resign or be dismissed.
-- A visit is accepted exactly when the worker holds the block and the address is unvisited, and a
-  release when they hold each block, no longer own it and name it once.
-- Whether a worker's command is refused, and why, depends on no block but those that they hold.
-
-Even a fair command can fail for lack of disk or memory, or by one of the checks below. That it's
-saved otherwise is only tested, and so is that a refused command changes nothing.
-
-**Of a plan's rounds,** which are step 3 of BALANCE (src/draft.stet):
-- Nobody ends with more work than the busiest had before the rounds, or less than the least busy
+### Plans
+The claims are in src/draft.stet, and are about the rounds, which are a plan's third step.
+- **Proved:** Nobody ends the rounds with more work than the busiest had before them, or less than the
+  least busy had.
+- **Proved:** The rounds leave nobody empty who had a territory.
+- **Proved:** A cut is made only if it leaves both workers at least the percent below what the giver
   had.
-- Nobody who had a territory is left empty.
-- A cut is made only if it leaves both workers at least the percent below what the giver had.
+- **Tested:** A plan reads the territories correctly, shares out the spare blocks as described, and
+  finds and makes the best cuts.
+- **Tested:** The proposed transfers, and the numbers in BALANCE's reply, match what the rounds worked
+  out.
 
-The rest of a plan is only tested: reading the territories, sharing out the waiting blocks, finding
-and making the best cut, and that the proposed transfers match what the rounds worked out.
+### Who may do what
+The claims are in src/commands.stet, src/access.stet and src/main.stet.
+- **Proved:** Only a supervisor gives a supervisor's command, and a worker's needs their current token.
+- **Proved:** A command leaves every worker's token and status alone, apart from the one that it's by
+  or about. A worker can't change their own token, or take back a dismissal.
+- **Tested:** A command does the right thing to the token and status of the worker that it's about,
+  and a release leaves a working worker on the crew.
+- **Proved:** A token that's found to be a worker's signs in that worker, and only one that's found to
+  be a supervisor's signs in a supervisor.
+- **Tested:** The token is read and looked up correctly.
+- **Proved:** A connection signs in once, and every snapshot and update that's made for it is for that
+  person.
 
-**Of a worker's mirror or snapshot** (src/mirror.stet):
-- It has no proposal, and no line for a block that they neither own nor hold, except to drop one
-  that has been theirs.
-- No line's text depends on any other block, beyond the workloads, the revision and the names of
-  their own blocks' neighbors. That the order and number of lines give nothing more away is only
-  tested. A `reset` does show that much has changed, and nothing checks their timing.
+### Refusals
+The claims are in src/commands.stet, and are about a sender who is allowed to give the command. Even
+a fair one can fail for lack of disk or memory, or by a rule that's checked.
+- **Proved:** An UNLINK of two blocks that border each other is refused only if it would split their
+  territory.
+- **Proved:** A MOVE that names each block once, where it is, and for the pool or someone who is
+  working, is refused only if it would split a territory. Anyone on the crew can resign or be
+  dismissed.
+- **Proved:** A visit is accepted exactly when the worker holds the block and the address is
+  unvisited, and a release when they hold each block, no longer own it and name it once.
+- **Proved:** Whether a worker's command is refused, and why, depends on no block but those that they
+  hold.
+- **Tested:** Lines are parsed as described, and a supervisor's refusal gives the right reason.
+- **Tested:** A refused command changes nothing.
 
-**Of signing in** (src/main.stet, src/access.stet):
-- A connection signs in once, and every snapshot and update that's made for it is for that person.
-- A token that's found to be a worker's signs in that worker, and only one that's found to be a
-  supervisor's signs in a supervisor.
+### Mirrors and snapshots
+The claims are in src/mirror.stet.
+- **Proved:** A worker's has no proposal, and no line for a block that they neither own nor hold,
+  except to drop one that has been theirs.
+- **Proved:** No line's text in it depends on any other block, beyond the workloads, the revision and
+  the names of their own blocks' neighbors.
+- **Tested:** The order and number of its lines give nothing more away, and no other code tells a
+  client about blocks. A `reset` does show that much has changed, and nothing checks what timing shows.
+- **Tested:** A mirror misses nothing, and shows the right values, totals and proposal.
+- **Tested:** Updates stop once a worker has gone or their token is replaced.
 
-Reading and looking up the token are only tested. So is that updates stop once a worker has gone or
-their token is replaced, and that no other code tells a client about blocks.
+### A worker's four connections
+The claims are in src/seats.stet.
+- **Proved:** The server's list of connections never has more than four for one token. A new sign-in
+  always gets on the list. It pushes off only that token's oldest, and only if there were four. A
+  connection that leaves frees just its own place.
+- **Tested:** The real connections follow the list, so one that's pushed off stops and closes.
 
-**Of a worker's four connections** (src/seats.stet): the server's list of connections never has more
-than four for one token. A new sign-in always gets on the list. It pushes off only that token's
-oldest, and only if there were four. A connection that leaves frees just its own place. That the
-real connections follow the list, so that one that's pushed off stops and closes, is only tested.
+### Saving
+The claims are in src/main.stet and src/talk.stet.
+- **Proved:** Only a command changes what's saved, and it succeeds only once the store has confirmed it.
+- **Proved:** A request to write, other than HIRE or TOKEN, succeeds only if the command that it asked
+  for was carried out in its sender's name.
+- **Tested:** The same goes for HIRE and TOKEN, so a worker who sends either is refused.
+- **Tested:** A fair command is saved, and survives a crash once it's confirmed.
+- **Tested:** A command that fails gets `ERR` and never `OK`, even when memory runs out.
+- **Tested:** Commands and updates stay quick with the largest map and crew.
 
-**Of saving** (src/main.stet, src/talk.stet):
-- Only a command changes what's saved.
-- A command succeeds only once the store has confirmed it. That one that fails gets `ERR`, and never
-  `OK`, is only tested.
-- A request succeeds only if the command that it asked for was carried out in its sender's name. For
-  HIRE and TOKEN that's only tested, and so is that a worker who sends either is refused.
-
-## What's checked or only tested
-Three rules are checked on every change, and nothing is saved if one is broken. Two of them are also
-proved above: the workloads add up, and a block keeps its travel cost and gains no address. The third
-is only checked: no block is left with a worker who has gone.
-
-The rest is only tested. Besides what's named above, that includes:
-- that confirmed commands survive a crash
-- that a mirror misses nothing, and shows the right values and the right proposal
-- who gets what in a proposal or a plan, and the numbers in BALANCE's reply
-- that the open proposal can always be accepted, and that UNLINK withdraws one that needed the border
-- that a leaver's block goes on waiting when it's corrected, or a plan is declined
-- how long commands and updates take, and the reply when memory runs out
-- what a command does to the token and status of the worker that it's about, and that a release
-  leaves a working worker on the crew
-- parsing, and which reason a refused UNLINK gets
-
-These are the main tests:
+## The tests
+`stet prove` checks the proofs, and `stet test --scripts` runs these tests and the smaller ones beside
+each module.
 - src/model.tests compares every command that writes with a plain model, on maps of unequal blocks
   with any borders, and checks each proposal's balance.
 - src/plan_model.tests compares plans with a slow model that tries every cut. It also accepts them,
   and checks who is left with what.
-- src/main.tests runs the server with simulated races, crashes, mirrors that fall behind, and
-  connections that come and go in any order.
-- test/faulty_phone.py has a worker sign in more often than the built server has room for.
-- test/largest.py runs the built server with the most blocks and workers, and test/largest_plan.py
-  times a plan for them.
-- test/heavy_dismissal.py dismisses a worker who has thousands of the largest blocks.
-  slow/heavy_territory.py, which is run by hand, tries the other commands that rewrite them all.
-  test/short_of_memory.py has each of those run out of memory.
-- test/crew_leaving.py and test/crew_turnover.py time the departures of 5,000 workers.
-- test/crew_watching.py times visits while 2,000 watch, and slow/whole_crew_watching.py while all do.
+- The files in src/scenes/ run the server with simulated races, crashes, mirrors that fall behind, and
+  connections that come and go in any order. One of them plays this page's examples.
+- The scripts in test/ run the built server with the most blocks and workers, a crew that leaves or
+  watches, a phone that keeps signing in, too little memory, and a second server on the same data.
+
+The two scripts in slow/ are run by hand, and each says how.
