@@ -225,6 +225,12 @@ fn run_for_supervisor(edit state: State, command: SupervisorCommand) -> Outcome 
     district.has_same_work((old state).district, state.district)
   }
 
+  claim if succeeds and command is :add_block(name, _, _, _) | :remove_block(name) {
+    (old state).district.holder(name) is none and every other: BlockName {
+      other == name or district.has_same_work_in((old state).district, state.district, other)
+    }
+  }
+
   claim if succeeds {
     district.activates_only_owners((old state).district, state.district)
   }
@@ -305,6 +311,11 @@ fn run_for_worker(edit state: State, worker: WorkerName, command: WorkerCommand)
   }
 
   claim if succeeds and command is not :resign { has_same_basis(old state, state) }
+
+  claim if succeeds and command is :visit(name, address) {
+    (old state).district.holder(name) == worker
+      and district.has_visited((old state).district, state.district, name, address)
+  }
 
   claim if command is :visit(_, _) { identical(state.crew, (old state).crew) }
   claim if succeeds and command is not :visit(_, _) {

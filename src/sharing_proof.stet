@@ -37,13 +37,6 @@ proof fn same_weights(was: Survey, now: Survey, growths: List<Growth>) {
   require survey.counts_same_work(was, now)
   require weighed(was, growths) returns _ and weighed(now, growths) returns _
   claim identical(weighed(was, growths), weighed(now, growths))
-
-  prove every n in 0..growths.size + 1 {
-    identical(
-      weighed.given(was, growths).after(n).growths,
-      weighed.given(now, growths).after(n).growths,
-    )
-  }
 }
 
 proof fn same_transfers(was: Survey, now: Survey, start: Sharing) {

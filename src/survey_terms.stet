@@ -104,6 +104,7 @@ proof fn same_neighbors(was: Survey, now: Survey, name: BlockName, blocks: Set<B
     identical(was.exact_neighbors_among(name, blocks), now.exact_neighbors_among(name, blocks))
   }
 
+  // Each list gives the same answers without its new blocks, and then the two lists are the same.
   new_blocks_have_no_owner(was.district, was.district, was.district.listed_neighbors(name), blocks)
   new_blocks_have_no_owner(was.district, now.district, now.district.listed_neighbors(name), blocks)
   if was.covers(blocks) {
