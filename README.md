@@ -8,8 +8,8 @@ Any supervisor can draw the map and move blocks, and workers report their visits
 each territory connected, and shows everyone the work that's left. It proposes who should take over
 when a worker leaves, or how to even out the workloads. Whatever it confirms is on disk.
 
-A block's *workload* is its unvisited addresses plus its travel cost, which is counted in visits too.
-A block with no addresses left costs nothing.
+A block's *workload* is its unvisited addresses plus its travel cost, which is counted in visits
+too. A block with no addresses left costs nothing.
 
 ## Running it
 
@@ -23,7 +23,7 @@ look like an HTTP request, such as `/x HTTP/1.1`, can't sign in.
 SIGTERM shuts the server down, and it exits with 0. It exits with 2 for a bad setting, 3 if another
 server is using the data, 4 if the data is damaged, and 1 for any other failure. If the data's
 journal is cut short after a kill, its last command may be lost, and the log then says that it was
-torn. A build from before a change to what's saved refuses newer data, and leaves it unharmed.
+torn. An older build refuses data that it would lose any of, and leaves it unharmed.
 
 ### A first day
 Start on an empty data folder, and open a terminal each for Sue, Ann and Bo. When it's first
@@ -41,8 +41,8 @@ Sue draws a street of three blocks, hires two workers, and gives the street to A
     Sue  HIRE bo                          OK BO-TOKEN
     Sue  MOVE pool ann elm,oak,ash        OK
 
-Ann visits an address. Sue can't give Bo the middle block, since that would split Ann's territory, so
-she gives him the last one. He can start on it once Ann has released it:
+Ann visits an address. Sue can't give Bo the middle block, since that would split Ann's territory,
+so she gives him the last one. He can start on it once Ann has released it:
 
     Ann  AUTH ANN-TOKEN                   OK worker ann
     Ann  VISIT elm 1                      OK
@@ -128,11 +128,11 @@ keeps just the heaviest. The best cut makes the larger of the two workloads smal
 is the shortest. It's made only if that larger workload is below the giver's present one by at least
 the percent.
 
-A plan replaces any open proposal, always under a new number. `DECLINE` just withdraws it, and
-no block stops waiting. An accepted `MOVE`, `DISMISS`, `RESIGN` or `REMOVE` withdraws it too,
-and so does an `UNLINK` of a border that it needs, or a `BLOCK` that brings a waiting block back. It
-outlasts any other command but `BALANCE`, and a crash. Once it has gone, the server works out its own
-proposal afresh, under a new number.
+A plan replaces any open proposal, always under a new number. `DECLINE` just withdraws it, and no
+block stops waiting. An accepted `MOVE`, `DISMISS`, `RESIGN` or `REMOVE` withdraws it too, and so
+does an `UNLINK` of a border that it needs, or a `BLOCK` that brings a waiting block back. It
+outlasts any other command but `BALANCE`, and a crash. Once it has gone, the server works out its
+own proposal afresh, under a new number.
 
 A plan needn't end up even, since each worker only tries one partner. Sharing a whole grid of 50,000
 blocks among 5,000 empty workers left the busiest with 13 times the average, and more plans only
@@ -151,8 +151,8 @@ add it with `BLOCK`, and `MOVE` it back. Its unvisited addresses and its borders
 again, and a slip there loses some.
 
 If the block was waiting, it's waiting again as soon as its name is next added, whatever came
-between, even a restart. That `BLOCK` withdraws a plan, as `REMOVE` does, and the server works out its
-own proposal afresh.
+between, even a restart. That `BLOCK` withdraws a plan, as `REMOVE` does, and the server works out
+its own proposal afresh.
 
 A corrected block that's given a different name is a new block of the pool, and isn't waiting. The
 server won't propose it, so `MOVE` it to a worker, or send `BALANCE percent all`.
@@ -227,8 +227,8 @@ way.
 | `ERR nothing` | The plan would leave every block with its present owner |
 | `ERR unavailable` | Nothing was saved, as when disk or memory is short, so try later. After `AUTH`, it usually means that too many wrong tokens have come from that address, and the connection is closed |
 
-`ERR unsure` isn't a refusal: the command may have been saved. After that or no reply, look before you
-retry, though a `VISIT` is always safe to repeat.
+`ERR unsure` isn't a refusal: the command may have been saved. After that or no reply, look before
+you retry, though a `VISIT` is always safe to repeat.
 
 The server also closes the connection after a line `BYE reason`, where the reason is `token`,
 `replaced`, `idle`, `too_long`, `full` or `shutdown`.
@@ -261,8 +261,8 @@ that began with the same two words.
 Supervisors get every line. A worker gets every territory, but only the blocks that they own or
 hold, and a block that they hold but don't own is one to release. A client that's watching gets its
 own command's changes before the reply. When other people's commands come close together, it gets
-them in one update, which waits up to 1 ms for every ten watchers, and 0.75 s at most. One that falls
-behind skips ahead, and may get a `reset`.
+them in one update, which waits up to 1 ms for every ten watchers, and 0.75 s at most. One that
+falls behind skips ahead, and may get a `reset`.
 
 A worker who has gone, or whose token is replaced, gets `BYE token` in place of that last change, so
 their client should then forget its copy.
@@ -273,8 +273,8 @@ and a travel cost up to 1,000,000. A request can be 64 KB.
 
 ### How long the largest jobs take
 Every other command waits while one runs. These times are only a guide, and are for a map of 50,000
-blocks. An *ordinary* block has up to four neighbors and a few runs of addresses, and a *crowded* one
-has 256 neighbors. A *heavy* one had 10,000 addresses, and every other one has been visited.
+blocks. An *ordinary* block has up to four neighbors and a few runs of addresses, and a *crowded*
+one has 256 neighbors. A *heavy* one had 10,000 addresses, and every other one has been visited.
 
 | Job | Ordinary | Crowded | Heavy |
 |-|-|-|-|
@@ -300,16 +300,19 @@ those dismissals on a connection that isn't watching.
 
 ### When memory is short
 A command that runs out of memory gets `ERR unavailable`, or `ERR unsure` if it may have been saved.
-The connection stays open, and the server's log gives the reason. With `STET_MEMORY=1G`, that happens
-to a `DISMISS`, `RESIGN` or `MOVE` of 4,000 blocks that each have 5,000 separate addresses. Then either:
+The connection stays open, and the server's log gives the reason. With `STET_MEMORY=1G`, that
+happens to a `DISMISS`, `RESIGN` or `MOVE` of 4,000 blocks that each have 5,000 separate addresses.
+Then either:
 
-- Give the server more memory, by starting it again with a higher `STET_MEMORY` or on a larger machine.
+- Give the server more memory, by starting it again with a higher `STET_MEMORY` or on a larger
+  machine.
 - Move the territory to the pool in parts first, such as 50 blocks at a time, and then `DISMISS` the
-  worker. `OVERRIDE` their hold in parts too. Blocks that were moved like this aren't waiting, so the
-  server won't propose them, and you have to give them out yourself.
+  worker. `OVERRIDE` their hold in parts too. Blocks that were moved like this aren't waiting, so
+  the server won't propose them, and you have to give them out yourself.
 
-The server keeps the last 10,000 versions of blocks for its mirrors, so moving that many addresses can
-itself fill its memory. A command that adds data then gets `ERR unavailable`, and a restart clears it.
+The server keeps the last 10,000 versions of blocks for its mirrors, so moving that many addresses
+can itself fill its memory. A command that adds data then gets `ERR unavailable`, and a restart
+clears it.
 
 ## What's proved, and what's only tested
 Each rule below begins with how it's checked.
@@ -337,12 +340,12 @@ A block has one field for its owner, so it can't be in two territories, or in no
 
 ### Moves and handovers
 The claims are in the same two files.
-- **Proved:** MOVE moves just the blocks that it lists, from and to where it says, and ACCEPT does the
-  same for the proposal that now has its number. DISMISS and RESIGN send just that worker's territory
-  to the pool. Nothing else changes a block's owner.
+- **Proved:** MOVE moves just the blocks that it lists, from and to where it says, and ACCEPT does
+  the same for the proposal that now has its number. DISMISS and RESIGN send just that worker's
+  territory to the pool. Nothing else changes a block's owner.
 - **Proved:** A block only becomes active for its owner, and does so at once if nobody held it.
-- **Proved:** A worker holds a block until they release it or resign, or a supervisor overrides their
-  hold. Each of those hands it to its owner.
+- **Proved:** A worker holds a block until they release it or resign, or a supervisor overrides
+  their hold. Each of those hands it to its owner.
 
 ### Proposals
 The claims are in src/commands.stet and src/state.stet.
@@ -352,37 +355,39 @@ The claims are in src/commands.stet and src/state.stet.
   territory.
 - **Proved:** A proposal's number never goes down, and a different proposal always has a higher one.
 - **Proved:** BALANCE opens a plan under the next number, in place of any open proposal. ACCEPT,
-  DECLINE, MOVE, DISMISS, RESIGN, REMOVE and a BLOCK that brings a waiting block back each withdraw a
-  plan.
+  DECLINE, MOVE, DISMISS, RESIGN, REMOVE and a BLOCK that brings a waiting block back each withdraw
+  a plan.
 - **Proved:** What's saved is never two kinds of proposal at once, or part of an earlier one.
-- **Tested:** The open proposal can always be accepted, so UNLINK withdraws one that needed the border.
+- **Tested:** The open proposal can always be accepted, so UNLINK withdraws one that needed the
+  border.
 - **Tested:** The server's own proposal shares out the waiting blocks as described above.
 - **Tested:** A leaver's block goes on waiting when it's corrected, or when a plan is declined.
 
 ### Plans
 The claims are in src/draft.stet, and are about the rounds, which are a plan's third step.
-- **Proved:** Nobody ends the rounds with more work than the busiest had before them, or less than the
-  least busy had.
+- **Proved:** Nobody ends the rounds with more work than the busiest had before them, or less than
+  the least busy had.
 - **Proved:** The rounds leave nobody empty who had a territory.
 - **Proved:** A cut is made only if it leaves both workers at least the percent below what the giver
   had.
 - **Tested:** A plan reads the territories correctly, shares out the spare blocks as described, and
   finds and makes the best cuts.
-- **Tested:** The proposed transfers, and the numbers in BALANCE's reply, match what the rounds worked
-  out.
+- **Tested:** The proposed transfers, and the numbers in BALANCE's reply, match what the rounds
+  worked out.
 
 ### Who may do what
 The claims are in src/commands.stet, src/access.stet and src/main.stet.
-- **Proved:** Only a supervisor gives a supervisor's command, and a worker's needs their current token.
-- **Proved:** A command leaves every worker's token and status alone, apart from the one that it's by
-  or about. A worker can't change their own token, or take back a dismissal.
+- **Proved:** Only a supervisor gives a supervisor's command, and a worker's needs their current
+  token.
+- **Proved:** A command leaves every worker's token and status alone, apart from the one that it's
+  by or about. A worker can't change their own token, or take back a dismissal.
 - **Tested:** A command does the right thing to the token and status of the worker that it's about,
   and a release leaves a working worker on the crew.
-- **Proved:** A token that's found to be a worker's signs in that worker, and only one that's found to
-  be a supervisor's signs in a supervisor.
+- **Proved:** A token that's found to be a worker's signs in that worker, and only one that's found
+  to be a supervisor's signs in a supervisor.
 - **Tested:** The token is read and looked up correctly.
-- **Proved:** A connection signs in once, and every snapshot and update that's made for it is for that
-  person.
+- **Proved:** A connection signs in once, and every snapshot and update that's made for it is for
+  that person.
 
 ### Refusals
 The claims are in src/commands.stet, and are about a sender who is allowed to give the command. Even
@@ -394,8 +399,8 @@ a fair one can fail for lack of disk or memory, or by a rule that's checked.
   dismissed.
 - **Proved:** A visit is accepted exactly when the worker holds the block and the address is
   unvisited, and a release when they hold each block, no longer own it and name it once.
-- **Proved:** Whether a worker's command is refused, and why, depends on no block but those that they
-  hold.
+- **Proved:** Whether a worker's command is refused, and why, depends on no block but those that
+  they hold.
 - **Tested:** Lines are parsed as described, and a supervisor's refusal gives the right reason.
 - **Tested:** A refused command changes nothing.
 
@@ -403,10 +408,11 @@ a fair one can fail for lack of disk or memory, or by a rule that's checked.
 The claims are in src/mirror.stet.
 - **Proved:** A worker's has no proposal, and no line for a block that they neither own nor hold,
   except to drop one that has been theirs.
-- **Proved:** No line's text in it depends on any other block, beyond the workloads, the revision and
-  the names of their own blocks' neighbors.
+- **Proved:** No line's text in it depends on any other block, beyond the workloads, the revision
+  and the names of their own blocks' neighbors.
 - **Tested:** The order and number of its lines give nothing more away, and no other code tells a
-  client about blocks. A `reset` does show that much has changed, and nothing checks what timing shows.
+  client about blocks. A `reset` does show that much has changed, and nothing checks what timing
+  shows.
 - **Tested:** A mirror misses nothing, and shows the right values, totals and proposal.
 - **Tested:** Updates stop once a worker has gone or their token is replaced.
 
@@ -419,23 +425,24 @@ The claims are in src/seats.stet.
 
 ### Saving
 The claims are in src/main.stet and src/talk.stet.
-- **Proved:** Only a command changes what's saved, and it succeeds only once the store has confirmed it.
-- **Proved:** A request to write, other than HIRE or TOKEN, succeeds only if the command that it asked
-  for was carried out in its sender's name.
+- **Proved:** Only a command changes what's saved, and it succeeds only once the store has confirmed
+  it.
+- **Proved:** A request to write, other than HIRE or TOKEN, succeeds only if the command that it
+  asked for was carried out in its sender's name.
 - **Tested:** The same goes for HIRE and TOKEN, so a worker who sends either is refused.
 - **Tested:** A fair command is saved, and survives a crash once it's confirmed.
 - **Tested:** A command that fails gets `ERR` and never `OK`, even when memory runs out.
 - **Tested:** Commands and updates stay quick with the largest map and crew.
 
 ## The tests
-`stet prove` checks the proofs, and `stet test --scripts` runs these tests and the smaller ones beside
-each module.
+`stet prove` checks the proofs, and `stet test --scripts` runs these tests and the smaller ones
+beside each module.
 - src/model.tests compares every command that writes with a plain model, on maps of unequal blocks
   with any borders, and checks each proposal's balance.
 - src/plan_model.tests compares plans with a slow model that tries every cut. It also accepts them,
   and checks who is left with what.
-- The files in src/scenes/ run the server with simulated races, crashes, mirrors that fall behind, and
-  connections that come and go in any order. One of them plays this page's examples.
+- The files in src/scenes/ run the server with simulated races, crashes, mirrors that fall behind,
+  and connections that come and go in any order. One of them plays this page's examples.
 - The scripts in test/ run the built server with the most blocks and workers, a crew that leaves or
   watches, a phone that keeps signing in, too little memory, and a second server on the same data.
 
